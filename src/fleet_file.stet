@@ -1,0 +1,110 @@
+// Reads the operator's JSON file, and refuses a fleet that couldn't exist.
+import json { Json }
+import time
+import ./fleet { Crew, Days, DriveId, DriveSpec, DrivesPerVisit, Fleet, Group, Interval }
+
+// Both have just enough places that a unit is a megabyte. The limits keep sums inside an Int.
+type Terabytes = Decimal(6)
+type Gigabytes = Decimal(3)
+type Wear = Terabytes where 0 <= it <= 1_000_000
+type Amount = Gigabytes where 0 <= it <= 1_000_000
+type PositiveAmount = Gigabytes where 0.001 <= it <= 1_000_000
+
+type Name = Text where not it.is_blank(), "can't be blank"
+
+data DriveEntry {
+  name: Name,
+  endurance_tb: Wear,
+  written_tb: Wear = 0,
+  capacity_gb: PositiveAmount,
+}
+
+data GroupEntry { name: Name, size_gb: PositiveAmount, writes_gb_per_day: Amount, on: List<Text> }
+data CrewEntry { every_days: Interval, drives_per_visit: DrivesPerVisit, first_visit_day: Days = 0 }
+
+data FleetFile {
+  start: time.Date,
+  crew: CrewEntry,
+  separation_days: Interval?,
+  copy_gb_per_hour: PositiveAmount = 200,
+  drives: List<DriveEntry>,
+  groups: List<GroupEntry>,
+}
+
+FleetFile is Json
+
+pub data InvalidFleet { message: Text }
+
+pub fn parse(source: [u8]) -> Fleet {
+  file = json.decode_strict<FleetFile>(source) catch e { fail InvalidFleet { message: "{e}" } }
+  if file.drives.is_empty() { fail InvalidFleet { message: "there are no drives" } }
+  refuse_repeats("drives", file.drives.map(drive => drive.name))
+  refuse_repeats("groups", file.groups.map(group => group.name))
+
+  var drive_ids = Map<Text, DriveId>()
+  for id, drive in file.drives { drive_ids[drive.name] = id }
+
+  CrewEntry { first_visit_day, every_days, drives_per_visit } = file.crew
+  parsed = Fleet {
+    start: file.start,
+    drives: file.drives.map(entry => parse_drive(entry)),
+    groups: file.groups.map(entry => parse_group(entry, drive_ids)),
+    crew: Crew { first_visit_day, every_days, drives_per_visit },
+    // With this default, the crew comes at least once between two copies wearing out.
+    separation_days: file.separation_days else every_days,
+    hourly_copy: file.copy_gb_per_hour.units,
+  }
+
+  for id, drive in parsed.drives {
+    if parsed.total_size(parsed.first_groups(id)) > drive.capacity {
+      fail InvalidFleet { message: "drive {drive.name} hasn't room for its groups" }
+    }
+  }
+
+  parsed
+}
+
+fn refuse_repeats(kind: Str, names: [Text]) {
+  var seen = Set<Text>()
+  for name in names {
+    if seen.has(name) { fail InvalidFleet { message: "two {kind} are named {name}" } }
+    seen.add(name)
+  }
+}
+
+fn parse_drive(entry: DriveEntry) -> DriveSpec {
+  if entry.written_tb >= entry.endurance_tb {
+    fail InvalidFleet { message: "drive {entry.name} has no endurance left" }
+  }
+
+  DriveSpec {
+    name: entry.name,
+    endurance: entry.endurance_tb.units,
+    written: entry.written_tb.units,
+    capacity: entry.capacity_gb.units,
+  }
+}
+
+fn parse_group(entry: GroupEntry, drive_ids: Map<Text, DriveId>) -> Group {
+  if entry.on.is_empty() {
+    fail InvalidFleet { message: "group {entry.name} is on no drive" }
+  }
+
+  var first_holders = List<DriveId>()
+  for name in entry.on {
+    id = drive_ids.get(name)
+      else fail InvalidFleet { message: "group {entry.name} is on {name}, which isn't a drive" }
+    if first_holders.has(id) {
+      fail InvalidFleet { message: "group {entry.name} has two copies on {name}" }
+    }
+
+    first_holders.push(id)
+  }
+
+  Group {
+    name: entry.name,
+    size: entry.size_gb.units,
+    daily_writes: entry.writes_gb_per_day.units,
+    first_holders,
+  }
+}

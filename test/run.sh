@@ -1,0 +1,12 @@
+#!/bin/sh
+# Tests the output and exit codes of the built program, $PROGRAM. It runs in an empty folder.
+set -eu
+
+cp "$(dirname "$0")/../examples/even.json" .
+"$PROGRAM" even.json > out
+grep -q '6 drives' out
+
+code=0
+"$PROGRAM" missing.json 2> err || code=$?
+[ "$code" = 2 ]
+grep -q 'no such file or folder' err
