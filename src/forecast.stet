@@ -1,0 +1,58 @@
+// When each drive will wear out, if its writes go on as they are.
+import ./fleet { Day, DriveId, Fleet, GroupId, Megabytes }
+
+// A drive as it stands before the writes of `day`. `left` is the endurance that it has left.
+pub data Gauge { day: Day, left: Megabytes, daily_writes: Megabytes, room: Megabytes }
+
+// The day whose writes use up the drive, or none if nothing writes to it.
+pub fn Gauge.wear_out(self) -> Day? {
+  claim (result is none) == (@left > 0 and @daily_writes <= 0)
+  claim if @left <= 0 { result == @day }
+  claim if @left > 0 and result is some(last) {
+    (last - @day) * @daily_writes < @left <= (last - @day + 1) * @daily_writes
+  }
+
+  if @left <= 0 { return @day }
+  if @daily_writes <= 0 { return none }
+  @day + (@left - 1) / @daily_writes
+}
+
+// The endurance that's left at the start of `day`, which may be long after the gauge was read.
+pub fn Gauge.left_on(self, day: Day) -> Megabytes { @left - (day - @day) * @daily_writes }
+
+// All that a forecast needs to know about one drive.
+pub data Reading { gauge: Gauge, groups: List<GroupId> }
+
+pub fn Reading.new(
+  fleet: Fleet,
+  drive: DriveId,
+  day: Day,
+  left: Megabytes,
+  groups: [GroupId],
+) -> Reading {
+  daily_writes = groups.sum(id => fleet.groups[id].daily_writes)
+  room = fleet.drives[drive].capacity - fleet.total_size(groups)
+  Reading { gauge: Gauge { day, left, daily_writes, room }, groups: copy groups }
+}
+
+// Each drive's reading at the start of a run.
+pub fn first_readings(fleet: Fleet) -> List<Reading> {
+  List.filled_by(fleet.drives.size, id => {
+    drive = fleet.drives[id]
+    Reading.new(fleet, id, 0, drive.endurance - drive.written, fleet.first_groups(id))
+  })
+}
+
+// A picture of the whole fleet: a gauge for each drive, and the drives that hold each group.
+pub data Layout { gauges: List<Gauge>, holders: List<List<DriveId>> }
+
+pub fn Layout.new(fleet: Fleet, readings: [Reading]) -> Layout {
+  var holders = List.filled(fleet.groups.size, List<DriveId>())
+  for drive, reading in readings {
+    for group in reading.groups { holders[group].push(drive) }
+  }
+
+  Layout { gauges: readings.map(reading => reading.gauge), holders }
+}
+
+pub fn Layout.wear_outs(self) -> List<Day?> { @gauges.map(gauge => gauge.wear_out()) }

@@ -1,0 +1,31 @@
+import ./samples
+
+type Small = Int where 0 <= it <= 60
+
+test "the forecast is the day on which daily writes reach the endurance" (
+  left: Small,
+  rate: Small,
+) {
+  gauge = Gauge { day: 7, left: left + 1, daily_writes: rate + 1, room: 0 }
+  var day = 7, written = gauge.daily_writes
+  while written < gauge.left {
+    day += 1
+    written += gauge.daily_writes
+  }
+
+  expect gauge.wear_out() == day
+  expect gauge.left_on(day) > 0 and gauge.left_on(day + 1) <= 0
+}
+
+test "an idle drive never wears out, unless it already has" {
+  expect Gauge { day: 3, left: 1, daily_writes: 0, room: 0 }.wear_out() is none
+  expect Gauge { day: 3, left: 0, daily_writes: 0, room: 0 }.wear_out() == 3
+}
+
+test "even use wears out every drive on the same day" {
+  even = samples.even_fleet()
+  layout = Layout.new(even, first_readings(even))
+  expect layout.gauges[0] == Gauge { day: 0, left: 100_000, daily_writes: 400, room: 700 }
+  expect layout.holders[1] == [2, 3]
+  expect layout.wear_outs().all(day => day == 249)
+}

@@ -1,0 +1,31 @@
+// Small fleets for the other tests.
+import time
+import ./fleet { Crew, DriveId, DriveSpec, Fleet, Group }
+
+pub fn group(size: Int, daily_writes: Int, take on: List<DriveId>) -> Group {
+  Group { name: "group", size, daily_writes, first_holders: on }
+}
+
+// New drives that each survive 100,000 MB and hold 1,000. The crew fits one every ten days.
+pub fn fleet_of(drive_count: Size, take groups: List<Group>) -> Fleet {
+  Fleet {
+    start: time.Date.of(2027, 1, 1) else panic("that's a date"),
+    drives: List.filled_by(drive_count, id => {
+      DriveSpec { name: "d{id}", endurance: 100_000, written: 0, capacity: 1000 }
+    }),
+    groups,
+    crew: Crew { first_visit_day: 0, every_days: 10, drives_per_visit: 1 },
+    separation_days: 10,
+    hourly_copy: 40,
+  }
+}
+
+// Two mirrored pairs. Each drive has a busy group and a quiet one, and all wear out on day 249.
+pub fn even_fleet() -> Fleet {
+  fleet_of(4, [
+    group(100, 300, [0, 1]),
+    group(100, 300, [2, 3]),
+    group(200, 100, [0, 1]),
+    group(200, 100, [2, 3]),
+  ])
+}
