@@ -1,0 +1,54 @@
+const weekly = Crew { first_visit_day: 3, every_days: 7, drives_per_visit: 2 }
+
+fn visits(today: Day, wear_outs: [Day?]) -> List<(DriveId, Day)> {
+  plan(weekly, today, wear_outs).map(booking => (booking.drive, booking.visit))
+}
+
+test "a drive gets the last visit before it wears out, and an idle one gets none" {
+  expect visits(0, [30, none, 10, 9]) == [(3, 3), (2, 10), (0, 24)]
+  expect visits(0, []).is_empty()
+  expect visits(0, [1_000_000_000_000]) == [(0, 999_999_999_995)]
+}
+
+test "drives are brought forward when a visit is full" {
+  expect visits(0, [20, 20, 20, 20, 20]) == [(0, 3), (1, 10), (2, 10), (3, 17), (4, 17)]
+}
+
+test "drives are late when there aren't enough visits left" {
+  expect visits(4, [12, 12, 12, 2]) == [(3, 10), (0, 10), (1, 17), (2, 17)]
+  expect days_late(weekly, 4, [12, 12, 12, 2]) == 8 + 5 + 5
+}
+
+type Soon = Int where 0 <= it <= 40
+type Few = Int where 1 <= it <= 4
+
+test "the crew can keep the calendar, and no order of work has fewer late days" (
+  first_visit_day: Soon,
+  every_days: Few,
+  drives_per_visit: Few,
+  today: Soon,
+  days: List<Soon>,
+) {
+  crew = Crew { first_visit_day, every_days, drives_per_visit }
+  wear_outs: List<Day?> = days.map(day => some(Int(day)))
+  bookings = plan(crew, today, wear_outs)
+  expect bookings.map(booking => booking.drive).sorted() == List.filled_by(days.size, id => id)
+  for booking in bookings {
+    expect booking.wears_out == days[booking.drive]
+    expect booking.visit >= max(today, first_visit_day)
+    expect (booking.visit - first_visit_day) % every_days == 0
+    expect bookings.count(other => other.visit == booking.visit) <= drives_per_visit
+  }
+
+  // The best that a crew can do is to fill every visit with the most urgent drives.
+  var waiting = days.sorted().reversed(), visit: Int = first_visit_day, least_late = 0
+  while not waiting.is_empty() {
+    if visit >= today {
+      for _ in 0..drives_per_visit { least_late += max(visit - (waiting.pop() else break), 0) }
+    }
+
+    visit += every_days
+  }
+
+  expect days_late(crew, today, wear_outs) == least_late
+}
