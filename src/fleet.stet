@@ -25,7 +25,7 @@ pub data Group {
   size: Megabytes,
   daily_writes: Megabytes,
   first_holders: List<DriveId>,
-}
+} where size > 0 and daily_writes >= 0
 
 // A group has to keep as many copies as it starts with.
 pub fn Group.copies(self) -> Int { @first_holders.size }

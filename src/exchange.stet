@@ -1,0 +1,160 @@
+// Decides whether two drives may exchange replicas. A node can't start a move without the Approval
+// that only this module makes.
+import ./calendar
+import ./fleet { Day, DriveId, Fleet, Group, GroupId, Megabytes }
+import ./forecast { Gauge, Layout }
+import ./separation { shortfall }
+
+// One drive's half of an exchange.
+pub data Side { drive: DriveId, gives: GroupId }
+pub data Exchange { proposer: Side, partner: Side }
+
+pub type Approval {
+  pub readonly exchange: Exchange,
+  pub readonly shortfall_before: Int,
+  pub readonly shortfall_after: Int,
+}
+  claim @shortfall_after < @shortfall_before
+
+pub table Refusal | reason: Str {
+  misplaced       | "the replicas aren't where they were reported"
+  equally_busy    | "neither replica is busier than the other"
+  no_room         | "a drive hasn't room for both replicas"
+  too_worn        | "a drive would wear out during the move"
+  no_gain         | "it wouldn't improve the separation"
+  overloads_crew  | "worn-out drives would wait longer for the crew"
+}
+
+// The copies are made at the same time, so the larger one sets the length of the move.
+fn days_to_copy(fleet: Fleet, exchange: Exchange) -> Int {
+  largest =
+    max(fleet.groups[exchange.proposer.gives].size, fleet.groups[exchange.partner.gives].size)
+  largest.ceil_div(fleet.hourly_copy * 24)
+}
+
+// The drive pays for the copy that arrives, and for writes to the one that's leaving until the move
+// ends.
+fn gauge_after(gauge: Gauge, today: Day, leaving: Group, arriving: Group, days: Int) -> Gauge {
+  cost: Megabytes = arriving.size + days * leaving.daily_writes
+  Gauge {
+    day: today,
+    left: gauge.left_on(today) - cost,
+    daily_writes: gauge.daily_writes - leaving.daily_writes + arriving.daily_writes,
+    room: gauge.room + leaving.size - arriving.size,
+  }
+}
+
+// The gauges of the proposer and the partner, as they'd be if the exchange started today.
+pub fn gauges_after(
+  fleet: Fleet,
+  layout: Layout,
+  exchange: Exchange,
+  today: Day,
+) -> (Gauge, Gauge) {
+  given = fleet.groups[exchange.proposer.gives]
+  taken = fleet.groups[exchange.partner.gives]
+  days = days_to_copy(fleet, exchange)
+  (
+    gauge_after(layout.gauges[exchange.proposer.drive], today, given, taken, days),
+    gauge_after(layout.gauges[exchange.partner.drive], today, taken, given, days),
+  )
+}
+
+pub fn moved(holders: [DriveId], from: DriveId, to: DriveId) -> List<DriveId> {
+  holders.map(drive => if drive == from { to } else { drive })
+}
+
+spec fn is_charged(
+  before: Gauge,
+  after: Gauge,
+  today: Day,
+  leaving: Group,
+  arriving: Group,
+) -> Bool {
+  left_today = before.left - (today - before.day) * before.daily_writes
+  after.day == today
+    and after.left <= left_today - arriving.size
+    and after.daily_writes == before.daily_writes - leaving.daily_writes + arriving.daily_writes
+}
+
+pub fn layout_after(fleet: Fleet, layout: Layout, exchange: Exchange, today: Day) -> Layout {
+  Exchange { proposer, partner } = exchange
+  var after = copy layout
+  (proposer_gauge, partner_gauge) = gauges_after(fleet, layout, exchange, today)
+  after.gauges[proposer.drive] = proposer_gauge
+  after.gauges[partner.drive] = partner_gauge
+  after.holders[proposer.gives] =
+    moved(layout.holders[proposer.gives], proposer.drive, partner.drive)
+  after.holders[partner.gives] = moved(layout.holders[partner.gives], partner.drive, proposer.drive)
+  after
+}
+
+// Why `giver` can't hand its replica to `receiver`, whatever that would gain.
+fn obstacle(fleet: Fleet, layout: Layout, giver: Side, receiver: DriveId) -> Refusal? {
+  holders = layout.holders[giver.gives]
+  if not holders.has(giver.drive) or holders.has(receiver) { return :misplaced }
+  if layout.gauges[receiver].room < fleet.groups[giver.gives].size { return :no_room }
+  none
+}
+
+// The reasons to refuse that are quick to check.
+pub fn Exchange.obstacle(self, fleet: Fleet, layout: Layout) -> Refusal? {
+  if fleet.groups[@proposer.gives].daily_writes == fleet.groups[@partner.gives].daily_writes {
+    return :equally_busy
+  }
+
+  obstacle(fleet, layout, @proposer, @partner.drive)
+    else obstacle(fleet, layout, @partner, @proposer.drive)
+}
+
+pub fn approve(fleet: Fleet, layout: Layout, exchange: Exchange, today: Day) -> Approval {
+  spec a = exchange.proposer
+  spec b = exchange.partner
+  spec given = fleet.groups[a.gives]
+  spec taken = fleet.groups[b.gives]
+
+  claim if succeeds { result.exchange == exchange }
+
+  // The separation improves, in a forecast that has charged each drive for the copy that it gets.
+  claim if succeeds {
+    future = layout_after(fleet, layout, exchange, today)
+    shortfall(future, fleet.separation_days) < shortfall(layout, fleet.separation_days)
+      and is_charged(layout.gauges[a.drive], future.gauges[a.drive], today, given, taken)
+      and is_charged(layout.gauges[b.drive], future.gauges[b.drive], today, taken, given)
+  }
+
+  // Neither drive gets a second copy of a group, or more than it has room for.
+  claim if succeeds {
+    not layout.holders[a.gives].has(b.drive) and not layout.holders[b.gives].has(a.drive)
+  }
+
+  claim if succeeds {
+    given.size <= layout.gauges[b.drive].room and taken.size <= layout.gauges[a.drive].room
+  }
+
+  // The copying alone doesn't use up either drive.
+  claim if succeeds {
+    taken.size < layout.gauges[a.drive].left_on(today)
+      and given.size < layout.gauges[b.drive].left_on(today)
+  }
+
+  if exchange.obstacle(fleet, layout) is some(refusal) { fail refusal }
+
+  after = layout_after(fleet, layout, exchange, today)
+  move_ends = today + days_to_copy(fleet, exchange)
+  for side in [exchange.proposer, exchange.partner] {
+    if after.gauges[side.drive].wear_out() is some(day) and day < move_ends {
+      fail Refusal.too_worn
+    }
+  }
+
+  shortfall_before = shortfall(layout, fleet.separation_days)
+  shortfall_after = shortfall(after, fleet.separation_days)
+  if shortfall_after >= shortfall_before { fail Refusal.no_gain }
+
+  late_before = calendar.days_late(fleet.crew, today, layout.wear_outs())
+  late_after = calendar.days_late(fleet.crew, today, after.wear_outs())
+  if late_after > late_before { fail Refusal.overloads_crew }
+
+  Approval { exchange, shortfall_before, shortfall_after }
+}

@@ -1,0 +1,74 @@
+import ./forecast
+import ./samples { even_fleet, fleet_of, group }
+
+fn between(drive: DriveId, gives: GroupId, partner: DriveId, gets: GroupId) -> Exchange {
+  Exchange { proposer: Side { drive, gives }, partner: Side { drive: partner, gives: gets } }
+}
+
+fn first_layout(fleet: Fleet) -> Layout { Layout(fleet, forecast.first_readings(fleet)) }
+
+fn approve_at_start(fleet: Fleet, exchange: Exchange) -> Approval {
+  approve(fleet, first_layout(fleet), exchange, 0)
+}
+
+const busy_for_quiet = between(0, 0, 2, 3)
+
+test "a busy replica is exchanged for a quiet one" {
+  approval = approve_at_start(even_fleet(), busy_for_quiet)
+  expect approval.shortfall_before == 400 and approval.shortfall_after == 0
+}
+
+test "the forecast charges for the copy, for doubled writes and for the days since a report" {
+  var slow = even_fleet()
+  slow.hourly_copy = 4  // The 200 MB replica takes three days.
+  after = layout_after(slow, first_layout(slow), busy_for_quiet, 10)
+  expect after.gauges[0]
+    == Gauge { day: 10, left: 96_000 - 200 - 3 * 300, daily_writes: 200, room: 600 }
+  expect after.gauges[2]
+    == Gauge { day: 10, left: 96_000 - 100 - 3 * 100, daily_writes: 600, room: 800 }
+  expect after.holders == [[2, 1], [2, 3], [0, 1], [0, 3]]
+}
+
+// Drives 0 and 1 share a group and wear out together. Drive 2 offers a slightly quieter replica.
+fn marginal_fleet(size: Int) -> Fleet {
+  fleet_of(3, [
+    group(10, 100, [0, 1]),
+    group(10, 100, [0]),
+    group(10, 100, [1]),
+    group(size, 99, [2]),
+  ])
+}
+
+test "an exchange is refused if its own wear cancels the gain" {
+  expect approve_at_start(marginal_fleet(10), between(0, 1, 2, 3)) succeeds
+  expect approve_at_start(marginal_fleet(450), between(0, 1, 2, 3)) fails :no_gain
+}
+
+test "an exchange is refused if the replicas are misplaced or equally busy" {
+  expect approve_at_start(even_fleet(), between(0, 0, 1, 2)) fails :misplaced
+  expect approve_at_start(even_fleet(), between(0, 1, 2, 2)) fails :misplaced
+  expect approve_at_start(even_fleet(), between(0, 0, 0, 2)) fails :misplaced
+  expect approve_at_start(even_fleet(), between(0, 0, 2, 1)) fails :equally_busy
+}
+
+test "a drive needs room for the new replica while it still has the old one" {
+  var tight = even_fleet()
+  tight.drives[0].capacity = 500
+  expect approve_at_start(tight, busy_for_quiet) succeeds
+  tight.drives[0].capacity = 499
+  expect approve_at_start(tight, busy_for_quiet) fails :no_room
+}
+
+test "a drive has to outlast the move" {
+  var worn = even_fleet()
+  worn.drives[2].written = 99_500
+  expect approve_at_start(worn, busy_for_quiet) fails :too_worn
+}
+
+test "an exchange can't make a drive wear out before the crew can come" {
+  var remote = even_fleet()
+  remote.crew = fleet.Crew { first_visit_day: 166, every_days: 10, drives_per_visit: 1 }
+  expect approve_at_start(remote, busy_for_quiet) succeeds
+  remote.crew.first_visit_day = 167
+  expect approve_at_start(remote, busy_for_quiet) fails :overloads_crew
+}
