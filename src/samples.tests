@@ -1,4 +1,5 @@
 // Small fleets for the other tests.
+import random
 import time
 import ./fleet { Crew, DriveId, DriveSpec, Fleet, Group }
 
@@ -28,4 +29,18 @@ pub fn even_fleet() -> Fleet {
     group(200, 100, [0, 1]),
     group(200, 100, [2, 3]),
   ])
+}
+
+// Three to six drives with two or three copies of each group. Their wear-out days tend to be close.
+pub fn random_fleet(seed: u32) -> Fleet {
+  var rng = random.new(seed)
+  ids: List<DriveId> = List.filled_by(rng.between(3, 6), id => id)
+  groups = List.filled_by(rng.between(3, 8), _ => {
+    group(rng.between(1, 120), rng.below(5) * 60, rng.sample(ids, rng.between(2, 3)))
+  })
+
+  var mixed = fleet_of(ids.size, groups)
+  mixed.separation_days = 60
+  for edit drive in mixed.drives { drive.written = rng.below(5000) }
+  mixed
 }

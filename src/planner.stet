@@ -1,0 +1,108 @@
+// Looks for an exchange that's worth proposing. It only suggests: exchange.approve decides.
+import random { Rng }
+import ./exchange { Exchange, Side }
+import ./fleet { Day, DriveId, Fleet, GroupId }
+import ./forecast { Layout, Reading }
+import ./separation { group_shortfall }
+
+// These bound the work of one turn. In a large fleet, later turns sample other exchanges.
+const candidates_per_turn = 400
+const approvals_per_turn = 32
+
+// The best exchange found for `drive` that would be approved if these readings were current.
+pub fn suggest(
+  fleet: Fleet,
+  readings: [Reading],
+  drive: DriveId,
+  today: Day,
+  edit rng: Rng,
+) -> Exchange? {
+  layout = Layout(fleet, readings)
+  wear_outs = layout.wear_outs()
+  is_at_risk = readings[drive].groups.any(group => {
+    group_shortfall(layout.holders[group], wear_outs, fleet.separation_days) > 0
+  })
+
+  if not is_at_risk { return none }
+
+  var useful = List<(Int, Exchange)>()
+  for candidate in candidates(readings, drive, edit rng) {
+    if candidate.obstacle(fleet, layout) is not none { continue }
+    gain = gain_of(fleet, readings, layout, wear_outs, candidate, today)
+    if gain > 0 { useful.push((gain, candidate)) }
+  }
+
+  useful.sort_by(((gain, candidate)) => (-gain, upheaval(fleet, candidate)))
+  for (_, candidate) in useful.first_items(approvals_per_turn) {
+    _ = exchange.approve(fleet, layout, candidate, today) catch _ { continue }
+    return candidate
+  }
+
+  none
+}
+
+// Every pairing of one of the drive's replicas with one elsewhere, or a sample if there are many.
+fn candidates(readings: [Reading], drive: DriveId, edit rng: Rng) -> List<Exchange> {
+  own = readings[drive].groups
+  var others = List<Side>()
+  for other, reading in readings {
+    if other == drive { continue }
+    for group in reading.groups { others.push(Side { drive: other, gives: group }) }
+  }
+
+  count = own.size * others.size
+  List.filled_by(min(count, candidates_per_turn), i => {
+    pick = if count > candidates_per_turn { rng.below(count) } else { i }
+    Exchange {
+      proposer: Side { drive, gives: own[pick % own.size] },
+      partner: others[pick / own.size],
+    }
+  })
+}
+
+// How far the shortfall would drop. Only the groups on the two drives can change.
+fn gain_of(
+  fleet: Fleet,
+  readings: [Reading],
+  layout: Layout,
+  wear_outs: [Day?],
+  candidate: Exchange,
+  today: Day,
+) -> Int {
+  Exchange { proposer, partner } = candidate
+  (proposer_gauge, partner_gauge) = exchange.gauges_after(fleet, layout, candidate, today)
+  var later = copy wear_outs
+  later[proposer.drive] = proposer_gauge.wear_out()
+  later[partner.drive] = partner_gauge.wear_out()
+
+  var affected = copy readings[proposer.drive].groups
+  for group in readings[partner.drive].groups {
+    if not layout.holders[group].has(proposer.drive) { affected.push(group) }
+  }
+
+  affected.sum(group => {
+    group_shortfall(layout.holders[group], wear_outs, fleet.separation_days)
+      - group_shortfall(holders_after(layout, candidate, group), later, fleet.separation_days)
+  })
+}
+
+fn holders_after(layout: Layout, candidate: Exchange, group: GroupId) -> List<DriveId> {
+  Exchange { proposer, partner } = candidate
+  holders = layout.holders[group]
+  if group == proposer.gives {
+    return exchange.moved(holders, proposer.drive, partner.drive)
+  }
+
+  if group == partner.gives {
+    return exchange.moved(holders, partner.drive, proposer.drive)
+  }
+
+  holders
+}
+
+// Between equal gains, prefer less copying, and then the smaller change in write rates.
+fn upheaval(fleet: Fleet, candidate: Exchange) -> (Int, Int) {
+  given = fleet.groups[candidate.proposer.gives]
+  taken = fleet.groups[candidate.partner.gives]
+  (given.size + taken.size, (given.daily_writes - taken.daily_writes).abs())
+}

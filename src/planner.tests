@@ -1,0 +1,38 @@
+import ./forecast { first_readings }
+import ./samples { even_fleet, fleet_of, group, random_fleet }
+
+fn suggestion(fleet: Fleet, drive: DriveId) -> Exchange? {
+  var rng = random.new(1)
+  suggest(fleet, first_readings(fleet), drive, 0, edit rng)
+}
+
+// Four exchanges would clear the shortfall at the same cost, and the first one found is chosen.
+test "an evenly worn drive offers a quiet replica for a busy one" {
+  expect suggestion(even_fleet(), 0)
+    == Exchange { proposer: Side { drive: 0, gives: 2 }, partner: Side { drive: 2, gives: 1 } }
+}
+
+test "nothing is suggested if the copies are apart already, or have nowhere to go" {
+  var apart = even_fleet()
+  apart.drives[0].written = 4000
+  expect suggestion(apart, 0) is none
+  expect suggestion(fleet_of(2, [group(10, 300, [0, 1]), group(10, 100, [0, 1])]), 0) is none
+}
+
+test "a fleet with too many exchanges to list is sampled" {
+  groups = List.filled_by(80, id => group(10, id / 2 * 5, [id % 2 * 2, id % 2 * 2 + 1]))
+  expect suggestion(fleet_of(4, groups), 0) is not none
+}
+
+test "the quick estimate of a gain agrees with the whole fleet's shortfall" (seed: u32) {
+  mixed = random_fleet(seed)
+  readings = first_readings(mixed)
+  layout = Layout(mixed, readings)
+  var rng = random.new(seed)
+  for candidate in candidates(readings, 0, edit rng) {
+    if candidate.obstacle(mixed, layout) is not none { continue }
+    after = exchange.layout_after(mixed, layout, candidate, 5)
+    expect gain_of(mixed, readings, layout, layout.wear_outs(), candidate, 5)
+      == separation.shortfall(layout, 60) - separation.shortfall(after, 60)
+  }
+}
