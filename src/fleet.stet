@@ -18,6 +18,7 @@ pub type Days = Int where 0 <= it <= 36_500
 pub type DrivesPerVisit = Int where 1 <= it <= 100_000
 
 pub data DriveSpec { name: Text, endurance: Megabytes, written: Megabytes, capacity: Megabytes }
+  where capacity > 0
 
 // A set of records that's stored whole on several drives. Each copy takes all of its writes.
 pub data Group {
