@@ -1,0 +1,157 @@
+// The rules that each node follows. A node knows the fleet's description, its own drive and what it
+// has been told. It acts once an hour and on each message, and puts what it sends in an Outbox.
+import random { Rng }
+import ./drive { Drive }
+import ./exchange { Approval, Exchange }
+import ./fleet { Day, DriveId, Fleet, GroupId, Hour }
+import ./forecast { Layout, Reading }
+import ./messages { Envelope, Message, Report, Ticket }
+import ./planner
+
+part negotiating
+
+// A node is in one exchange at a time.
+type Role = free | proposing(Proposal) | promised(Ticket) | moving(Move)
+
+// `answered` is the drives that have confirmed their state for this proposal.
+data Proposal { ticket: Ticket, exchange: Exchange, answered: Set<DriveId> }
+
+// This node's half of an approved exchange.
+pub data Move {
+  ticket: Ticket,
+  approval: Approval,
+  partner: DriveId,
+  gives: GroupId,
+  gets: GroupId,
+}
+
+// What a node did, for whoever is watching. No rule depends on these.
+pub type Event = proposed(Exchange) | withdrew(Withdrawal) | approved(Approval)
+
+pub type Withdrawal = gave_way | timed_out | lost_track | refused(exchange.Refusal)
+
+pub data Outbox { sent: List<Envelope> = [], events: List<Event> = [] }
+
+// Everything here is saved before a message about it is sent. `crash` says what a crash loses.
+pub type Node {
+  pub readonly id: DriveId,
+  pub readonly drive: Drive,
+  role: Role,
+  readings: List<Reading>,  // the latest from each node, however old
+  serials: List<Int>,       // the serial of each one's report
+  rng: Rng,
+}
+
+// A node starts with the readings in the operator's file.
+pub fn Node.new(fleet: Fleet, id: DriveId, readings: [Reading], take rng: Rng) -> Node {
+  Node {
+    id,
+    drive: Drive(fleet, fleet.drives[id], readings[id].groups),
+    role: :free,
+    readings: copy readings,
+    serials: List.filled(readings.size, 0),
+    rng,
+  }
+}
+
+pub fn day_of(now: Hour) -> Day { now / 24 }
+
+pub fn Node.engaged_in(self) -> Ticket? {
+  match @role {
+    :free => none
+    :proposing(proposal) => proposal.ticket
+    :promised(ticket) => ticket
+    :moving(move) => move.ticket
+  }
+}
+
+pub fn Node.move(self) -> Move? {
+  if @role is :moving(move) { move } else { none }
+}
+
+pub fn Node.reading(self, fleet: Fleet, today: Day) -> Reading {
+  Reading(fleet, @id, today, @drive.left(), @drive.replicas.map(replica => replica.group))
+}
+
+pub fn Node.tick(edit self, fleet: Fleet, now: Hour, edit out: Outbox) {
+  // Each node has its own hour of the day, so that proposals seldom collide.
+  if now % 24 == @id % 24 {
+    @broadcast_report(fleet, now, edit out)
+    if @role is :free { @propose(fleet, now, edit out) }
+  }
+
+  match @role {
+    :free | :moving(_) => {}
+    :proposing(proposal) => @press_proposal(proposal, now, edit out)
+    :promised(ticket) => @send(ticket.proposer, :inquire(ticket), edit out)
+  }
+}
+
+pub fn Node.receive(
+  edit self,
+  fleet: Fleet,
+  from: DriveId,
+  message: Message,
+  now: Hour,
+  edit out: Outbox,
+) {
+  match message {
+    :report(report) => @note_report(from, report)
+    :offer(ticket) => {
+      if @role is :free { @role = :promised(ticket) }
+      @answer(fleet, ticket, now, edit out)
+    }
+    :survey(ticket) => @answer(fleet, ticket, now, edit out)
+    :answer(ticket, report) => {
+      @note_report(from, report)
+      @take_answer(fleet, from, ticket, report.engaged_in, now, edit out)
+    }
+    :inquire(ticket) => if @progress(ticket) is some(reply) { @send(from, reply, edit out) }
+    :approved(ticket, approval) => if @role == :promised(ticket) { @begin_move(ticket, approval) }
+    :closed(ticket) => if @role == :promised(ticket) { @role = :free }
+  }
+}
+
+// A promise and an approved move survive a crash. A proposal doesn't, and its partner finds out by
+// inquiring.
+pub fn Node.crash(edit self) {
+  if @role is :proposing(_) { @role = :free }
+  @drive.lose_unsynced()
+}
+
+fn Node.send(self, to: DriveId, take message: Message, edit out: Outbox) {
+  out.sent.push(Envelope { from: @id, to, message })
+}
+
+fn Node.next_report(edit self, fleet: Fleet, now: Hour) -> Frozen<Report> {
+  @serials[@id] += 1
+  @readings[@id] = @reading(fleet, day_of(now))
+  Frozen.of(Report { serial: @serials[@id], reading: @readings[@id], engaged_in: @engaged_in() })
+}
+
+fn Node.broadcast_report(edit self, fleet: Fleet, now: Hour, edit out: Outbox) {
+  report = @next_report(fleet, now)
+  for other in 0..@readings.size {
+    if other != @id { @send(other, :report(report), edit out) }
+  }
+}
+
+// A report that was overtaken on the way is ignored.
+fn Node.note_report(edit self, from: DriveId, report: Report) {
+  if report.serial <= @serials[from] { return }
+  @serials[from] = report.serial
+  @readings[from] = report.reading
+}
+
+// The reply to an inquiry, or none while this node is still deciding.
+fn Node.progress(self, ticket: Ticket) -> Message? {
+  if @engaged_in() != ticket { return :closed(ticket) }
+  if @role is :moving(move) { :approved(ticket, move.approval) } else { none }
+}
+
+fn Node.begin_move(edit self, ticket: Ticket, approval: Approval) {
+  Exchange { proposer, partner } = approval.exchange
+  (own, other) = if proposer.drive == @id { (proposer, partner) } else { (partner, proposer) }
+  @role =
+    :moving(Move { ticket, approval, partner: other.drive, gives: own.gives, gets: other.gives })
+}

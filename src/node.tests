@@ -1,0 +1,126 @@
+import ./samples { even_fleet }
+
+// Nodes whose messages wait in `out.sent` until a test delivers them.
+type Bench { fleet: Fleet, nodes: List<Node>, out: Outbox = Outbox {}, now: Hour = 0 }
+
+fn Bench.new(take fleet: Fleet) -> Bench {
+  readings = forecast.first_readings(fleet)
+  nodes = List.filled_by(readings.size, id => Node(fleet, id, readings, random.new(id)))
+  Bench { fleet, nodes }
+}
+
+fn Bench.tick(edit self, id: DriveId, now: Hour) {
+  @now = now
+  @nodes[id].tick(@fleet, now, edit @out)
+}
+
+fn Bench.deliver(edit self, envelope: Envelope) {
+  @nodes[envelope.to].receive(@fleet, envelope.from, envelope.message, @now, edit @out)
+}
+
+// Delivers messages in order until there are none, and returns those that `is_held` kept back.
+fn Bench.deliver_except(edit self, is_held: fn(Envelope) -> Bool) -> ignorable List<Envelope> {
+  var held = List<Envelope>()
+  while not @out.sent.is_empty() {
+    envelope = @out.sent.remove(0)
+    if is_held(envelope) { held.push(envelope) } else { @deliver(envelope) }
+  }
+
+  held
+}
+
+fn Bench.deliver_all(edit self) { @deliver_except(_ => false) }
+
+fn Bench.movers(self) -> List<DriveId> {
+  @nodes.filter_map(node => if node.move() is none { none } else { some(node.id) })
+}
+
+fn Bench.is_quiet(self) -> Bool { @nodes.all(node => node.role is :free) }
+
+// In the even fleet, node 0 proposes to node 2, and nodes 1 and 3 are the witnesses.
+fn proposed() -> Bench {
+  var bench = Bench(even_fleet())
+  bench.tick(0, 0)
+  bench
+}
+
+test "a proposal is approved once the partner and the witnesses have answered" {
+  var bench = proposed()
+  held = bench.deliver_except(envelope => envelope.from == 3)
+  expect bench.movers().is_empty()
+  for envelope in held { bench.deliver(envelope) }
+  bench.deliver_all()
+  expect bench.movers() == [0, 2]
+}
+
+test "a proposal from a stale report is refused when the current one shows no gain" {
+  var bench = Bench(even_fleet())
+  for id in [1, 3] { bench.nodes[id].drive.write(20_000, false) }
+  bench.tick(0, 0)
+  bench.deliver_all()
+  expect bench.out.events is [:proposed(_), :withdrew(:refused(:no_gain))]
+  expect bench.is_quiet()
+}
+
+test "an overtaken report doesn't replace a newer one" {
+  var bench = Bench(even_fleet())
+  older = bench.nodes[1].next_report(bench.fleet, 0)
+  bench.nodes[1].drive.write(500, false)
+  newer = bench.nodes[1].next_report(bench.fleet, 0)
+  for report in [newer, older] { bench.nodes[0].note_report(1, report) }
+  expect bench.nodes[0].readings[1].gauge.left == 99_500
+}
+
+test "a proposer that can't account for every copy withdraws" {
+  var bench = Bench(even_fleet())
+  bench.nodes[0].readings[3].groups = []
+  bench.tick(0, 0)
+  bench.deliver_all()
+  expect bench.out.events is [:proposed(_), :withdrew(:lost_track)]
+}
+
+test "when every node proposes at once, only the oldest proposal is approved" {
+  var bench = Bench(even_fleet())
+  for id in 0..4 { bench.tick(id, id) }
+  bench.deliver_all()
+  for now in 4..6 {
+    for id in 0..4 { bench.tick(id, now) }
+    bench.deliver_all()
+  }
+
+  expect bench.movers() == [0, 2]
+  expect bench.out.events.count(event => event is :withdrew(:gave_way)) == 3
+}
+
+test "a silent witness makes the proposer give up, and free its partner" {
+  var bench = proposed()
+  for now in 1..=patience_hours {
+    bench.deliver_except(envelope => envelope.to == 1)
+    expect not bench.is_quiet()
+    bench.tick(0, now)
+  }
+
+  bench.deliver_all()
+  expect bench.out.events is [:proposed(_), :withdrew(:timed_out)]
+  expect bench.is_quiet()
+}
+
+test "a partner keeps its promise through a crash, until it hears that the proposer forgot" {
+  var bench = proposed()
+  bench.deliver_except(envelope => envelope.to == 0)
+  for id in [0, 2] { bench.nodes[id].crash() }
+  expect bench.nodes[2].role is :promised(_)
+  bench.tick(2, 1)
+  bench.deliver_all()
+  expect bench.is_quiet()
+}
+
+test "a partner that missed the approval gets it by inquiring" {
+  var bench = proposed()
+  bench.deliver_except(envelope => envelope.message is :approved(_, _))
+  bench.nodes[0].crash()
+  expect bench.movers() == [0]
+  bench.tick(2, 1)
+  bench.deliver_all()
+  expect bench.movers() == [0, 2]
+}
