@@ -1,7 +1,7 @@
 // What nodes say to each other. Any message may be lost, repeated or late, so the side that's
 // waiting asks again every hour, and every message is safe to handle twice.
 import ./exchange { Approval }
-import ./fleet { DriveId, Hour }
+import ./fleet { DriveId, Hour, Megabytes }
 import ./forecast { Reading }
 
 // Names one attempt at an exchange. When two attempts meet, the older ticket goes first.
@@ -19,6 +19,9 @@ pub type Message =
   | answer(Ticket, Frozen<Report>)  // the reply to an offer or a survey
   | inquire(Ticket)  // asks the other side how far the exchange has got
   | approved(Ticket, Approval)
-  | closed(Ticket)  // the sender isn't in this exchange
+  | closed(Ticket)                    // the sender isn't in this exchange
+  | fetch(Ticket, offset: Megabytes)  // asks for the next chunk of the replica that's moving
+  | chunk(Ticket, offset: Megabytes, amount: Megabytes)
+  | stored(Ticket)  // the sender has synced the whole of its new copy
 
 pub data Envelope { from: DriveId, to: DriveId, message: Message }

@@ -90,7 +90,7 @@ fn Node.decide(edit self, fleet: Fleet, proposal: Proposal, now: Hour, edit out:
     return @withdraw(proposal, :refused(refusal), edit out)
   }
 
-  @begin_move(proposal.ticket, approval)
+  @begin_move(fleet, proposal.ticket, approval)
   @send(proposal.exchange.partner.drive, :approved(proposal.ticket, approval), edit out)
   out.events.push(:approved(approval))
 }

@@ -3,12 +3,12 @@
 import random { Rng }
 import ./drive { Drive }
 import ./exchange { Approval, Exchange }
-import ./fleet { Day, DriveId, Fleet, GroupId, Hour }
+import ./fleet { Day, DriveId, Fleet, GroupId, Hour, Megabytes }
 import ./forecast { Layout, Reading }
 import ./messages { Envelope, Message, Report, Ticket }
 import ./planner
 
-part negotiating
+part negotiating, moving
 
 // A node is in one exchange at a time.
 type Role = free | proposing(Proposal) | promised(Ticket) | moving(Move)
@@ -26,7 +26,12 @@ pub data Move {
 }
 
 // What a node did, for whoever is watching. No rule depends on these.
-pub type Event = proposed(Exchange) | withdrew(Withdrawal) | approved(Approval)
+pub type Event =
+  | proposed(Exchange)
+  | withdrew(Withdrawal)
+  | approved(Approval)
+  | stored(GroupId)
+  | discarded(GroupId)
 
 pub type Withdrawal = gave_way | timed_out | lost_track | refused(exchange.Refusal)
 
@@ -39,6 +44,7 @@ pub type Node {
   role: Role,
   readings: List<Reading>,  // the latest from each node, however old
   serials: List<Int>,       // the serial of each one's report
+  stored: Set<Ticket>,      // the exchanges whose copy this node has completed
   rng: Rng,
 }
 
@@ -50,6 +56,7 @@ pub fn Node.new(fleet: Fleet, id: DriveId, readings: [Reading], take rng: Rng) -
     role: :free,
     readings: copy readings,
     serials: List.filled(readings.size, 0),
+    stored: Set(),
     rng,
   }
 }
@@ -69,8 +76,12 @@ pub fn Node.move(self) -> Move? {
   if @role is :moving(move) { move } else { none }
 }
 
+// An approved move is never undone, so a node that's in one reports how it will stand afterward.
 pub fn Node.reading(self, fleet: Fleet, today: Day) -> Reading {
-  Reading(fleet, @id, today, @drive.left(), @drive.replicas.map(replica => replica.group))
+  var groups = @drive.replicas.map(replica => replica.group)
+  if @role is :moving(move) { groups.retain(group => group != move.gives) }
+  still_to_copy = @drive.replicas.sum(replica => replica.size - replica.filled)
+  Reading(fleet, @id, today, @drive.left() - still_to_copy, groups)
 }
 
 pub fn Node.tick(edit self, fleet: Fleet, now: Hour, edit out: Outbox) {
@@ -81,9 +92,10 @@ pub fn Node.tick(edit self, fleet: Fleet, now: Hour, edit out: Outbox) {
   }
 
   match @role {
-    :free | :moving(_) => {}
+    :free => {}
     :proposing(proposal) => @press_proposal(proposal, now, edit out)
     :promised(ticket) => @send(ticket.proposer, :inquire(ticket), edit out)
+    :moving(move) => @press_move(move, edit out)
   }
 }
 
@@ -95,10 +107,33 @@ pub fn Node.receive(
   now: Hour,
   edit out: Outbox,
 ) {
+  // A whole copy is given up only on the receipt for the move that it's leaving by.
+  claim every group: GroupId {
+    if (old @drive).has_whole(group) and not @drive.has_whole(group) {
+      old @role is :moving(move)
+        and move.gives == group
+        and message is :stored(ticket)
+        and ticket == move.ticket
+    }
+  }
+
+  // A receipt is sent only for a move that's on record as stored, and a move goes on record only
+  // when its new copy is whole.
+  claim every envelope in out.sent[(old out.sent.size)..] {
+    if envelope.message is :stored(ticket) { @stored.has(ticket) }
+  }
+
+  claim every ticket: Ticket {
+    if @stored.has(ticket) and not (old @stored).has(ticket) {
+      old @role is :moving(move) and move.ticket == ticket and @drive.has_whole(move.gets)
+    }
+  }
+
   match message {
     :report(report) => @note_report(from, report)
     :offer(ticket) => {
-      if @role is :free { @role = :promised(ticket) }
+      // A late repeat of an offer mustn't start a finished exchange again.
+      if @role is :free and not @stored.has(ticket) { @role = :promised(ticket) }
       @answer(fleet, ticket, now, edit out)
     }
     :survey(ticket) => @answer(fleet, ticket, now, edit out)
@@ -107,8 +142,13 @@ pub fn Node.receive(
       @take_answer(fleet, from, ticket, report.engaged_in, now, edit out)
     }
     :inquire(ticket) => if @progress(ticket) is some(reply) { @send(from, reply, edit out) }
-    :approved(ticket, approval) => if @role == :promised(ticket) { @begin_move(ticket, approval) }
+    :approved(ticket, approval) => if @role == :promised(ticket) {
+      @begin_move(fleet, ticket, approval)
+    }
     :closed(ticket) => if @role == :promised(ticket) { @role = :free }
+    :fetch(ticket, offset) => @serve_chunk(fleet, ticket, offset, edit out)
+    :chunk(ticket, offset, amount) => @take_chunk(fleet, ticket, offset, amount, now, edit out)
+    :stored(ticket) => @take_receipt(fleet, ticket, now, edit out)
   }
 }
 
@@ -145,13 +185,7 @@ fn Node.note_report(edit self, from: DriveId, report: Report) {
 
 // The reply to an inquiry, or none while this node is still deciding.
 fn Node.progress(self, ticket: Ticket) -> Message? {
+  if @stored.has(ticket) { return :stored(ticket) }
   if @engaged_in() != ticket { return :closed(ticket) }
   if @role is :moving(move) { :approved(ticket, move.approval) } else { none }
-}
-
-fn Node.begin_move(edit self, ticket: Ticket, approval: Approval) {
-  Exchange { proposer, partner } = approval.exchange
-  (own, other) = if proposer.drive == @id { (proposer, partner) } else { (partner, proposer) }
-  @role =
-    :moving(Move { ticket, approval, partner: other.drive, gives: own.gives, gets: other.gives })
 }

@@ -124,3 +124,73 @@ test "a partner that missed the approval gets it by inquiring" {
   bench.deliver_all()
   expect bench.movers() == [0, 2]
 }
+
+fn Bench.tick_all(edit self, now: Hour) {
+  for id in 0..@nodes.size { @tick(id, now) }
+}
+
+fn Bench.holders(self, group: GroupId) -> List<DriveId> {
+  @nodes.filter_map(node => if node.drive.has_whole(group) { some(node.id) } else { none })
+}
+
+// Node 0 sends group 2 to node 2 in five chunks, and gets group 1 in three.
+fn approved() -> Bench {
+  var bench = proposed()
+  bench.deliver_all()
+  bench
+}
+
+test "an exchange moves both replicas, and each drive pays for the one that it gets" {
+  var bench = approved()
+  for now in 4..9 {
+    expect not bench.is_quiet()
+    bench.tick_all(now)
+    bench.deliver_all()
+  }
+
+  expect bench.is_quiet()
+  expect bench.holders(1) == [0, 3] and bench.holders(2) == [1, 2]
+  expect bench.nodes.map(node => node.drive.wear.copied) == [100, 0, 200, 0]
+  expect bench.nodes[3].readings[0].groups == [0, 1]
+}
+
+test "a node keeps its copy for as long as no receipt arrives" {
+  var bench = approved()
+  for now in 4..200 {
+    bench.tick_all(now)
+    bench.deliver_except(envelope => envelope.to == 0 and envelope.message is :stored(_))
+  }
+
+  expect bench.holders(2) == [0, 1, 2]
+  bench.tick(0, 200)
+  bench.deliver_all()
+  expect bench.holders(2) == [1, 2]
+}
+
+test "a crash in the middle of a copy costs one chunk" {
+  var bench = approved()
+  for now in 4..10 {
+    if now == 6 { bench.nodes[2].crash() }
+    bench.tick_all(now)
+    bench.deliver_all()
+  }
+
+  expect bench.is_quiet() and bench.nodes[2].drive.wear.copied == 200 + 40
+}
+
+test "replaying every message of a finished exchange changes nothing" {
+  var bench = proposed(), history = List<Envelope>()
+  for now in 4..10 {
+    bench.deliver_except(envelope => {
+      history.push(envelope)
+      false
+    })
+
+    bench.tick_all(now)
+  }
+
+  drives = bench.nodes.map(node => node.drive)
+  bench.out.sent = history
+  bench.deliver_all()
+  expect bench.is_quiet() and bench.nodes.map(node => node.drive) == drives
+}
