@@ -76,6 +76,8 @@ pub fn Node.move(self) -> Move? {
   if @role is :moving(move) { move } else { none }
 }
 
+pub fn Node.has_stored(self, ticket: Ticket) -> Bool { @stored.has(ticket) }
+
 // An approved move is never undone, so a node that's in one reports how it will stand afterward.
 pub fn Node.reading(self, fleet: Fleet, today: Day) -> Reading {
   var groups = @drive.replicas.map(replica => replica.group)
@@ -157,6 +159,10 @@ pub fn Node.receive(
 pub fn Node.crash(edit self) {
   if @role is :proposing(_) { @role = :free }
   @drive.lose_unsynced()
+}
+
+pub fn Node.take_writes(edit self, amount: Megabytes, is_spare_copy: Bool) {
+  @drive.write(amount, is_spare_copy)
 }
 
 fn Node.send(self, to: DriveId, take message: Message, edit out: Outbox) {

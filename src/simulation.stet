@@ -1,0 +1,165 @@
+// The world around the nodes: the clock, the network, the clients' writes and the crashes. It sees
+// everything, but tells a node nothing except by the node's own drive and messages.
+import random { Rng }
+import ./drive { Replica }
+import ./fleet { Day, Days, DriveId, Fleet, GroupId, Hour }
+import ./forecast { Layout, Reading }
+import ./messages { Envelope }
+import ./network { Conditions, Hours, Network }
+import ./node { Node, Outbox }
+
+const hours_per_year = 365 * 24
+
+pub type CrashesPerYear = Int where 0 <= it <= hours_per_year
+
+pub data Faults { network: Conditions, crashes_per_year: CrashesPerYear, max_downtime: Hours }
+
+pub type Happening = acted(node.Event) | crashed | restarted | wore_out
+pub data Entry { hour: Hour, drive: DriveId, happening: Happening }
+
+// What the simulation knows about a node, and the node doesn't.
+data Machine { down_until: Hour? = none, worn_out_on: Day? = none }
+
+pub type Simulation {
+  pub readonly fleet: Fleet,
+  faults: Faults,
+  pub readonly nodes: List<Node>,
+  machines: List<Machine>,
+  pub readonly network: Network<Envelope>,
+  rng: Rng,
+  now: Hour = 0,
+  pub readonly log: List<Entry> = [],
+}
+
+pub fn Simulation.new(take fleet: Fleet, faults: Faults, seed: Int) -> Simulation {
+  readings = forecast.first_readings(fleet)
+  nodes =
+    List.filled_by(readings.size, id => Node(fleet, id, readings, random.stream(seed, id + 2)))
+  Simulation {
+    fleet,
+    faults,
+    machines: List.filled(nodes.size, Machine {}),
+    nodes,
+    network: Network<Envelope>.new(faults.network, random.stream(seed, 0)),
+    rng: random.stream(seed, 1),
+  }
+}
+
+pub fn Simulation.today(self) -> Day { node.day_of(@now) }
+
+pub fn Simulation.run(edit self, days: Days) {
+  for _ in 0..days * 24 {
+    @begin_hour()
+    while @deliver_one() {}
+    @end_hour()
+  }
+}
+
+fn Simulation.begin_hour(edit self) {
+  for id in 0..@nodes.size {
+    @crash_or_restart(id)
+    if not @is_running(id) { continue }
+    var out = Outbox {}
+    @nodes[id].tick(@fleet, @now, edit out)
+    @dispatch(id, out)
+  }
+}
+
+// Returns false once there's nothing more to deliver in this hour.
+fn Simulation.deliver_one(edit self) -> Bool {
+  Envelope { from, to, message } = @network.receive() else return false
+  if @is_running(to) {
+    var out = Outbox {}
+    @nodes[to].receive(@fleet, from, message, @now, edit out)
+    @dispatch(to, out)
+    @notice_wear(to)
+  }
+
+  true
+}
+
+fn Simulation.end_hour(edit self) {
+  if @now % 24 == 23 { @write_days_data() }
+  @now += 1
+  @network.next_hour()
+}
+
+fn Simulation.is_running(self, id: DriveId) -> Bool { @machines[id] == Machine {} }
+
+fn Simulation.record(edit self, drive: DriveId, take happening: Happening) {
+  @log.push(Entry { hour: @now, drive, happening })
+}
+
+fn Simulation.crash_or_restart(edit self, id: DriveId) {
+  if @machines[id].down_until == @now {
+    @machines[id].down_until = none
+    @record(id, :restarted)
+  } else if @is_running(id) and @rng.below(hours_per_year) < @faults.crashes_per_year {
+    @nodes[id].crash()
+    @machines[id].down_until = @now + @rng.between(1, @faults.max_downtime)
+    @record(id, :crashed)
+  }
+}
+
+fn Simulation.dispatch(edit self, id: DriveId, take out: Outbox) {
+  for envelope in take out.sent { @network.send(envelope) }
+  for event in take out.events {
+    if event is :discarded(group) { @check_copies(group) }
+    @record(id, :acted(event))
+  }
+}
+
+fn Simulation.check_copies(self, group: GroupId) {
+  if @nodes.count(each => each.drive.has_whole(group)) < @fleet.groups[group].copies() {
+    panic("a move left a group with too few copies")
+  }
+}
+
+// A node that's down would catch up when it restarts, so its drive is charged all the same.
+fn Simulation.write_days_data(edit self) {
+  for id in 0..@nodes.size {
+    if @machines[id].worn_out_on is not none { continue }
+    for replica in copy @nodes[id].drive.replicas {
+      is_spare_copy = @is_spare_copy(id, replica)
+      @nodes[id].take_writes(@fleet.groups[replica.group].daily_writes, is_spare_copy)
+    }
+
+    @notice_wear(id)
+  }
+}
+
+// While a group moves, its spare copy is the new one until that's whole, and then the old one.
+fn Simulation.is_spare_copy(self, id: DriveId, replica: Replica) -> Bool {
+  move = @nodes[id].move() else return false
+  if replica.group != move.gives { return not replica.is_whole() }
+  @nodes[move.partner].has_stored(move.ticket)
+}
+
+// A node stops when its drive wears out.
+fn Simulation.notice_wear(edit self, id: DriveId) {
+  if @machines[id].worn_out_on is not none or not @nodes[id].drive.is_worn_out() { return }
+  @nodes[id].crash()
+  @machines[id].worn_out_on = @today()
+  @record(id, :wore_out)
+}
+
+// The true state of the fleet, with every approved move taken as finished.
+pub fn Simulation.layout(self) -> Layout {
+  var readings = @nodes.map(each => each.reading(@fleet, @today()))
+  for mover in @nodes {
+    move = mover.move() else continue
+    partner = @nodes[move.partner]
+    has_heard = partner.has_stored(move.ticket) or partner.move() is not none
+    if has_heard { continue }
+
+    groups = readings[partner.id].groups.map(id => if id == move.gets { move.gives } else { id })
+    left = partner.drive.left() - @fleet.groups[move.gives].size
+    readings[partner.id] = Reading(@fleet, partner.id, @today(), left, groups)
+  }
+
+  for id, machine in @machines {
+    if machine.worn_out_on is some(day) { readings[id].gauge.day = day }
+  }
+
+  Layout(@fleet, readings)
+}

@@ -1,0 +1,58 @@
+import ./samples { even_fleet, fleet_of, group }
+import ./separation
+
+const calm = Faults {
+  network: Conditions { lost: 0, repeated: 0, late: 0, max_delay: 1 },
+  crashes_per_year: 0,
+  max_downtime: 1,
+}
+
+const stormy = Faults {
+  network: Conditions { lost: 30, repeated: 30, late: 50, max_delay: 72 },
+  crashes_per_year: 60,
+  max_downtime: 24,
+}
+
+fn after_days(days: Days, take fleet: Fleet, faults: Faults, seed: Int = 1) -> Simulation {
+  var simulation = Simulation(fleet, faults, seed)
+  simulation.run(days)
+  simulation
+}
+
+fn Simulation.shortfall(self) -> Int { separation.shortfall(@layout(), @fleet.separation_days) }
+
+test "one exchange staggers an even fleet, and then the nodes leave it alone" {
+  simulation = after_days(30, even_fleet(), calm)
+  expect simulation.layout().wear_outs() == [166, 249, 498, 249]
+  expect simulation.log.count(entry => entry.happening is :acted(:proposed(_))) == 2
+  expect simulation.log.count(entry => entry.happening is :acted(:approved(_))) == 1
+}
+
+test "an even fleet is staggered through crashes and a bad network" (seed: u32) {
+  simulation = after_days(90, even_fleet(), stormy, seed)
+  expect simulation.log.any(entry => entry.happening is :crashed)
+  expect simulation.shortfall() == 0
+}
+
+test "nothing moves if no message gets through" {
+  cut_off = Faults { ..calm, network: Conditions { ..calm.network, lost: 100 } }
+  simulation = after_days(30, even_fleet(), cut_off)
+  expect simulation.shortfall() == 400
+  expect simulation.nodes.all(each => each.drive.wear == drive.Wear { workload: 30 * 400 })
+}
+
+test "a seed repeats its run" {
+  log = after_days(20, even_fleet(), stormy, 1).log
+  expect after_days(20, even_fleet(), stormy, 1).log == log
+  expect after_days(20, even_fleet(), stormy, 2).log != log
+}
+
+test "a drive wears out on the day that was forecast, and takes no more writes" {
+  var lonely = fleet_of(1, [group(10, 30_000, [0])])
+  lonely.crew.first_visit_day = 100
+  expect Simulation(lonely, calm, 1).layout().wear_outs() == [3]
+  simulation = after_days(9, lonely, calm)
+  expect simulation.log[0] == Entry { hour: 3 * 24 + 23, drive: 0, happening: :wore_out }
+  expect simulation.layout().wear_outs() == [3]
+  expect simulation.nodes[0].drive.wear.total() == 4 * 30_000
+}
