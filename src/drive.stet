@@ -52,6 +52,18 @@ pub fn Drive.new(fleet: Fleet, specs: DriveSpec, groups: [GroupId]) -> Drive {
   drive
 }
 
+// A new drive of the same model, filled with the whole replicas. An unfinished copy starts again.
+pub fn Drive.replacement(self) -> Drive {
+  claim result.wear.total() == result.replicas.sum(replica => replica.filled)
+
+  replicas = @replicas.map(replica => {
+    if replica.is_whole() { replica } else { empty_replica(replica.group, replica.size) }
+  })
+
+  wear = Wear { rebuilt: replicas.sum(replica => replica.filled) }
+  Drive { ..self, written_before: 0, wear, replicas }
+}
+
 // The endurance that's left. The write that uses it up is counted in full, so this can be negative.
 pub fn Drive.left(self) -> Megabytes {
   claim result

@@ -165,6 +165,9 @@ pub fn Node.take_writes(edit self, amount: Megabytes, is_spare_copy: Bool) {
   @drive.write(amount, is_spare_copy)
 }
 
+// The node's own records aren't on this drive, so it carries on with any exchange that it's in.
+pub fn Node.fit_new_drive(edit self) { @drive = @drive.replacement() }
+
 fn Node.send(self, to: DriveId, take message: Message, edit out: Outbox) {
   out.sent.push(Envelope { from: @id, to, message })
 }

@@ -1,7 +1,8 @@
-// The world around the nodes: the clock, the network, the clients' writes and the crashes. It sees
-// everything, but tells a node nothing except by the node's own drive and messages.
+// The world around the nodes: the clock, the network, the clients' writes, the crashes and the
+// crew. It sees everything, but tells a node nothing except by the node's own drive and messages.
 import random { Rng }
-import ./drive { Replica }
+import ./calendar
+import ./drive { Replica, Wear }
 import ./fleet { Day, Days, DriveId, Fleet, GroupId, Hour }
 import ./forecast { Layout, Reading }
 import ./messages { Envelope }
@@ -14,7 +15,14 @@ pub type CrashesPerYear = Int where 0 <= it <= hours_per_year
 
 pub data Faults { network: Conditions, crashes_per_year: CrashesPerYear, max_downtime: Hours }
 
-pub type Happening = acted(node.Event) | crashed | restarted | wore_out
+pub type Happening =
+  | acted(node.Event)
+  | crashed
+  | restarted
+  | wore_out
+  | lost(GroupId)                     // every copy is on a drive that has worn out
+  | replaced(calendar.Booking, Wear)  // with the wear of the drive that was taken out
+
 pub data Entry { hour: Hour, drive: DriveId, happening: Happening }
 
 // What the simulation knows about a node, and the node doesn't.
@@ -56,6 +64,7 @@ pub fn Simulation.run(edit self, days: Days) {
 }
 
 fn Simulation.begin_hour(edit self) {
+  if @now == calendar.next_visit(@fleet.crew, @today()) * 24 { @receive_crew() }
   for id in 0..@nodes.size {
     @crash_or_restart(id)
     if not @is_running(id) { continue }
@@ -104,8 +113,11 @@ fn Simulation.crash_or_restart(edit self, id: DriveId) {
 fn Simulation.dispatch(edit self, id: DriveId, take out: Outbox) {
   for envelope in take out.sent { @network.send(envelope) }
   for event in take out.events {
-    if event is :discarded(group) { @check_copies(group) }
     @record(id, :acted(event))
+    if event is :discarded(group) {
+      @check_copies(group)
+      @notice_loss(id, group)
+    }
   }
 }
 
@@ -135,12 +147,45 @@ fn Simulation.is_spare_copy(self, id: DriveId, replica: Replica) -> Bool {
   @nodes[move.partner].has_stored(move.ticket)
 }
 
-// A node stops when its drive wears out.
+// A node stops when its drive wears out, until the crew fits another.
 fn Simulation.notice_wear(edit self, id: DriveId) {
   if @machines[id].worn_out_on is not none or not @nodes[id].drive.is_worn_out() { return }
   @nodes[id].crash()
   @machines[id].worn_out_on = @today()
   @record(id, :wore_out)
+  for replica in copy @nodes[id].drive.replicas {
+    if replica.is_whole() { @notice_loss(id, replica.group) }
+  }
+}
+
+fn Simulation.notice_loss(edit self, id: DriveId, group: GroupId) {
+  survives = @nodes.any(each => {
+    each.drive.has_whole(group) and @machines[each.id].worn_out_on is none
+  })
+
+  if not survives { @record(id, :lost(group)) }
+}
+
+// The crew reads the drives themselves, and fits those that the calendar gives to this visit.
+fn Simulation.receive_crew(edit self) {
+  for booking in calendar.plan(@fleet.crew, @today(), @layout().wear_outs()) {
+    if booking.visit != @today() { break }
+    id = booking.drive
+    @record(id, :replaced(booking, @nodes[id].drive.wear))
+    @nodes[id].fit_new_drive()
+    @machines[id].worn_out_on = none
+    @notice_wear(id)
+  }
+}
+
+// The wear of each drive that the node has had during the run.
+pub fn Simulation.wear_of(self, id: DriveId) -> List<Wear> {
+  var wear = List<Wear>()
+  for entry in @log {
+    if entry.drive == id and entry.happening is :replaced(_, retired) { wear.push(retired) }
+  }
+
+  wear + [@nodes[id].drive.wear]
 }
 
 // The true state of the fleet, with every approved move taken as finished.

@@ -56,3 +56,29 @@ test "a drive wears out on the day that was forecast, and takes no more writes" 
   expect simulation.layout().wear_outs() == [3]
   expect simulation.nodes[0].drive.wear.total() == 4 * 30_000
 }
+
+fn Simulation.replacements(self) -> List<(Day, DriveId)> {
+  @log.filter_map(entry => {
+    if entry.happening is :replaced(_, _) { some((entry.hour / 24, entry.drive)) } else { none }
+  })
+}
+
+test "the crew keeps the calendar, so no drive wears out" {
+  mirror = fleet_of(2, [group(10, 4000, [0, 1])])  // Both would wear out on day 24.
+  simulation = after_days(25, mirror, calm)
+  expect simulation.replacements() == [(10, 0), (20, 1)]
+  expect not simulation.log.any(entry => entry.happening is :wore_out)
+  expect simulation.wear_of(0)
+    == [Wear { workload: 10 * 4000 }, Wear { workload: 15 * 4000, rebuilt: 10 }]
+}
+
+test "a group is lost if all its drives wear out before the crew comes" {
+  var mirror = fleet_of(3, [group(10, 4000, [0, 1]), group(10, 0, [0, 1, 2])])
+  mirror.crew.first_visit_day = 30
+  mirror.drives[2].capacity = 10
+  simulation = after_days(41, mirror, calm)
+  expect simulation.log.filter(entry => entry.happening is :lost(_))
+    == [Entry { hour: 24 * 24 + 23, drive: 1, happening: :lost(0) }]
+  expect simulation.replacements() == [(30, 0), (40, 1)]
+  expect simulation.is_running(0) and simulation.is_running(1)
+}
