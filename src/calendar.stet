@@ -1,5 +1,5 @@
 // Books each drive into one of the crew's visits.
-import ./fleet { Crew, Day, DriveId }
+import ./fleet { Crew, Day, DriveId, Hour }
 
 pub data Booking { drive: DriveId, wears_out: Day, visit: Day }
 
@@ -27,6 +27,8 @@ pub fn next_visit(crew: Crew, today: Day) -> Day {
   if today <= crew.first_visit_day { return crew.first_visit_day }
   crew.first_visit_day + (today - crew.first_visit_day).round_up(crew.every_days)
 }
+
+pub fn is_visit_hour(crew: Crew, now: Hour) -> Bool { now == next_visit(crew, now / 24) * 24 }
 
 // The visit that reaches the drive at this place in the queue, if every visit before it is full.
 fn soonest_visit(crew: Crew, first_visit: Day, place: Size) -> Day {

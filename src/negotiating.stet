@@ -36,14 +36,18 @@ fn Node.take_answer(
   fleet: Fleet,
   from: DriveId,
   ticket: Ticket,
-  engaged_in: Ticket?,
+  report: Report,
   now: Hour,
   edit out: Outbox,
 ) {
   :proposing(earlier) = @role else return
   if earlier.ticket != ticket or earlier.answered.has(from) { return }
 
+  // An answer that was on its way while the crew came may describe a drive that's gone.
+  if calendar.next_visit(fleet.crew, report.reading.gauge.day + 1) <= day_of(now) { return }
+
   // The younger of two proposals gives way and the older keeps asking, so they can't deadlock.
+  engaged_in = report.engaged_in
   if engaged_in is some(other) and other < ticket { return @withdraw(earlier, :gave_way, edit out) }
 
   is_partner = from == earlier.exchange.partner.drive

@@ -1,6 +1,7 @@
 // The rules that each node follows. A node knows the fleet's description, its own drive and what it
 // has been told. It acts once an hour and on each message, and puts what it sends in an Outbox.
 import random { Rng }
+import ./calendar
 import ./drive { Drive }
 import ./exchange { Approval, Exchange }
 import ./fleet { Day, DriveId, Fleet, GroupId, Hour, Megabytes }
@@ -87,6 +88,11 @@ pub fn Node.reading(self, fleet: Fleet, today: Day) -> Reading {
 }
 
 pub fn Node.tick(edit self, fleet: Fleet, now: Hour, edit out: Outbox) {
+  // The crew may have replaced any drive that has answered, so all of them are asked again.
+  if calendar.is_visit_hour(fleet.crew, now) and edit @role is :proposing(proposal) {
+    proposal.answered.clear()
+  }
+
   // Each node has its own hour of the day, so that proposals seldom collide.
   if now % 24 == @id % 24 {
     @broadcast_report(fleet, now, edit out)
@@ -141,7 +147,7 @@ pub fn Node.receive(
     :survey(ticket) => @answer(fleet, ticket, now, edit out)
     :answer(ticket, report) => {
       @note_report(from, report)
-      @take_answer(fleet, from, ticket, report.engaged_in, now, edit out)
+      @take_answer(fleet, from, ticket, report, now, edit out)
     }
     :inquire(ticket) => if @progress(ticket) is some(reply) { @send(from, reply, edit out) }
     :approved(ticket, approval) => if @role == :promised(ticket) {

@@ -194,3 +194,18 @@ test "replaying every message of a finished exchange changes nothing" {
   bench.deliver_all()
   expect bench.is_quiet() and bench.nodes.map(node => node.drive) == drives
 }
+
+test "answers from before the crew's visit don't count after it" {
+  var bench = Bench(even_fleet())
+  for edit each in bench.nodes { each.take_writes(20_000, false) }
+  bench.nodes[0].readings = bench.nodes.map(each => each.reading(bench.fleet, 9))
+  bench.tick(0, 9 * 24)
+  held = bench.deliver_except(envelope => envelope.from == 3)
+
+  // Node 1 has answered, and node 3's answer is on its way. New drives leave nothing to gain.
+  for id in [1, 3] { bench.nodes[id].fit_new_drive() }
+  bench.tick(0, 10 * 24)
+  for envelope in held { bench.deliver(envelope) }
+  bench.deliver_all()
+  expect bench.out.events is [:proposed(_), :withdrew(:refused(:no_gain))]
+}

@@ -64,7 +64,7 @@ pub fn Simulation.run(edit self, days: Days) {
 }
 
 fn Simulation.begin_hour(edit self) {
-  if @now == calendar.next_visit(@fleet.crew, @today()) * 24 { @receive_crew() }
+  if calendar.is_visit_hour(@fleet.crew, @now) { @receive_crew() }
   for id in 0..@nodes.size {
     @crash_or_restart(id)
     if not @is_running(id) { continue }

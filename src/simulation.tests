@@ -1,5 +1,6 @@
 import ./samples { even_fleet, fleet_of, group }
 import ./separation
+import ./exchange
 
 const calm = Faults {
   network: Conditions { lost: 0, repeated: 0, late: 0, max_delay: 1 },
@@ -81,4 +82,152 @@ test "a group is lost if all its drives wear out before the crew comes" {
     == [Entry { hour: 24 * 24 + 23, drive: 1, happening: :lost(0) }]
   expect simulation.replacements() == [(30, 0), (40, 1)]
   expect simulation.is_running(0) and simulation.is_running(1)
+}
+
+// Checks the rules in NOTES.md against the real drives. It keeps its own record of where each group
+// belongs, and its own plain forecast, and calls none of the code that makes the decisions.
+type Auditor { homes: List<List<DriveId>>, entries_seen: Size = 0, approvals: Int = 0 }
+
+fn plain_wear_out(today: Day, left: Int, daily_writes: Int) -> Day? {
+  if daily_writes == 0 { return none }
+  var day = today, remaining = left - daily_writes
+  while remaining > 0 {
+    day += 1
+    remaining -= daily_writes
+  }
+
+  day
+}
+
+fn plain_shortfall(world: Simulation, homes: [List<DriveId>], left: [Int]) -> Int {
+  days = List.filled_by(left.size, id => {
+    var rate = 0
+    for index, data in world.fleet.groups {
+      if homes[index].has(id) { rate += data.daily_writes }
+    }
+
+    world.machines[id].worn_out_on else plain_wear_out(world.today(), left[id], rate)
+  })
+
+  var total = 0
+  for drives in homes {
+    for a in drives {
+      for b in drives {
+        if a < b and days[a] is some(x) and days[b] is some(y) {
+          total += max(world.fleet.separation_days - (x - y).abs(), 0).pow(2)
+        }
+      }
+    }
+  }
+
+  total
+}
+
+fn Auditor.check_approval(edit self, world: Simulation, approval: exchange.Approval) {
+  var left = world.nodes.map(each => each.drive.left())
+  before = plain_shortfall(world, @homes, left)
+
+  a = approval.exchange.proposer
+  b = approval.exchange.partner
+  groups = world.fleet.groups
+  days = max(groups[a.gives].size, groups[b.gives].size).ceil_div(24 * world.fleet.hourly_copy)
+  for (from, to) in [(a, b), (b, a)] {
+    expect @homes[from.gives].has(from.drive) and not @homes[from.gives].has(to.drive)
+    @homes[from.gives].retain(id => id != from.drive)
+    @homes[from.gives].push(to.drive)
+    left[to.drive] -= groups[from.gives].size + days * groups[to.gives].daily_writes
+  }
+
+  gain = before - plain_shortfall(world, @homes, left)
+  expect gain > 0
+  expect gain == approval.shortfall_before - approval.shortfall_after
+  @approvals += 1
+}
+
+fn Auditor.check(edit self, world: Simulation) {
+  for entry in world.log[@entries_seen..] {
+    if entry.happening is :acted(:approved(approval)) { @check_approval(world, approval) }
+  }
+
+  @entries_seen = world.log.size
+  for id, data in world.fleet.groups {
+    holders = world.nodes.count(each => {
+      each.drive.replicas.any(replica => replica.group == id and replica.filled == data.size)
+    })
+
+    expect holders >= data.first_holders.size
+  }
+}
+
+// For each drive, the endurance that's left plus the data that's on it. Storing a byte without
+// counting it would raise this.
+fn Simulation.unspent(self) -> List<Int> {
+  @nodes.map(each => each.drive.left() + each.drive.replicas.sum(replica => replica.filled))
+}
+
+// Runs as `run` does, with an audit after every message. Returns the number of approvals.
+fn Simulation.run_audited(edit self, days: Days) -> ignorable Int {
+  var auditor = Auditor { homes: @fleet.groups.map(data => data.first_holders) }
+  for _ in 0..days * 24 {
+    @begin_hour()
+    loop {
+      before = @unspent()
+      if not @deliver_one() { break }
+      for id, unspent in @unspent() { expect unspent <= before[id] }
+      auditor.check(self)
+    }
+
+    @end_hour()
+  }
+
+  expect @layout().holders == auditor.homes.map(drives => drives.sorted())
+  auditor.approvals
+}
+
+table Weather | faults: Faults {
+  calm        | calm
+  stormy      | stormy
+  echoing     | Faults { ..calm, network: Conditions { lost: 0, repeated: 100, late: 50, max_delay: 500 } }
+  crashing    | Faults { ..calm, crashes_per_year: 800, max_downtime: 3 }
+}
+
+test "the rules hold after every message, in any fleet and any weather" (
+  seed: u32,
+  weather: Weather,
+) {
+  set_time_limit(120s)
+  mixed = samples.random_fleet(seed)
+  var simulation = Simulation(mixed, weather.faults, seed)
+  simulation.run_audited(40)
+
+  // Each copy that a group needs took each day's writes once. All else was put down to moving.
+  expect simulation.nodes.sum(each => simulation.wear_of(each.id).sum(wear => wear.workload))
+    == 40 * mixed.groups.sum(data => data.daily_writes * data.first_holders.size)
+}
+
+// The drives last a few weeks, copies take days, and the crew comes often but can't always keep up.
+fn short_lived_fleet(seed: u32) -> Fleet {
+  var mixed = samples.random_fleet(seed)
+  mixed.crew.every_days = 1 + Int(seed % 5)
+  mixed.separation_days = 10
+  mixed.hourly_copy = 3
+  for edit specs in mixed.drives { specs.endurance = 8000 }
+  mixed
+}
+
+test "the rules hold while drives wear out and are replaced" (seed: u32, weather: Weather) {
+  set_time_limit(120s)
+  var simulation = Simulation(short_lived_fleet(seed), weather.faults, seed)
+  simulation.run_audited(40)
+}
+
+test "the audited runs do make exchanges" {
+  weather = each(Weather.all)
+  var approvals = 0
+  for seed in 0..5 {
+    var simulation = Simulation(short_lived_fleet(u32(seed)), weather.faults, seed)
+    approvals += simulation.run_audited(40)
+  }
+
+  expect approvals >= 5
 }
