@@ -35,6 +35,7 @@ pub type Simulation {
   machines: List<Machine>,
   pub readonly network: Network<Envelope>,
   rng: Rng,
+  are_nodes_active: Bool = true,
   now: Hour = 0,
   pub readonly log: List<Entry> = [],
 }
@@ -53,6 +54,11 @@ pub fn Simulation.new(take fleet: Fleet, faults: Faults, seed: Int) -> Simulatio
   }
 }
 
+// The same fleet with nodes that do nothing, for comparison.
+pub fn Simulation.without_moves(take fleet: Fleet, faults: Faults) -> Simulation {
+  Simulation { ..Simulation(fleet, faults, 0), are_nodes_active: false }
+}
+
 pub fn Simulation.today(self) -> Day { node.day_of(@now) }
 
 pub fn Simulation.run(edit self, days: Days) {
@@ -65,6 +71,8 @@ pub fn Simulation.run(edit self, days: Days) {
 
 fn Simulation.begin_hour(edit self) {
   if calendar.is_visit_hour(@fleet.crew, @now) { @receive_crew() }
+  if not @are_nodes_active { return }
+
   for id in 0..@nodes.size {
     @crash_or_restart(id)
     if not @is_running(id) { continue }

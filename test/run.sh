@@ -4,7 +4,7 @@ set -eu
 
 cp "$(dirname "$0")/../examples/even.json" .
 "$PROGRAM" even.json > out
-grep -q '6 drives' out
+diff "$(dirname "$0")/expected/even.txt" out
 
 code=0
 "$PROGRAM" missing.json 2> err || code=$?

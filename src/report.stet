@@ -1,0 +1,194 @@
+// What the command prints at the end of a run.
+import decimal
+import unicode
+import ./calendar { Booking }
+import ./fleet { Day, DriveId, Fleet, GroupId, Megabytes }
+import ./separation
+import ./simulation { Simulation }
+import ./node
+
+// `fitted` is the replacements during the run, and `booked` is the next one for each drive.
+data Outcome {
+  fitted: List<Booking>,
+  booked: List<Booking>,
+  risky: List<GroupId>,
+  lost: List<(Day, GroupId)>,
+}
+
+fn Outcome.new(run: Simulation) -> Outcome {
+  layout = run.layout()
+  wear_outs = layout.wear_outs()
+  var outcome = Outcome {
+    fitted: [],
+    booked: calendar.plan(run.fleet.crew, run.today(), wear_outs),
+    risky: separation.risky_groups(layout.holders, wear_outs, run.fleet.separation_days),
+    lost: [],
+  }
+
+  for entry in run.log {
+    if entry.happening is :replaced(booking, _) { outcome.fitted.push(booking) }
+    if entry.happening is :lost(group) { outcome.lost.push((node.day_of(entry.hour), group)) }
+  }
+
+  outcome
+}
+
+pub fn text(run: Simulation, without_moves: Simulation) -> Text {
+  outcome = Outcome(run)
+  var sections: List<Text> = [heading(run), comparison(Outcome(without_moves), outcome)]
+  if not outcome.lost.is_empty() { sections.push(losses(run.fleet, outcome)) }
+  sections.extend([
+    replacements(run.fleet, outcome),
+    risks(run, outcome),
+    extra_wear(run),
+    faults(run),
+  ])
+  sections.join("\n")
+}
+
+fn heading(run: Simulation) -> Text {
+  "{run.fleet.drives.size.with_noun("drive")} and {run.fleet.groups.size.with_noun("group")}, "
+    + "after {run.today().with_noun("day")} from {run.fleet.start}.\n"
+}
+
+fn comparison(before: Outcome, after: Outcome) -> Text {
+  var rows: List<List<Text>> = [["", "Without moves", "With moves"]]
+  for measure in Measure.all {
+    rows.push([measure.label, measure.of(before).with_commas(), measure.of(after).with_commas()])
+  }
+
+  unicode.format_table(rows, [:left, :right, :right])
+}
+
+table Measure | label: Str {
+  risky       | "Risky groups"
+  lost        | "Groups lost"
+  fitted      | "Drives replaced so far"
+  late        | "Late replacements"
+  early       | "Days of drive life unused"
+}
+
+fn Measure.of(self, outcome: Outcome) -> Int {
+  bookings = outcome.fitted + outcome.booked
+  match self {
+    :risky => outcome.risky.size
+    :lost => Set.of(outcome.lost.map(((_, group)) => group)).size
+    :fitted => outcome.fitted.size
+    :late => bookings.count(booking => booking.days_late() > 0)
+    :early => bookings.sum(booking => max(booking.wears_out - booking.visit, 0))
+  }
+}
+
+fn losses(fleet: Fleet, outcome: Outcome) -> Text {
+  var rows: List<List<Text>> = [["Date", "Group"]]
+  for (day, group) in outcome.lost { rows.push([date(fleet, day), fleet.groups[group].name]) }
+  "Lost groups: every copy wore out\n" + unicode.format_table(rows, [])
+}
+
+fn replacements(fleet: Fleet, outcome: Outcome) -> Text {
+  var rows: List<List<Text>> = [["Visit", "Drive", "Wears out", "Margin"]]
+  for booking in outcome.fitted { rows.push(booking_row(fleet, booking) + ["done"]) }
+  for booking in outcome.booked { rows.push(booking_row(fleet, booking)) }
+
+  booked = Set.of(outcome.booked.map(booking => booking.drive))
+  for id, drive in fleet.drives {
+    if not booked.has(id) { rows.push(["none", drive.name, "never"]) }
+  }
+
+  pace = "{fleet.crew.drives_per_visit.with_noun("drive")} every {fleet.crew.every_days.with_noun("day")}"
+  "Replacement calendar: up to {pace}\n" + unicode.format_table(rows, [:left, :left, :left, :right])
+}
+
+fn booking_row(fleet: Fleet, booking: Booking) -> List<Text> {
+  margin = if booking.days_late() > 0 {
+    "{booking.days_late().with_noun("day")} LATE"
+  } else {
+    (booking.wears_out - booking.visit).with_noun("day")
+  }
+
+  [
+    date(fleet, booking.visit),
+    fleet.drives[booking.drive].name,
+    date(fleet, booking.wears_out),
+    margin,
+  ]
+}
+
+fn risks(run: Simulation, outcome: Outcome) -> Text {
+  title = "Risky groups: copies that wear out less than {run.fleet.separation_days.with_noun("day")} apart\n"
+  if outcome.risky.is_empty() { return title + "None.\n" }
+
+  layout = run.layout()
+  wear_outs = layout.wear_outs()
+  var rows: List<List<Text>> = [["Group", "Closest", "Copies"]]
+
+  // The worst come first, and nothing is worse than a single copy.
+  risky =
+    outcome.risky.sorted_by(id => separation.closest_gap(layout.holders[id], wear_outs) else -1)
+  for group in risky {
+    holders = layout.holders[group].sorted_by(id => wear_outs[id] else Int.max_value())
+    gap = separation.closest_gap(holders, wear_outs).map(days => days.with_noun("day"))
+      else "one copy"
+    copies = holders.map(id => dated_drive(run.fleet, id, wear_outs[id]))
+    rows.push([run.fleet.groups[group].name, gap, copies.join(", ")])
+  }
+
+  title + unicode.format_table(rows, [:left, :right])
+}
+
+fn dated_drive(fleet: Fleet, id: DriveId, wear_out: Day?) -> Text {
+  "{fleet.drives[id].name} {wear_out.map(day => date(fleet, day)) else "never"}"
+}
+
+fn extra_wear(run: Simulation) -> Text {
+  var rows: List<List<Text>> = [["Drive", "Copied GB", "Doubled GB", "Extra GB", "Of endurance"]]
+  var all_copied = 0, all_doubled = 0, all_endurance = 0.0
+  for id, drive in run.fleet.drives {
+    wear = run.wear_of(id)
+    copied = wear.sum(each => each.copied)
+    doubled = wear.sum(each => each.doubled)
+    if copied + doubled > 0 {
+      rows.push(wear_row(drive.name, copied, doubled, F64(drive.endurance)))
+    }
+
+    all_copied += copied
+    all_doubled += doubled
+    all_endurance += F64(drive.endurance)
+  }
+
+  rows.push(wear_row("All drives", all_copied, all_doubled, all_endurance))
+  approved = run.log.count(entry => entry.happening is :acted(:approved(_)))
+  unfinished = Set.of(run.nodes.filter_map(each => each.move()?.ticket)).size
+  note = if unfinished > 0 { ", {unfinished} still under way" } else { "" }
+  "Extra wear from moving: {approved.with_noun("exchange")}{note}\n"
+    + unicode.format_table(rows, [:left, :right, :right, :right, :right])
+}
+
+fn wear_row(name: Str, copied: Megabytes, doubled: Megabytes, endurance: F64) -> List<Text> {
+  percent = 100.0 * F64(copied + doubled) / endurance
+  [
+    name,
+    gigabytes(copied),
+    gigabytes(doubled),
+    gigabytes(copied + doubled),
+    "{percent.to_fixed(3)}%",
+  ]
+}
+
+fn faults(run: Simulation) -> Text {
+  crashes = run.log.count(entry => entry.happening is :crashed)
+  withdrawn = run.log.count(entry => entry.happening is :acted(:withdrew(_)))
+  traffic = run.network.traffic
+  "{crashes.with_noun("crash", "crashes")}, and {withdrawn.with_noun("proposal")} withdrawn.\n"
+    + "{traffic.sent.with_noun("message")}: {traffic.lost.with_commas()} lost, "
+    + "{traffic.repeated.with_commas()} repeated and {traffic.late.with_commas()} late.\n"
+}
+
+fn gigabytes(amount: Megabytes) -> Text {
+  decimal.text(amount, 3).without_trailing_zeros().with_commas()
+}
+
+// A drive that's hardly written to can outlast the year 9999.
+pub fn date(fleet: Fleet, day: Day) -> Text {
+  if fleet.start.plus_days(day) is some(known) { "{known}" } else { "day {day.with_commas()}" }
+}
