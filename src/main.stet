@@ -6,6 +6,7 @@ import ./fleet_file
 import ./network { Conditions, Hours, Percent }
 import ./report
 import ./simulation { CrashesPerYear, Faults, Simulation }
+import ./timeline
 
 // Simulates storage nodes that stagger the wear of their flash drives, and prints a replacement
 // calendar, the risky groups and the extra wear from moving.
@@ -13,6 +14,7 @@ data Options {
   fleet: cli.File,              // a JSON file that describes the drives, the data and the crew
   days: Days = 90,              // how many days to simulate
   seed: Int = 1,                // chooses the faults; a seed repeats its run
+  log: Bool,                    // first print what each node did
   lost: Percent = 5,            // the share of messages that are lost
   repeated: Percent = 2,        // the share of messages that arrive twice
   late: Percent = 10,           // the share of messages that are late
@@ -52,7 +54,9 @@ fn main() -> u8 {
   run.run(options.days)
   without_moves.run(options.days)
 
-  io.with_stdout(add => add(report.text(run, without_moves))) catch e {
+  var output = report.text(run, without_moves)
+  if options.log { output = timeline.text(run) + "\n" + output }
+  io.with_stdout(add => add(output)) catch e {
     return report_error(3, "the output is incomplete: {e}")
   }
 

@@ -4,6 +4,7 @@ import server/scenarios { CommandResult, run_command }
 const even: [u8] = embed "../examples/even.json"
 const overdue: [u8] = embed "../examples/overdue.json"
 const even_report: [u8] = embed "../test/expected/even.txt"
+const even_log: [u8] = embed "../test/expected/even.log.txt"
 const overdue_report: [u8] = embed "../test/expected/overdue.txt"
 
 fn with_tool(scene: fn()) {
@@ -25,6 +26,19 @@ test "lost groups, late drives, single copies and idle drives are reported" with
   with_tool(() => {
     expect run_command("overdue.json --days 30")
       == CommandResult { stdout: overdue_report.utf8_lossy() }
+  })
+}
+
+test "the log comes before the same report" with scenarios {
+  with_tool(() => {
+    expect run_command("even.json --log").stdout
+      == even_log.utf8_lossy() + "\n" + even_report.utf8_lossy()
+    expect run_command("overdue.json --days 30 --log").stdout.starts_with("""
+      2027-02-10 23:00  old-1  wears out
+      2027-02-13 23:00  old-2  wears out
+      2027-02-13 23:00  old-2  had the last working copy of ledger
+      2027-02-21 00:00  old-1  is replaced
+      """)
   })
 }
 
