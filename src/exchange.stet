@@ -32,13 +32,29 @@ fn days_to_copy(fleet: Fleet, exchange: Exchange) -> Int {
   largest.ceil_div(fleet.hourly_copy * 24)
 }
 
-// The drive pays for the copy that arrives, and for writes to the one that's leaving until the move
-// ends.
-fn gauge_after(gauge: Gauge, today: Day, leaving: Group, arriving: Group, days: Int) -> Gauge {
-  cost: Megabytes = arriving.size + days * leaving.daily_writes
+// What a forecast charges a drive for its half of a move. The planned cost is the copy that
+// arrives, and the writes to the one that's leaving until the move ends.
+pub type Cost = planned | copy_only | nothing
+
+fn Cost.amount(self, leaving: Group, arriving: Group, days: Int) -> Megabytes {
+  match self {
+    :planned => arriving.size + days * leaving.daily_writes
+    :copy_only => arriving.size
+    :nothing => 0
+  }
+}
+
+fn gauge_after(
+  gauge: Gauge,
+  today: Day,
+  leaving: Group,
+  arriving: Group,
+  cost: Cost,
+  days: Int,
+) -> Gauge {
   Gauge {
     day: today,
-    left: gauge.left_on(today) - cost,
+    left: gauge.left_on(today) - cost.amount(leaving, arriving, days),
     daily_writes: gauge.daily_writes - leaving.daily_writes + arriving.daily_writes,
     room: gauge.room + leaving.size - arriving.size,
   }
@@ -50,13 +66,14 @@ pub fn gauges_after(
   layout: Layout,
   exchange: Exchange,
   today: Day,
+  cost: Cost = :planned,
 ) -> (Gauge, Gauge) {
   given = fleet.groups[exchange.proposer.gives]
   taken = fleet.groups[exchange.partner.gives]
   days = days_to_copy(fleet, exchange)
   (
-    gauge_after(layout.gauges[exchange.proposer.drive], today, given, taken, days),
-    gauge_after(layout.gauges[exchange.partner.drive], today, taken, given, days),
+    gauge_after(layout.gauges[exchange.proposer.drive], today, given, taken, cost, days),
+    gauge_after(layout.gauges[exchange.partner.drive], today, taken, given, cost, days),
   )
 }
 
@@ -77,10 +94,16 @@ spec fn is_charged(
     and after.daily_writes == before.daily_writes - leaving.daily_writes + arriving.daily_writes
 }
 
-pub fn layout_after(fleet: Fleet, layout: Layout, exchange: Exchange, today: Day) -> Layout {
+pub fn layout_after(
+  fleet: Fleet,
+  layout: Layout,
+  exchange: Exchange,
+  today: Day,
+  cost: Cost = :planned,
+) -> Layout {
   Exchange { proposer, partner } = exchange
   var after = copy layout
-  (proposer_gauge, partner_gauge) = gauges_after(fleet, layout, exchange, today)
+  (proposer_gauge, partner_gauge) = gauges_after(fleet, layout, exchange, today, cost)
   after.gauges[proposer.drive] = proposer_gauge
   after.gauges[partner.drive] = partner_gauge
   after.holders[proposer.gives] =
@@ -151,6 +174,13 @@ pub fn approve(fleet: Fleet, layout: Layout, exchange: Exchange, today: Day) -> 
   shortfall_before = shortfall(layout, fleet.separation_days)
   shortfall_after = shortfall(after, fleet.separation_days)
   if shortfall_after >= shortfall_before { fail Refusal.no_gain }
+
+  // The gain has to come from the change in load. If the move's own wear were enough, nodes would
+  // swap the same replicas back and forth, and burn their drives to push the dates apart.
+  for cost in [Cost.copy_only, :nothing] {
+    cheaper = layout_after(fleet, layout, exchange, today, cost)
+    if shortfall(cheaper, fleet.separation_days) >= shortfall_before { fail Refusal.no_gain }
+  }
 
   late_before = calendar.days_late(fleet.crew, today, layout.wear_outs())
   late_after = calendar.days_late(fleet.crew, today, after.wear_outs())

@@ -44,6 +44,31 @@ test "an exchange is refused if its own wear cancels the gain" {
   expect approve_at_start(marginal_fleet(450), between(0, 1, 2, 3)) fails :no_gain
 }
 
+test "an exchange is refused if its only gain is from doubled writes that may not happen" {
+  // The extra megabyte a day doesn't change drive 0's date, but a day of doubled writes does.
+  nudged = fleet_of(3, [
+    group(10, 700, [0, 1]),
+    group(10, 9001, [2]),
+    group(10, 9000, [0]),
+    group(10, 9000, [1]),
+  ])
+  layout = first_layout(nudged)
+  trade = between(0, 2, 2, 1)
+  expect shortfall(layout_after(nudged, layout, trade, 0), 10) < shortfall(layout, 10)
+  expect approve_at_start(nudged, trade) fails :no_gain
+}
+
+test "an exchange is refused if its only gain is the wear of copying" {
+  var nearly_worn =
+    fleet_of(3, [group(10, 99, [0, 1]), group(800, 1, [2]), group(10, 2, [0]), group(10, 2, [1])])
+  for id in 0..2 { nearly_worn.drives[id].written = 98_950 }
+  layout = first_layout(nearly_worn)
+  trade = between(0, 2, 2, 1)
+  expect shortfall(layout_after(nearly_worn, layout, trade, 0, :copy_only), 10)
+    < shortfall(layout, 10)
+  expect approve_at_start(nearly_worn, trade) fails :no_gain
+}
+
 test "an exchange is refused if the replicas are misplaced or equally busy" {
   expect approve_at_start(even_fleet(), between(0, 0, 1, 2)) fails :misplaced
   expect approve_at_start(even_fleet(), between(0, 1, 2, 2)) fails :misplaced

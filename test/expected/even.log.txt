@@ -16,20 +16,16 @@
 2027-02-01 07:00  ssd-5  discards search-2
 2027-02-01 08:00  ssd-5  has a whole copy of sessions-2
 2027-02-01 08:00  ssd-2  discards sessions-2
-2027-02-02 01:00  ssd-2  offers search-1 to ssd-3 for sessions-1
-2027-02-02 01:00  ssd-2  approves: the shortfall goes from 784 to 729
+2027-02-02 02:00  ssd-3  offers orders-1 to ssd-4 for sessions-2
 2027-02-02 04:00  ssd-5  offers sessions-1 to ssd-2 for photos-2
+2027-02-02 04:00  ssd-3  approves: the shortfall goes from 784 to 0
 2027-02-02 04:00  ssd-5  withdraws: an older exchange goes first
 2027-02-02 05:00  ssd-6  offers sessions-2 to ssd-1 for orders-1
-2027-02-02 05:00  ssd-2  has a whole copy of sessions-1
-2027-02-02 05:00  ssd-3  discards sessions-1
-2027-02-02 05:00  ssd-3  has a whole copy of search-1
-2027-02-02 05:00  ssd-2  discards search-1
-2027-02-02 08:00  ssd-6  approves: the shortfall goes from 784 to 0
-2027-02-02 09:00  ssd-6  has a whole copy of orders-1
-2027-02-02 09:00  ssd-1  has a whole copy of sessions-2
-2027-02-02 09:00  ssd-6  discards sessions-2
-2027-02-02 09:00  ssd-1  discards orders-1
+2027-02-02 05:00  ssd-4  has a whole copy of orders-1
+2027-02-02 05:00  ssd-3  has a whole copy of sessions-2
+2027-02-02 05:00  ssd-4  discards sessions-2
+2027-02-02 05:00  ssd-3  discards orders-1
+2027-02-02 06:00  ssd-6  withdraws: it wouldn't improve the separation
 2027-02-26 09:00  ssd-2  crashes
 2027-02-27 15:00  ssd-2  restarts
 2027-04-11 07:00  ssd-4  crashes

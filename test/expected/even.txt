@@ -5,29 +5,28 @@ Risky groups                           8           0
 Groups lost                            0           0
 Drives replaced so far                 0           0
 Late replacements                      0           0
-Days of drive life unused            492         109
+Days of drive life unused            492         110
 
 Replacement calendar: up to 1 drive every 28 days
 Visit       Drive  Wears out    Margin
-2029-09-10  ssd-6  2029-10-06  26 days
+2029-09-10  ssd-1  2029-10-06  26 days
 2029-12-03  ssd-5  2029-12-25  22 days
-2030-04-22  ssd-1  2030-05-31  39 days
-2030-05-20  ssd-2  2030-06-01  12 days
-2030-12-30  ssd-3  2030-12-30   0 days
-2031-06-16  ssd-4  2031-06-26  10 days
+2030-04-22  ssd-4  2030-06-01  40 days
+2030-05-20  ssd-6  2030-06-01  12 days
+2030-12-30  ssd-2  2030-12-30   0 days
+2031-06-16  ssd-3  2031-06-26  10 days
 
 Risky groups: copies that wear out less than 28 days apart
 None.
 
-Extra wear from moving: 4 exchanges
+Extra wear from moving: 3 exchanges
 Drive       Copied GB  Doubled GB  Extra GB  Of endurance
-ssd-1             100           0       100        0.017%
-ssd-2             120           0       120        0.020%
-ssd-3              80           0        80        0.013%
-ssd-4              40           0        40        0.007%
+ssd-1              60           0        60        0.010%
+ssd-2              80           0        80        0.013%
+ssd-3              40           0        40        0.007%
+ssd-4             100           0       100        0.017%
 ssd-5              40           0        40        0.007%
-ssd-6              60           0        60        0.010%
-All drives        440           0       440        0.012%
+All drives        320           0       320        0.009%
 
-3 crashes, and 4 proposals withdrawn.
-2,880 messages: 155 lost, 60 repeated and 284 late.
+3 crashes, and 5 proposals withdrawn.
+2,855 messages: 146 lost, 60 repeated and 278 late.
