@@ -50,6 +50,7 @@ fn Node.take_chunk(
   if not @drive.has_whole(move.gets) { return }
 
   @stored.add(ticket)
+  @arrivals[move.gets] = day_of(now)
   @send(move.partner, :stored(ticket), edit out)
   out.events.push(:stored(move.gets))
   @finish_if_done(fleet, move, now, edit out)

@@ -9,8 +9,19 @@ part of node
 // How long a proposer keeps asking before it frees itself and its partner.
 const patience_hours = 48
 
+// How long a node keeps a new replica before it offers it to another. Without this, two drives can
+// pass one back and forth every day for a tiny gain each time.
+const settling_days = 30
+
+fn Node.settled_groups(self, today: Day) -> List<GroupId> {
+  @readings[@id].groups.filter(group => {
+    if @arrivals.get(group) is some(day) { today - day >= settling_days } else { true }
+  })
+}
+
 fn Node.propose(edit self, fleet: Fleet, now: Hour, edit out: Outbox) {
-  suggested = planner.suggest(fleet, @readings, @id, day_of(now), edit @rng) else return
+  movable = @settled_groups(day_of(now))
+  suggested = planner.suggest(fleet, @readings, @id, movable, day_of(now), edit @rng) else return
   ticket = Ticket { opened: now, proposer: @id }
   @role = :proposing(Proposal { ticket, exchange: suggested, answered: Set() })
   out.events.push(:proposed(suggested))

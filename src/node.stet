@@ -43,9 +43,10 @@ pub type Node {
   pub readonly id: DriveId,
   pub readonly drive: Drive,
   role: Role,
-  readings: List<Reading>,  // the latest from each node, however old
-  serials: List<Int>,       // the serial of each one's report
-  stored: Set<Ticket>,      // the exchanges whose copy this node has completed
+  readings: List<Reading>,      // the latest from each node, however old
+  serials: List<Int>,           // the serial of each one's report
+  stored: Set<Ticket>,          // the exchanges whose copy this node has completed
+  arrivals: Map<GroupId, Day>,  // when each replica last moved here
   rng: Rng,
 }
 
@@ -58,6 +59,7 @@ pub fn Node.new(fleet: Fleet, id: DriveId, readings: [Reading], take rng: Rng) -
     readings: copy readings,
     serials: List.filled(readings.size, 0),
     stored: Set(),
+    arrivals: Map(),
     rng,
   }
 }

@@ -154,6 +154,17 @@ test "an exchange moves both replicas, and each drive pays for the one that it g
   expect bench.nodes[3].readings[0].groups == [0, 1]
 }
 
+test "a node doesn't offer a replica that has just arrived" {
+  var bench = approved()
+  for now in 4..9 {
+    bench.tick_all(now)
+    bench.deliver_all()
+  }
+
+  expect bench.nodes[0].settled_groups(29) == [0]
+  expect bench.nodes[0].settled_groups(30) == [0, 1]
+}
+
 test "a node keeps its copy for as long as no receipt arrives" {
   var bench = approved()
   for now in 4..200 {

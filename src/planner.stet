@@ -9,11 +9,13 @@ import ./separation { group_shortfall }
 const candidates_per_turn = 400
 const approvals_per_turn = 32
 
-// The best exchange found for `drive` that would be approved if these readings were current.
+// The best exchange found for one of the drive's `movable` replicas, of those that would be
+// approved if these readings were current.
 pub fn suggest(
   fleet: Fleet,
   readings: [Reading],
   drive: DriveId,
+  movable: [GroupId],
   today: Day,
   edit rng: Rng,
 ) -> Exchange? {
@@ -26,7 +28,7 @@ pub fn suggest(
   if not is_at_risk { return none }
 
   var useful = List<(Int, Exchange)>()
-  for candidate in candidates(readings, drive, edit rng) {
+  for candidate in candidates(readings, drive, movable, edit rng) {
     if candidate.obstacle(fleet, layout) is not none { continue }
     gain = gain_of(fleet, readings, layout, wear_outs, candidate, today)
     if gain > 0 { useful.push((gain, candidate)) }
@@ -41,9 +43,13 @@ pub fn suggest(
   none
 }
 
-// Every pairing of one of the drive's replicas with one elsewhere, or a sample if there are many.
-fn candidates(readings: [Reading], drive: DriveId, edit rng: Rng) -> List<Exchange> {
-  own = readings[drive].groups
+// Every pairing of one of `own` with a replica elsewhere, or a sample if there are many.
+fn candidates(
+  readings: [Reading],
+  drive: DriveId,
+  own: [GroupId],
+  edit rng: Rng,
+) -> List<Exchange> {
   var others = List<Side>()
   for other, reading in readings {
     if other == drive { continue }

@@ -3,7 +3,7 @@ import ./samples { even_fleet, fleet_of, group, random_fleet }
 
 fn suggestion(fleet: Fleet, drive: DriveId) -> Exchange? {
   var rng = random.new(1)
-  suggest(fleet, first_readings(fleet), drive, 0, edit rng)
+  suggest(fleet, first_readings(fleet), drive, fleet.first_groups(drive), 0, edit rng)
 }
 
 // Four exchanges would clear the shortfall at the same cost, and the first one found is chosen.
@@ -29,7 +29,7 @@ test "the quick estimate of a gain agrees with the whole fleet's shortfall" (see
   readings = first_readings(mixed)
   layout = Layout(mixed, readings)
   var rng = random.new(seed)
-  for candidate in candidates(readings, 0, edit rng) {
+  for candidate in candidates(readings, 0, readings[0].groups, edit rng) {
     if candidate.obstacle(mixed, layout) is not none { continue }
     after = exchange.layout_after(mixed, layout, candidate, 5)
     expect gain_of(mixed, readings, layout, layout.wear_outs(), candidate, 5)
