@@ -5,8 +5,8 @@ SPEC.md is a brief, so these were decided here. The owner may want other answers
 
 - **What is "separation"?** Any two drives that hold the same group should wear out at least
   `separation_days` apart. The fleet's *shortfall* adds up the square of the days that each such
-  pair is short, and an exchange has to lower it. So an exchange may narrow one group's gap to
-  widen others by more.
+  pair is short, and an exchange has to lower it. An exchange may narrow the gap of a group
+  that's already risky, to widen others by more, but may not make a safe group risky.
 - **What is "a schedule people can meet"?** The crew comes at a fixed interval and fits a fixed
   number of drives. The calendar brings drives forward when a visit is full, and an exchange may
   not add to the days that worn-out drives are forecast to wait.

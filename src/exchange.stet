@@ -1,9 +1,9 @@
 // Decides whether two drives may exchange replicas. A node can't start a move without the Approval
 // that only this module makes.
 import ./calendar
-import ./fleet { Day, DriveId, Fleet, Group, GroupId, Megabytes }
+import ./fleet { Day, DriveId, Fleet, Group, GroupId, Interval, Megabytes }
 import ./forecast { Gauge, Layout }
-import ./separation { shortfall }
+import ./separation { risky_groups, shortfall }
 
 // One drive's half of an exchange.
 pub data Side { drive: DriveId, gives: GroupId }
@@ -22,6 +22,7 @@ pub table Refusal | reason: Str {
   no_room         | "a drive hasn't room for both replicas"
   too_worn        | "a drive would wear out during the move"
   no_gain         | "it wouldn't improve the separation"
+  endangers_group | "it would make a safe group risky"
   overloads_crew  | "worn-out drives would wait longer for the crew"
 }
 
@@ -130,6 +131,11 @@ pub fn Exchange.obstacle(self, fleet: Fleet, layout: Layout) -> Refusal? {
     else obstacle(fleet, layout, @partner, @proposer.drive)
 }
 
+fn endangers_a_group(before: Layout, after: Layout, wanted: Interval) -> Bool {
+  was_risky = Set.of(risky_groups(before.holders, before.wear_outs(), wanted))
+  risky_groups(after.holders, after.wear_outs(), wanted).any(group => not was_risky.has(group))
+}
+
 pub fn approve(fleet: Fleet, layout: Layout, exchange: Exchange, today: Day) -> Approval {
   spec a = exchange.proposer
   spec b = exchange.partner
@@ -144,6 +150,20 @@ pub fn approve(fleet: Fleet, layout: Layout, exchange: Exchange, today: Day) -> 
     shortfall(future, fleet.separation_days) < shortfall(layout, fleet.separation_days)
       and is_charged(layout.gauges[a.drive], future.gauges[a.drive], today, given, taken)
       and is_charged(layout.gauges[b.drive], future.gauges[b.drive], today, taken, given)
+  }
+
+  // No safe group becomes risky, and worn-out drives wait no longer for the crew.
+  claim if succeeds {
+    future = layout_after(fleet, layout, exchange, today)
+    every group in risky_groups(future.holders, future.wear_outs(), fleet.separation_days) {
+      risky_groups(layout.holders, layout.wear_outs(), fleet.separation_days).has(group)
+    }
+  }
+
+  claim if succeeds {
+    future = layout_after(fleet, layout, exchange, today)
+    calendar.days_late(fleet.crew, today, future.wear_outs())
+      <= calendar.days_late(fleet.crew, today, layout.wear_outs())
   }
 
   // Neither drive gets a second copy of a group, or more than it has room for.
@@ -174,12 +194,14 @@ pub fn approve(fleet: Fleet, layout: Layout, exchange: Exchange, today: Day) -> 
   shortfall_before = shortfall(layout, fleet.separation_days)
   shortfall_after = shortfall(after, fleet.separation_days)
   if shortfall_after >= shortfall_before { fail Refusal.no_gain }
+  if endangers_a_group(layout, after, fleet.separation_days) { fail Refusal.endangers_group }
 
   // The gain has to come from the change in load. If the move's own wear were enough, nodes would
   // swap the same replicas back and forth, and burn their drives to push the dates apart.
   for cost in [Cost.copy_only, :nothing] {
     cheaper = layout_after(fleet, layout, exchange, today, cost)
     if shortfall(cheaper, fleet.separation_days) >= shortfall_before { fail Refusal.no_gain }
+    if endangers_a_group(layout, cheaper, fleet.separation_days) { fail Refusal.endangers_group }
   }
 
   late_before = calendar.days_late(fleet.crew, today, layout.wear_outs())

@@ -69,6 +69,16 @@ test "an exchange is refused if its only gain is the wear of copying" {
   expect approve_at_start(nearly_worn, trade) fails :no_gain
 }
 
+test "an exchange can't put a safe group at risk, whatever it gains for others" {
+  // Drive 2 would go from day 249 to day 166, where drive 4 is.
+  var crowded = fleet_of(5, even_fleet().groups + [group(10, 0, [2, 4]), group(10, 600, [4])])
+  layout = first_layout(crowded)
+  expect shortfall(layout_after(crowded, layout, busy_for_quiet, 0), 10) < shortfall(layout, 10)
+  expect approve_at_start(crowded, busy_for_quiet) fails :endangers_group
+  crowded.groups[5].daily_writes = 700
+  expect approve_at_start(crowded, busy_for_quiet) succeeds
+}
+
 test "an exchange is refused if the replicas are misplaced or equally busy" {
   expect approve_at_start(even_fleet(), between(0, 0, 1, 2)) fails :misplaced
   expect approve_at_start(even_fleet(), between(0, 1, 2, 2)) fails :misplaced

@@ -30,7 +30,7 @@ pub fn suggest(
   var useful = List<(Int, Exchange)>()
   for candidate in candidates(readings, drive, movable, edit rng) {
     if candidate.obstacle(fleet, layout) is not none { continue }
-    gain = gain_of(fleet, readings, layout, wear_outs, candidate, today)
+    gain = gain_of(fleet, readings, layout, wear_outs, candidate, today) else continue
     if gain > 0 { useful.push((gain, candidate)) }
   }
 
@@ -66,7 +66,8 @@ fn candidates(
   })
 }
 
-// How far the shortfall would drop. Only the groups on the two drives can change.
+// How far the shortfall would drop, or none if a safe group would become risky. Only the groups on
+// the two drives can change.
 fn gain_of(
   fleet: Fleet,
   readings: [Reading],
@@ -74,7 +75,7 @@ fn gain_of(
   wear_outs: [Day?],
   candidate: Exchange,
   today: Day,
-) -> Int {
+) -> Int? {
   Exchange { proposer, partner } = candidate
   (proposer_gauge, partner_gauge) = exchange.gauges_after(fleet, layout, candidate, today)
   var later = copy wear_outs
@@ -86,10 +87,15 @@ fn gain_of(
     if not layout.holders[group].has(proposer.drive) { affected.push(group) }
   }
 
-  affected.sum(group => {
-    group_shortfall(layout.holders[group], wear_outs, fleet.separation_days)
-      - group_shortfall(holders_after(layout, candidate, group), later, fleet.separation_days)
-  })
+  var gain = 0
+  for group in affected {
+    before = group_shortfall(layout.holders[group], wear_outs, fleet.separation_days)
+    after = group_shortfall(holders_after(layout, candidate, group), later, fleet.separation_days)
+    if before == 0 and after > 0 { return none }
+    gain += before - after
+  }
+
+  gain
 }
 
 fn holders_after(layout: Layout, candidate: Exchange, group: GroupId) -> List<DriveId> {

@@ -99,7 +99,7 @@ fn plain_wear_out(today: Day, left: Int, daily_writes: Int) -> Day? {
   day
 }
 
-fn plain_shortfall(world: Simulation, homes: [List<DriveId>], left: [Int]) -> Int {
+fn plain_shortfalls(world: Simulation, homes: [List<DriveId>], left: [Int]) -> List<Int> {
   days = List.filled_by(left.size, id => {
     var rate = 0
     for index, data in world.fleet.groups {
@@ -109,8 +109,8 @@ fn plain_shortfall(world: Simulation, homes: [List<DriveId>], left: [Int]) -> In
     world.machines[id].worn_out_on else plain_wear_out(world.today(), left[id], rate)
   })
 
-  var total = 0
-  for drives in homes {
+  homes.map(drives => {
+    var total = 0
     for a in drives {
       for b in drives {
         if a < b and days[a] is some(x) and days[b] is some(y) {
@@ -118,14 +118,14 @@ fn plain_shortfall(world: Simulation, homes: [List<DriveId>], left: [Int]) -> In
         }
       }
     }
-  }
 
-  total
+    total
+  })
 }
 
 fn Auditor.check_approval(edit self, world: Simulation, approval: exchange.Approval) {
   var left = world.nodes.map(each => each.drive.left())
-  before = plain_shortfall(world, @homes, left)
+  before = plain_shortfalls(world, @homes, left)
 
   a = approval.exchange.proposer
   b = approval.exchange.partner
@@ -138,7 +138,9 @@ fn Auditor.check_approval(edit self, world: Simulation, approval: exchange.Appro
     left[to.drive] -= groups[from.gives].size + days * groups[to.gives].daily_writes
   }
 
-  gain = before - plain_shortfall(world, @homes, left)
+  after = plain_shortfalls(world, @homes, left)
+  for id, was in before { expect was > 0 or after[id] == 0 }
+  gain = before.sum() - after.sum()
   expect gain > 0
   expect gain == approval.shortfall_before - approval.shortfall_after
   @approvals += 1
