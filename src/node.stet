@@ -90,6 +90,10 @@ pub fn Node.reading(self, fleet: Fleet, today: Day) -> Reading {
 }
 
 pub fn Node.tick(edit self, fleet: Fleet, now: Hour, edit out: Outbox) {
+  // No timeout gives up a copy, or vouches for one.
+  claim @drive == old @drive and identical(@stored, old @stored)
+  claim every envelope in out.sent[(old out.sent.size)..] { envelope.message is not :stored(_) }
+
   // The crew may have replaced any drive that has answered, so all of them are asked again.
   if calendar.is_visit_hour(fleet.crew, now) and edit @role is :proposing(proposal) {
     proposal.answered.clear()
@@ -165,6 +169,8 @@ pub fn Node.receive(
 // A promise and an approved move survive a crash. A proposal doesn't, and its partner finds out by
 // inquiring.
 pub fn Node.crash(edit self) {
+  claim every group: GroupId { @drive.has_whole(group) == (old @drive).has_whole(group) }
+
   if @role is :proposing(_) { @role = :free }
   @drive.lose_unsynced()
 }
