@@ -1,0 +1,45 @@
+#!/bin/sh
+# Runs the built program, $PROGRAM, on a large fleet and on the largest numbers that it accepts.
+set -eu
+
+# 240 drives with perfectly even wear, and 640 groups of three copies.
+awk 'BEGIN {
+  count = 240
+  printf "{\"start\": \"2027-01-01\", \"crew\": {\"every_days\": 7, \"drives_per_visit\": 5}, \"drives\": ["
+  for (i = 0; i < count; i++)
+    printf "%s{\"name\": \"d%d\", \"endurance_tb\": 1200, \"capacity_gb\": 1920}", i ? "," : "", i
+  printf "], \"groups\": ["
+  split("1 7 11 13 17 19 23 29", strides)
+  for (layer = 1; layer <= 8; layer++)
+    for (i = 0; i < count; i += 3)
+      printf "%s{\"name\": \"g%d-%d\", \"size_gb\": 100, \"writes_gb_per_day\": %d, \"on\": [\"d%d\", \"d%d\", \"d%d\"]}",
+        (layer > 1 || i) ? "," : "", layer, i, 5 * layer * layer,
+        i * strides[layer] % count, (i + 1) * strides[layer] % count, (i + 2) * strides[layer] % count
+  print "]}"
+}' > large.json
+"$PROGRAM" large.json > out
+grep -Eq '^Risky groups +640 +0$' out
+grep -Eq '^Late replacements +0 +0$' out
+[ "$(grep -Ec '^20[0-9-]+ +d[0-9]+ ' out)" = 240 ]
+
+# A century of the heaviest writes and the slowest copies, on the worst network.
+cat > extreme.json <<'JSON'
+{
+  "start": "9990-01-01",
+  "crew": {"every_days": 3650, "drives_per_visit": 100000},
+  "copy_gb_per_hour": 0.001,
+  "drives": [
+    {"name": "a", "endurance_tb": 1000000, "capacity_gb": 1000000},
+    {"name": "b", "endurance_tb": 1000000, "capacity_gb": 1000000},
+    {"name": "c", "endurance_tb": 1000000, "capacity_gb": 1000000},
+    {"name": "d", "endurance_tb": 0.000001, "capacity_gb": 1000000}
+  ],
+  "groups": [
+    {"name": "busy", "size_gb": 500000, "writes_gb_per_day": 1000000, "on": ["a", "b"]},
+    {"name": "quiet", "size_gb": 500000, "writes_gb_per_day": 0.001, "on": ["c", "d"]}
+  ]
+}
+JSON
+"$PROGRAM" extreme.json --days 36500 --seed -9223372036854775808 --repeated 100 --late 100 \
+  --max-delay 1000000 --crashes 8760 --max-downtime 1 > out
+grep -Eq '^Groups lost +1 +1$' out
