@@ -11,6 +11,12 @@ SPEC.md is a brief, so these were decided here. The owner may want other answers
   number of drives. The calendar brings drives forward when a visit is full, and an exchange may
   not add to the days that worn-out drives are forecast to wait.
 - **How many drives has a node?** One, so copies on distinct drives are on distinct nodes too.
+- **Should a node that's down hold up its neighbors?** It does. No exchange is approved without an
+  answer from every drive that shares a group with either side, and an approved move waits as long
+  as it must. Where every drive shares data with every other, one dead node stops all staggering.
+- **Should the calendar look past each node's next drive?** It doesn't, so over several
+  generations a crew with little slack can be late more often with moves than without. The report
+  compares the two.
 
 ## Rules that must always hold
 1. Every byte written to a drive counts toward its wear, including what's written to move data.
@@ -22,3 +28,30 @@ SPEC.md is a brief, so these were decided here. The owner may want other answers
 5. The calendar never asks more of a visit than the crew can fit, and says so when a drive will be
    late.
 6. Every group whose copies will wear out too close together is reported.
+
+## Other rules
+- Write rates are constant, and a day's writes land at its end, on every copy, whole or not. A node
+  that's down is charged for them as if it had caught up.
+- A drive wears out when its writes reach its endurance. Its node then stops until the crew comes.
+  That's a failure and not a planned move, so it can leave a group short of working copies.
+- If every copy of a group wears out, it's reported as lost, and the run carries on as if it were
+  restored from a backup.
+- The crew comes at the start of a day. Each drive gets the last visit that's in time and has room,
+  with no safety margin. Its replacement is the same model, and is filled at once, which wears it.
+- The two replicas in an exchange have different write rates. Each drive needs room for both at
+  once, and has to outlast the move.
+- An exchange's planned cost is the copy, plus doubled writes for the whole days that copying
+  should take. It also has to be a gain with the copy alone and with no cost at all, so that nodes
+  never burn a drive just to shift its date. Faults can make a move cost more than was planned.
+- The effect on the crew is judged with current reports from the drives that share data, and the
+  latest ones known from the rest.
+- A node waits 30 days before it offers a replica that has just arrived, though a partner may ask
+  for it sooner.
+- A proposal is given up after 48 hours, and answers from before a crew's visit don't count after it.
+- A crash loses a node's proposal and the last chunk of an unfinished copy, which is written and
+  counted again. A node's own records survive, and aren't kept on the drive that wears.
+- Forecasts take a move that's under way as finished, with the rest of its copying charged, but not
+  its future doubled writes.
+- A group with one copy is always risky. A drive that nothing writes to never wears out.
+- A drive with no endurance left, or with more data than fits, is refused in the fleet file.
+- A date after the year 9999 is printed as a day's number.
