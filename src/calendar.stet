@@ -39,6 +39,7 @@ fn soonest_visit(crew: Crew, first_visit: Day, place: Size) -> Day {
 // the last one brings earlier drives forward to make room for those behind them.
 fn book_visits(crew: Crew, first_visit: Day, deadlines: [Day]) -> List<Day> {
   claim result.size == deadlines.size
+  claim every visit in result { visit >= first_visit }
 
   // Visits are in order, and no more than `drives_per_visit` drives in a row share one.
   claim every i in 1..result.size { result[i - 1] <= result[i] }

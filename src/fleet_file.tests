@@ -49,3 +49,8 @@ test "a number out of range or a misspelled field is refused by name" {
   expect refusal("14", "0").contains("crew.every_days")
   expect refusal("written_tb", "writen_tb").contains("writen_tb")
 }
+
+test "a fleet needs a drive" {
+  empty = `{"start": "2027-01-01", "crew": {"every_days": 1, "drives_per_visit": 1}, "drives": [], "groups": []}`
+  expect parse(empty) fails InvalidFleet { message: "there are no drives" }
+}

@@ -26,3 +26,22 @@ test "the extra wear is what the drives were charged, even in the middle of a mo
 
     """
 }
+
+test "the worst groups are listed first, with their copies in order of wearing out" {
+  var mixed = samples.fleet_of(4, [
+    samples.group(1, 0, [0, 1, 2]),
+    samples.group(1, 1000, [1, 2]),
+    samples.group(1, 0, [3]),
+  ])
+  mixed.drives[2].written = 3000
+  perfect = Conditions { lost: 0, repeated: 0, late: 0, max_delay: 1 }
+  run = Simulation(mixed, Faults { network: perfect, crashes_per_year: 0, max_downtime: 1 }, 1)
+  expect risks(run, Outcome(run)) == """
+    Risky groups: copies that wear out less than 10 days apart
+    Group   Closest  Copies
+    group  one copy  d3 never
+    group    3 days  d2 2027-04-07, d1 2027-04-10, d0 never
+    group    3 days  d2 2027-04-07, d1 2027-04-10
+
+    """
+}

@@ -233,3 +233,14 @@ test "the audited runs do make exchanges" {
 
   expect approvals >= 5
 }
+
+test "the forecast takes an approved move as finished, even before the partner hears of it" {
+  var simulation = Simulation(even_fleet(), calm, 1)
+  simulation.begin_hour()
+  while simulation.nodes[0].move() is none { expect simulation.deliver_one() }
+  expect simulation.nodes[2].move() is none
+  unheard = simulation.layout()
+  while simulation.deliver_one() {}
+  expect simulation.nodes[2].move() is not none
+  expect simulation.layout() == unheard and simulation.shortfall() == 0
+}
