@@ -166,10 +166,17 @@ pub fn Node.receive(
   }
 }
 
+pub spec fn Node.has_only_saved_state(self) -> Bool {
+  @role is not :proposing(_)
+    and every replica in @drive.replicas { replica.filled == replica.synced }
+}
+
 // A promise and an approved move survive a crash. A proposal doesn't, and its partner finds out by
 // inquiring.
 pub fn Node.crash(edit self) {
   claim every group: GroupId { @drive.has_whole(group) == (old @drive).has_whole(group) }
+  claim @has_only_saved_state()
+  claim old @role is :proposing(_) or identical(@role, old @role)
 
   if @role is :proposing(_) { @role = :free }
   @drive.lose_unsynced()

@@ -28,6 +28,8 @@ pub data Entry { hour: Hour, drive: DriveId, happening: Happening }
 // What the simulation knows about a node, and the node doesn't.
 data Machine { down_until: Hour? = none, worn_out_on: Day? = none }
 
+spec fn Machine.is_stopped(self) -> Bool { @down_until is not none or @worn_out_on is not none }
+
 pub type Simulation {
   pub readonly fleet: Fleet,
   faults: Faults,
@@ -39,6 +41,12 @@ pub type Simulation {
   now: Hour = 0,
   pub readonly log: List<Entry> = [],
 }
+  claim @machines.size == @nodes.size
+
+  // A node that has crashed or worn out has no proposal, and no chunk that it hadn't synced.
+  claim every id, machine in @machines {
+    if machine.is_stopped() { @nodes[id].has_only_saved_state() }
+  }
 
 pub fn Simulation.new(take fleet: Fleet, faults: Faults, seed: Int) -> Simulation {
   readings = forecast.first_readings(fleet)
@@ -84,6 +92,11 @@ fn Simulation.begin_hour(edit self) {
 
 // Returns false once there's nothing more to deliver in this hour.
 fn Simulation.deliver_one(edit self) -> Bool {
+  // A node that has stopped hears nothing.
+  claim every id, machine in old @machines {
+    if machine.is_stopped() { identical(@nodes[id], old @nodes[id]) }
+  }
+
   Envelope { from, to, message } = @network.receive() else return false
   if @is_running(to) {
     var out = Outbox {}

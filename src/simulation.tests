@@ -1,3 +1,4 @@
+import ./observer { Observer }
 import ./samples { even_fleet, fleet_of, group }
 import ./separation
 import ./exchange
@@ -46,6 +47,56 @@ test "a seed repeats its run" {
   log = after_days(20, even_fleet(), stormy, 1).log
   expect after_days(20, even_fleet(), stormy, 1).log == log
   expect after_days(20, even_fleet(), stormy, 2).log != log
+}
+
+fn Simulation.run_hours(edit self, hours: Int) {
+  for _ in 0..hours {
+    @begin_hour()
+    while @deliver_one() {}
+    @end_hour()
+  }
+}
+
+// Crashes the node now, and keeps it down for the rest of the test.
+fn Simulation.force_crash(edit self, id: DriveId) {
+  usual = @faults
+  @faults = Faults { ..usual, crashes_per_year: hours_per_year, max_downtime: 1_000_000 }
+  @crash_or_restart(id)
+  @faults = usual
+}
+
+test "a crash loses the node's proposal, and its partner is freed after the restart" {
+  var simulation = Simulation(even_fleet(), calm, 1)
+  simulation.begin_hour()
+  while simulation.nodes[2].engaged_in() is none { expect simulation.deliver_one() }
+  simulation.force_crash(0)
+  expect simulation.nodes[0].engaged_in() is none
+
+  simulation.machines[0].down_until = 5
+  while simulation.deliver_one() {}
+  simulation.end_hour()
+  simulation.run_hours(4)
+  expect simulation.nodes[2].engaged_in()?.proposer == 0
+  simulation.run_hours(1)
+  expect simulation.nodes[2].engaged_in() is none
+}
+
+test "a crashed node loses its last chunk, and neither gets nor serves another" {
+  var simulation = Simulation(even_fleet(), calm, 1)
+  simulation.run_hours(3)
+  expect simulation.nodes[2].drive.replica(2).filled == 80
+  simulation.force_crash(2)
+  simulation.run_hours(10)
+  expect simulation.nodes[2].drive.replica(2).filled == 40
+  expect simulation.nodes.map(each => each.drive.wear.copied) == [80, 0, 80, 0]
+}
+
+test "nodes that are down send nothing, but are charged for the clients' writes" {
+  var simulation = Simulation(even_fleet(), calm, 1)
+  for id in 0..4 { simulation.force_crash(id) }
+  simulation.run(3)
+  expect simulation.network.traffic.sent == 0
+  expect simulation.nodes.all(each => each.drive.wear == Wear { workload: 3 * 400 })
 }
 
 test "a drive wears out on the day that was forecast, and takes no more writes" {
@@ -170,16 +221,26 @@ fn Simulation.unspent(self) -> List<Int> {
 // Runs as `run` does, with an audit after every message. Returns the number of approvals.
 fn Simulation.run_audited(edit self, days: Days) -> ignorable Int {
   var auditor = Auditor { homes: @fleet.groups.map(data => data.first_holders) }
-  for _ in 0..days * 24 {
+  var observer = Observer(self, @faults.max_downtime)
+  for now in 0..days * 24 {
     @begin_hour()
+    observer.check(self, now)
+    stopped = @nodes.filter(each => observer.is_stopped(each.id))
     loop {
       before = @unspent()
       if not @deliver_one() { break }
       for id, unspent in @unspent() { expect unspent <= before[id] }
       auditor.check(self)
+      observer.check(self, now)
+    }
+
+    for was in stopped {
+      still = @nodes[was.id]
+      expect still.drive == was.drive and still.engaged_in() == was.engaged_in()
     }
 
     @end_hour()
+    observer.check(self, now)
   }
 
   expect @layout().holders == auditor.homes.map(drives => drives.sorted())
@@ -221,6 +282,13 @@ test "the rules hold while drives wear out and are replaced" (seed: u32, weather
   set_time_limit(120s)
   var simulation = Simulation(short_lived_fleet(seed), weather.faults, seed)
   simulation.run_audited(40)
+}
+
+test "an audited run is the same run as the command's" {
+  var audited = Simulation(short_lived_fleet(1), stormy, 1)
+  audited.run_audited(40)
+  plain = after_days(40, short_lived_fleet(1), stormy, 1)
+  expect audited.log == plain.log and audited.layout() == plain.layout()
 }
 
 test "the audited runs do make exchanges" {
