@@ -55,6 +55,7 @@ pub fn Drive.new(fleet: Fleet, specs: DriveSpec, groups: [GroupId]) -> Drive {
 // A new drive of the same model, filled with the whole replicas. An unfinished copy starts again.
 pub fn Drive.replacement(self) -> Drive {
   claim result.wear.total() == result.replicas.sum(replica => replica.filled)
+  claim every group: GroupId { result.has_whole(group) == @has_whole(group) }
 
   replicas = @replicas.map(replica => {
     if replica.is_whole() { replica } else { empty_replica(replica.group, replica.size) }
@@ -72,7 +73,15 @@ pub fn Drive.left(self) -> Megabytes {
   @endurance - @written_before - @wear.total()
 }
 
-pub fn Drive.is_worn_out(self) -> Bool { @left() <= 0 }
+pub spec fn Drive.is_used_up(self) -> Bool {
+  @written_before + @wear.workload + @wear.doubled + @wear.copied + @wear.rebuilt >= @endurance
+}
+
+pub fn Drive.is_worn_out(self) -> Bool {
+  claim result == @is_used_up()
+
+  @left() <= 0
+}
 
 pub fn Drive.has_whole(self, group: GroupId) -> Bool {
   @replicas.any(replica => replica.group == group and replica.is_whole())

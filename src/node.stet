@@ -131,6 +131,13 @@ pub fn Node.receive(
     }
   }
 
+  // The simulation is told of every discard, so that it can check the group's other copies.
+  claim every group: GroupId {
+    if (old @drive).has_whole(group) and not @drive.has_whole(group) {
+      out.events.has(:discarded(group))
+    }
+  }
+
   // A receipt is sent only for a move that's on record as stored, and a move goes on record only
   // when its new copy is whole.
   claim every envelope in out.sent[(old out.sent.size)..] {

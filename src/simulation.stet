@@ -42,13 +42,46 @@ pub type Simulation {
   pub readonly log: List<Entry> = [],
 }
   claim @machines.size == @nodes.size
+  claim every id, each in @nodes { each.id == id }
 
   // A node that has crashed or worn out has no proposal, and no chunk that it hadn't synced.
   claim every id, machine in @machines {
     if machine.is_stopped() { @nodes[id].has_only_saved_state() }
   }
 
+// A node is marked as worn out exactly when its drive's endurance is used up.
+spec fn Simulation.has_noticed_wear(self) -> Bool {
+  every id, machine in @machines {
+    (machine.worn_out_on is not none) == @nodes[id].drive.is_used_up()
+  }
+}
+
+spec fn Simulation.has_working_copy(self, group: GroupId) -> Bool {
+  any id, machine in @machines {
+    machine.worn_out_on is none and @nodes[id].drive.has_whole(group)
+  }
+}
+
+spec fn Simulation.is_kept_or_logged(self, group: GroupId) -> Bool {
+  @has_working_copy(group) or any entry in @log { entry.happening == :lost(group) }
+}
+
+// Each step of a run keeps these two rules.
+spec fn hides_no_wear(before: Simulation, after: Simulation) -> Bool {
+  not before.has_noticed_wear() or after.has_noticed_wear()
+}
+
+spec fn hides_no_loss(before: Simulation, after: Simulation) -> Bool {
+  every group: GroupId {
+    if before.is_kept_or_logged(group) { after.is_kept_or_logged(group) }
+  }
+}
+
 pub fn Simulation.new(take fleet: Fleet, faults: Faults, seed: Int) -> Simulation {
+  claim if every specs in fleet.drives { specs.written < specs.endurance } {
+    result.has_noticed_wear()
+  }
+
   readings = forecast.first_readings(fleet)
   nodes =
     List.filled_by(readings.size, id => Node(fleet, id, readings, random.stream(seed, id + 2)))
@@ -70,6 +103,9 @@ pub fn Simulation.without_moves(take fleet: Fleet, faults: Faults) -> Simulation
 pub fn Simulation.today(self) -> Day { node.day_of(@now) }
 
 pub fn Simulation.run(edit self, days: Days) {
+  claim hides_no_wear(old self, self)
+  claim hides_no_loss(old self, self)
+
   for _ in 0..days * 24 {
     @begin_hour()
     while @deliver_one() {}
@@ -78,6 +114,9 @@ pub fn Simulation.run(edit self, days: Days) {
 }
 
 fn Simulation.begin_hour(edit self) {
+  claim hides_no_wear(old self, self)
+  claim hides_no_loss(old self, self)
+
   if calendar.is_visit_hour(@fleet.crew, @now) { @receive_crew() }
   if not @are_nodes_active { return }
 
@@ -92,6 +131,9 @@ fn Simulation.begin_hour(edit self) {
 
 // Returns false once there's nothing more to deliver in this hour.
 fn Simulation.deliver_one(edit self) -> Bool {
+  claim hides_no_wear(old self, self)
+  claim hides_no_loss(old self, self)
+
   // A node that has stopped hears nothing.
   claim every id, machine in old @machines {
     if machine.is_stopped() { identical(@nodes[id], old @nodes[id]) }
@@ -109,6 +151,9 @@ fn Simulation.deliver_one(edit self) -> Bool {
 }
 
 fn Simulation.end_hour(edit self) {
+  claim hides_no_wear(old self, self)
+  claim hides_no_loss(old self, self)
+
   if @now % 24 == 23 { @write_days_data() }
   @now += 1
   @network.next_hour()
@@ -132,6 +177,12 @@ fn Simulation.crash_or_restart(edit self, id: DriveId) {
 }
 
 fn Simulation.dispatch(edit self, id: DriveId, take out: Outbox) {
+  claim hides_no_loss(old self, self)
+  claim (old @log).is_prefix_of(@log)
+  claim every event in (old out).events {
+    if event is :discarded(group) { @is_kept_or_logged(group) }
+  }
+
   for envelope in take out.sent { @network.send(envelope) }
   for event in take out.events {
     @record(id, :acted(event))
@@ -150,6 +201,9 @@ fn Simulation.check_copies(self, group: GroupId) {
 
 // A node that's down would catch up when it restarts, so its drive is charged all the same.
 fn Simulation.write_days_data(edit self) {
+  claim hides_no_wear(old self, self)
+  claim hides_no_loss(old self, self)
+
   for id in 0..@nodes.size {
     if @machines[id].worn_out_on is not none { continue }
     for replica in copy @nodes[id].drive.replicas {
@@ -170,6 +224,18 @@ fn Simulation.is_spare_copy(self, id: DriveId, replica: Replica) -> Bool {
 
 // A node stops when its drive wears out, until the crew fits another.
 fn Simulation.notice_wear(edit self, id: DriveId) {
+  claim (@machines[id].worn_out_on is not none)
+    == ((old @machines)[id].worn_out_on is not none or @nodes[id].drive.is_used_up())
+  claim @nodes[id].drive.is_used_up() == (old @nodes)[id].drive.is_used_up()
+  claim @nodes.size == old @nodes.size
+  claim every other in 0..@nodes.size {
+    other == id
+      or (identical(@nodes[other], (old @nodes)[other])
+        and @machines[other] == (old @machines)[other])
+  }
+
+  claim hides_no_loss(old self, self)
+
   if @machines[id].worn_out_on is not none or not @nodes[id].drive.is_worn_out() { return }
   @nodes[id].crash()
   @machines[id].worn_out_on = @today()
@@ -180,6 +246,10 @@ fn Simulation.notice_wear(edit self, id: DriveId) {
 }
 
 fn Simulation.notice_loss(edit self, id: DriveId, group: GroupId) {
+  claim @is_kept_or_logged(group)
+  claim if @has_working_copy(group) { @log == old @log }
+  claim (old @log).is_prefix_of(@log)
+
   survives = @nodes.any(each => {
     each.drive.has_whole(group) and @machines[each.id].worn_out_on is none
   })
@@ -189,6 +259,9 @@ fn Simulation.notice_loss(edit self, id: DriveId, group: GroupId) {
 
 // The crew reads the drives themselves, and fits those that the calendar gives to this visit.
 fn Simulation.receive_crew(edit self) {
+  claim hides_no_wear(old self, self)
+  claim hides_no_loss(old self, self)
+
   for booking in calendar.plan(@fleet.crew, @today(), @layout().wear_outs()) {
     if booking.visit != @today() { break }
     id = booking.drive

@@ -135,6 +135,53 @@ test "a group is lost if all its drives wear out before the crew comes" {
   expect simulation.is_running(0) and simulation.is_running(1)
 }
 
+// Uses up all but `left` of a drive's endurance, as no forecast could have foreseen.
+fn Simulation.wear_down(edit self, id: DriveId, left: Int) {
+  @nodes[id].take_writes(@nodes[id].drive.left() - left, false)
+  @notice_wear(id)
+}
+
+fn Simulation.failures(self) -> List<Entry> {
+  @log.filter(entry => entry.happening is :wore_out | :lost(_))
+}
+
+// In these tests node 0 sends group 2 to node 2, in five chunks of 40 MB from hour 1.
+test "a chunk that wears a drive out stops its node in that hour" {
+  var simulation = Simulation(even_fleet(), calm, 1)
+  simulation.run_hours(2)
+  simulation.wear_down(2, left: 40)
+  simulation.run_hours(10)
+  expect simulation.failures() == [Entry { hour: 2, drive: 2, happening: :wore_out }]
+  expect simulation.nodes[2].drive.wear.copied == 80
+  expect simulation.nodes[0].drive.has_whole(2)
+}
+
+test "a discard is logged as a loss if the other copies have worn out since the receipt" {
+  var simulation = Simulation(even_fleet(), calm, 1)
+  simulation.run_hours(5)
+  simulation.begin_hour()
+  while not simulation.nodes[2].drive.has_whole(2) { expect simulation.deliver_one() }
+  for id in [1, 2] { simulation.wear_down(id, left: 0) }
+  expect not simulation.log.any(entry => entry.happening is :lost(_))
+
+  while simulation.deliver_one() {}
+  expect simulation.log.last_items(2) == [
+    Entry { hour: 5, drive: 0, happening: :acted(:discarded(2)) },
+    Entry { hour: 5, drive: 0, happening: :lost(2) },
+  ]
+}
+
+test "a replacement that's used up by being filled is logged as worn out" {
+  var flimsy = fleet_of(1, [group(10, 10, [0])])
+  flimsy.drives[0].endurance = 10
+  var simulation = Simulation(flimsy, calm, 1)
+  simulation.run_audited(1)
+  expect simulation.failures() == [
+    Entry { hour: 0, drive: 0, happening: :wore_out },
+    Entry { hour: 0, drive: 0, happening: :lost(0) },
+  ]
+}
+
 // Checks the rules in NOTES.md against the real drives. It keeps its own record of where each group
 // belongs, and its own plain forecast, and calls none of the code that makes the decisions.
 type Auditor { homes: List<List<DriveId>>, entries_seen: Size = 0, approvals: Int = 0 }
