@@ -140,13 +140,24 @@ fn dated_drive(fleet: Fleet, id: DriveId, wear_out: Day?) -> Text {
   "{fleet.drives[id].name} {wear_out.map(day => date(fleet, day)) else "never"}"
 }
 
+// What moving has written to a node's drives.
+data Extra { copied: Megabytes, doubled: Megabytes }
+
+fn Extra.new(run: Simulation, id: DriveId) -> Extra {
+  // Every drive that the node has had counts, and not just the one that's in it now.
+  spec retired = run.log.filter_map(entry => entry.retired_from(id))
+  claim result.copied == retired.sum(wear => wear.copied) + run.nodes[id].drive.wear.copied
+  claim result.doubled == retired.sum(wear => wear.doubled) + run.nodes[id].drive.wear.doubled
+
+  drives = run.wear_of(id)
+  Extra { copied: drives.sum(wear => wear.copied), doubled: drives.sum(wear => wear.doubled) }
+}
+
 fn extra_wear(run: Simulation) -> Text {
   var rows: List<List<Text>> = [["Drive", "Copied GB", "Doubled GB", "Extra GB", "Of endurance"]]
   var all_copied = 0, all_doubled = 0, all_endurance = 0.0
   for id, drive in run.fleet.drives {
-    wear = run.wear_of(id)
-    copied = wear.sum(each => each.copied)
-    doubled = wear.sum(each => each.doubled)
+    Extra { copied, doubled } = Extra(run, id)
     if copied + doubled > 0 {
       rows.push(wear_row(drive.name, copied, doubled, F64(drive.endurance)))
     }

@@ -1,5 +1,6 @@
+import ./drive { Wear }
 import ./network { Conditions }
-import ./samples { even_fleet }
+import ./samples { even_fleet, short_lived_fleet }
 import ./simulation { Faults }
 
 test gigabytes {
@@ -44,4 +45,79 @@ test "the worst groups are listed first, with their copies in order of wearing o
     group    3 days  d2 2027-04-07, d1 2027-04-10
 
     """
+}
+
+const rough = Faults {
+  network: Conditions { lost: 10, repeated: 10, late: 10, max_delay: 12 },
+  crashes_per_year: 60,
+  max_downtime: 6,
+}
+
+// The words of each row in the section of the report that has this title, without its headings.
+fn printed_rows(run: Simulation, title: Str) -> List<List<Text>> {
+  printed = text(run, run)
+  section = printed.split_text("\n\n").first_where(part => part.starts_with(title)) else return []
+  section.lines().map(line => line.words().map(word => "{word}")).split_off(2)
+}
+
+// Runs a day at a time, and adds up what each day's moving wrote to each node's drive.
+fn watch_moving_wear(edit run: Simulation, days: Int) -> List<Wear> {
+  var totals = List.filled(run.nodes.size, Wear {})
+  for _ in 0..days {
+    var morning = run.nodes.map(each => each.drive.wear)
+    seen = run.log.size
+    run.run(1)
+    for entry in run.log[seen..] {
+      if entry.happening is :replaced(_, _) { morning[entry.drive] = Wear {} }
+    }
+
+    for id, each in run.nodes {
+      totals[id].copied += each.drive.wear.copied - morning[id].copied
+      totals[id].doubled += each.drive.wear.doubled - morning[id].doubled
+    }
+  }
+
+  totals
+}
+
+fn wear_words(copied: Megabytes, doubled: Megabytes, endurance: Megabytes) -> List<Text> {
+  share = 100.0 * F64(copied + doubled) / F64(endurance)
+  [gigabytes(copied), gigabytes(doubled), gigabytes(copied + doubled), "{share.to_fixed(3)}%"]
+}
+
+fn expect_all_moving_wear(seed: u32) -> ignorable Simulation {
+  var run = Simulation(short_lived_fleet(seed), rough, seed)
+  totals = watch_moving_wear(edit run, 70)
+
+  var expected = List<List<Text>>()
+  for id, total in totals {
+    if total != Wear {} {
+      expected.push(["d{id}"] + wear_words(total.copied, total.doubled, 8000))
+    }
+  }
+
+  copied = totals.sum(total => total.copied)
+  doubled = totals.sum(total => total.doubled)
+  expected.push(["All", "drives"] + wear_words(copied, doubled, 8000 * totals.size))
+  expect printed_rows(run, "Extra wear") == expected
+  run
+}
+
+test "the extra wear is all that moving wrote, in any fleet" (seed: u32) {
+  set_time_limit(120s)
+  expect_all_moving_wear(seed)
+}
+
+test "the extra wear includes moves to drives that were replaced since" {
+  run = expect_all_moving_wear(1)
+  moved_twice = run.nodes.any(each => {
+    run.log.count(entry => {
+      entry.drive == each.id
+        and entry.happening is :replaced(_, wear)
+        and wear.copied > 0
+        and wear.doubled > 0
+    }) >= 2
+  })
+
+  expect moved_twice
 }

@@ -44,3 +44,13 @@ pub fn random_fleet(seed: u32) -> Fleet {
   for edit drive in mixed.drives { drive.written = rng.below(5000) }
   mixed
 }
+
+// The drives last a few weeks, copies take days, and the crew comes often but can't always keep up.
+pub fn short_lived_fleet(seed: u32) -> Fleet {
+  var mixed = random_fleet(seed)
+  mixed.crew.every_days = 1 + Int(seed % 5)
+  mixed.separation_days = 10
+  mixed.hourly_copy = 3
+  for edit specs in mixed.drives { specs.endurance = 8000 }
+  mixed
+}

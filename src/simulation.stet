@@ -272,8 +272,15 @@ fn Simulation.receive_crew(edit self) {
   }
 }
 
+// The wear of the drive that this entry takes out of the node, if it takes one out.
+pub spec fn Entry.retired_from(self, id: DriveId) -> Wear? {
+  if @drive == id and @happening is :replaced(_, wear) { wear } else { none }
+}
+
 // The wear of each drive that the node has had during the run.
 pub fn Simulation.wear_of(self, id: DriveId) -> List<Wear> {
+  claim result == @log.filter_map(entry => entry.retired_from(id)) + [@nodes[id].drive.wear]
+
   var wear = List<Wear>()
   for entry in @log {
     if entry.drive == id and entry.happening is :replaced(_, retired) { wear.push(retired) }

@@ -1,5 +1,5 @@
 import ./observer { Observer }
-import ./samples { even_fleet, fleet_of, group }
+import ./samples { even_fleet, fleet_of, group, short_lived_fleet }
 import ./separation
 import ./exchange
 
@@ -122,6 +122,16 @@ test "the crew keeps the calendar, so no drive wears out" {
   expect not simulation.log.any(entry => entry.happening is :wore_out)
   expect simulation.wear_of(0)
     == [Wear { workload: 10 * 4000 }, Wear { workload: 15 * 4000, rebuilt: 10 }]
+}
+
+test "a node's wear has every drive that it has had" {
+  simulation = after_days(65, fleet_of(1, [group(10, 4000, [0])]), calm)
+  expect simulation.wear_of(0) == [
+    Wear { workload: 20 * 4000 },
+    Wear { workload: 20 * 4000, rebuilt: 10 },
+    Wear { workload: 20 * 4000, rebuilt: 10 },
+    Wear { workload: 5 * 4000, rebuilt: 10 },
+  ]
 }
 
 test "a group is lost if all its drives wear out before the crew comes" {
@@ -313,16 +323,6 @@ test "the rules hold after every message, in any fleet and any weather" (
   // Each copy that a group needs took each day's writes once. All else was put down to moving.
   expect simulation.nodes.sum(each => simulation.wear_of(each.id).sum(wear => wear.workload))
     == 40 * mixed.groups.sum(data => data.daily_writes * data.first_holders.size)
-}
-
-// The drives last a few weeks, copies take days, and the crew comes often but can't always keep up.
-fn short_lived_fleet(seed: u32) -> Fleet {
-  var mixed = samples.random_fleet(seed)
-  mixed.crew.every_days = 1 + Int(seed % 5)
-  mixed.separation_days = 10
-  mixed.hourly_copy = 3
-  for edit specs in mixed.drives { specs.endurance = 8000 }
-  mixed
 }
 
 test "the rules hold while drives wear out and are replaced" (seed: u32, weather: Weather) {
