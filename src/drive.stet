@@ -38,6 +38,22 @@ pub type Drive {
     every j in 0..i { @replicas[j].group != replica.group }
   }
 
+  // Wear is never given back, and each byte that a method stores adds to it. `add` is private, and
+  // only Drive.new gives it a replica with anything in it.
+  claim every method except [add] { counts_its_writes(old self, self) }
+
+pub spec fn Drive.written(self) -> Int {
+  @written_before + @wear.workload + @wear.doubled + @wear.copied + @wear.rebuilt
+}
+
+spec fn Drive.filled(self) -> Int { @replicas.sum(replica => replica.filled) }
+
+pub spec fn counts_its_writes(before: Drive, after: Drive) -> Bool {
+  after.endurance == before.endurance
+    and after.written() >= before.written()
+    and after.written() - before.written() >= after.filled() - before.filled()
+}
+
 pub fn Drive.new(fleet: Fleet, specs: DriveSpec, groups: [GroupId]) -> Drive {
   var drive = Drive {
     endurance: specs.endurance,
@@ -73,9 +89,7 @@ pub fn Drive.left(self) -> Megabytes {
   @endurance - @written_before - @wear.total()
 }
 
-pub spec fn Drive.is_used_up(self) -> Bool {
-  @written_before + @wear.workload + @wear.doubled + @wear.copied + @wear.rebuilt >= @endurance
-}
+pub spec fn Drive.is_used_up(self) -> Bool { @written() >= @endurance }
 
 pub fn Drive.is_worn_out(self) -> Bool {
   claim result == @is_used_up()
@@ -102,6 +116,7 @@ fn Drive.add(edit self, replica: Replica) {
 
 // Takes the clients' writes to one replica.
 pub fn Drive.write(edit self, amount: Megabytes, is_spare_copy: Bool) {
+  require amount >= 0
   claim @left() == (old self).left() - amount
 
   if is_spare_copy { @wear.doubled += amount } else { @wear.workload += amount }

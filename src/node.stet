@@ -49,6 +49,8 @@ pub type Node {
   arrivals: Map<GroupId, Day>,  // when each replica last moved here
   rng: Rng,
 }
+  // Only the crew gives a node a fresh drive.
+  claim every pub method except [fit_new_drive] { drive.counts_its_writes(old @drive, @drive) }
 
 // A node starts with the readings in the operator's file.
 pub fn Node.new(fleet: Fleet, id: DriveId, readings: [Reading], take rng: Rng) -> Node {

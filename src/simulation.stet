@@ -199,14 +199,46 @@ fn Simulation.check_copies(self, group: GroupId) {
   }
 }
 
+spec fn daily_writes_to(fleet: Fleet, replicas: [Replica]) -> Int {
+  replicas.sum(replica => fleet.groups.get(replica.group)?.daily_writes else 0)
+}
+
+// A drive that works takes a day's writes to each replica on it, whole or not.
+spec fn Simulation.written_by_tomorrow(self, id: Int) -> Int {
+  machine = @machines.get(id) else return 0
+  held = @nodes[id].drive
+  held.written()
+    + if machine.worn_out_on is none { daily_writes_to(@fleet, held.replicas) } else { 0 }
+}
+
 // A node that's down would catch up when it restarts, so its drive is charged all the same.
 fn Simulation.write_days_data(edit self) {
+  claim every id, each in @nodes { each.drive.written() == (old self).written_by_tomorrow(id) }
   claim hides_no_wear(old self, self)
   claim hides_no_loss(old self, self)
 
   for id in 0..@nodes.size {
+    invariant @nodes.size == old @nodes.size
+    invariant every done in 0..id {
+      @nodes[done].drive.written() == (old self).written_by_tomorrow(done)
+    }
+
+    invariant every rest in id..@nodes.size {
+      identical(@nodes[rest], (old @nodes)[rest]) and @machines[rest] == (old @machines)[rest]
+    }
+
     if @machines[id].worn_out_on is not none { continue }
-    for replica in copy @nodes[id].drive.replicas {
+    spec start = self
+    for at, replica in copy @nodes[id].drive.replicas {
+      invariant @nodes.size == start.nodes.size
+      invariant every other in 0..@nodes.size {
+        other == id or identical(@nodes[other], start.nodes[other])
+      }
+
+      invariant @nodes[id].drive.written()
+        == start.nodes[id].drive.written()
+          + daily_writes_to(@fleet, start.nodes[id].drive.replicas[..at])
+
       is_spare_copy = @is_spare_copy(id, replica)
       @nodes[id].take_writes(@fleet.groups[replica.group].daily_writes, is_spare_copy)
     }
@@ -227,6 +259,7 @@ fn Simulation.notice_wear(edit self, id: DriveId) {
   claim (@machines[id].worn_out_on is not none)
     == ((old @machines)[id].worn_out_on is not none or @nodes[id].drive.is_used_up())
   claim @nodes[id].drive.is_used_up() == (old @nodes)[id].drive.is_used_up()
+  claim @nodes[id].drive.written() == (old @nodes)[id].drive.written()
   claim @nodes.size == old @nodes.size
   claim every other in 0..@nodes.size {
     other == id

@@ -275,6 +275,18 @@ fn Simulation.unspent(self) -> List<Int> {
   @nodes.map(each => each.drive.left() + each.drive.replicas.sum(replica => replica.filled))
 }
 
+// The clients' writes land in the day's last hour, on every replica of every drive that works.
+fn Simulation.end_hour_audited(edit self) {
+  expected = @nodes.map(each => {
+    is_written = @now % 24 == 23 and each.drive.left() > 0
+    due = each.drive.replicas.sum(replica => @fleet.groups[replica.group].daily_writes)
+    each.drive.left() - if is_written { due } else { 0 }
+  })
+
+  @end_hour()
+  expect @nodes.map(each => each.drive.left()) == expected
+}
+
 // Runs as `run` does, with an audit after every message. Returns the number of approvals.
 fn Simulation.run_audited(edit self, days: Days) -> ignorable Int {
   var auditor = Auditor { homes: @fleet.groups.map(data => data.first_holders) }
@@ -296,7 +308,7 @@ fn Simulation.run_audited(edit self, days: Days) -> ignorable Int {
       expect still.drive == was.drive and still.engaged_in() == was.engaged_in()
     }
 
-    @end_hour()
+    @end_hour_audited()
     observer.check(self, now)
   }
 
