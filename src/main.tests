@@ -62,3 +62,53 @@ test "a missing or invalid fleet, or an option out of range, ends with code 2" w
     expect run_command("even.json --lost 101").exit_code == 2
   })
 }
+
+test "each option reaches the simulation, and no two are mixed up" with scenarios {
+  parsed = fleet_file.parse(even)
+  network = Conditions { lost: 11, repeated: 23, late: 37, max_delay: 5 }
+  faults = Faults { network, crashes_per_year: 150, max_downtime: 7 }
+  var run = Simulation(parsed, faults, 42), without_moves = Simulation.without_moves(parsed, faults)
+  run.run(20)
+  without_moves.run(20)
+
+  with_tool(() => {
+    options = "--days 20 --seed 42 --lost 11 --repeated 23 --late 37 --max-delay 5 --crashes 150 --max-downtime 7"
+    expect run_command("even.json --log {options}")
+      == CommandResult { stdout: timeline.text(run) + "\n" + report.text(run, without_moves) }
+  })
+}
+
+// The numbers of messages that were sent, lost, repeated and late, from the report's last line.
+fn traffic(options: Str) -> List<Int> {
+  lines = run_command("overdue.json --days 5 --crashes 0 {options}").stdout.lines()
+  lines[lines.size - 1].words().filter_map(word => word.to_int())
+}
+
+test "a fault at 100 percent strikes every message, and at 0 none" with scenarios {
+  with_tool(() => {
+    // Each of four nodes reports to the other three on each of five days.
+    expect traffic("--lost 0 --repeated 0 --late 0") == [60, 0, 0, 0]
+    expect traffic("--lost 100 --repeated 0 --late 0") == [60, 60, 0, 0]
+    expect traffic("--lost 0 --repeated 100 --late 0") == [60, 0, 60, 0]
+    expect traffic("--lost 0 --repeated 0 --late 100") == [60, 0, 0, 60]
+  })
+}
+
+// The hours of the first day in which this happened to the drive old-1.
+fn hours_when(happening: Str, options: Str) -> List<Text> {
+  run_command("overdue.json --days 1 --log {options}").stdout.lines().filter_map(line => {
+    if line.words().list() is [_, hour, "old-1", word] and word == happening {
+      some("{hour}")
+    } else {
+      none
+    }
+  })
+}
+
+test "a node that always crashes is down for no longer than --max-downtime" with scenarios {
+  with_tool(() => {
+    expect hours_when("restarts", "--crashes 8760 --max-downtime 1")
+      == List.filled_by(12, i => "{(2 * i + 1).zero_pad(2)}:00")
+    expect hours_when("crashes", "--crashes 8760 --max-downtime 1000000") == ["00:00"]
+  })
+}
