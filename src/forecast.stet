@@ -47,12 +47,44 @@ pub fn first_readings(fleet: Fleet) -> List<Reading> {
 pub data Layout { gauges: List<Gauge>, holders: List<List<DriveId>> }
 
 pub fn Layout.new(fleet: Fleet, readings: [Reading]) -> Layout {
+  claim result.gauges.size == readings.size and result.holders.size == fleet.groups.size
+  claim every drive, reading in readings { result.gauges[drive] == reading.gauge }
+
+  // A group's holders are just the drives whose readings list it.
+  claim every group, drives in result.holders {
+    every drive: DriveId {
+      drives.has(drive) == (drive < readings.size and readings[drive].groups.has(group))
+    }
+  }
+
   var holders = List.filled(fleet.groups.size, List<DriveId>())
   for drive, reading in readings {
-    for group in reading.groups { holders[group].push(drive) }
+    invariant every id, drives in holders {
+      every other: DriveId {
+        drives.has(other) == (other < drive and readings[other].groups.has(id))
+      }
+    }
+
+    spec before = holders
+    for at, group in reading.groups {
+      invariant holders.size == before.size
+      invariant every id, drives in holders {
+        every other: DriveId {
+          drives.has(other)
+            == (before[id].has(other) or (other == drive and reading.groups[..at].has(id)))
+        }
+      }
+
+      holders[group].push(drive)
+    }
   }
 
   Layout { gauges: readings.map(reading => reading.gauge), holders }
 }
 
-pub fn Layout.wear_outs(self) -> List<Day?> { @gauges.map(gauge => gauge.wear_out()) }
+pub fn Layout.wear_outs(self) -> List<Day?> {
+  claim result.size == @gauges.size
+  claim every drive, gauge in @gauges { result[drive] == gauge.wear_out() }
+
+  @gauges.map(gauge => gauge.wear_out())
+}

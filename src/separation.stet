@@ -7,8 +7,28 @@ spec fn are_close(a: Day?, b: Day?, wanted: Int) -> Bool {
   a is some(x) and b is some(y) and x - y < wanted and y - x < wanted
 }
 
+spec fn squared_miss(a: Day?, b: Day?, wanted: Int) -> Int {
+  (some(x), some(y)) = (a, b) else return 0
+  gap = if x < y { y - x } else { x - y }
+  if gap < wanted { (wanted - gap) * (wanted - gap) } else { 0 }
+}
+
+// The misses between the copy at position `i` and each one before it.
+spec fn misses_of_copy(holders: [DriveId], i: Int, wear_outs: [Day?], wanted: Int) -> Int {
+  drive = holders.get(i) else return 0
+  holders[..i].sum(
+    other => squared_miss(wear_outs.get(drive) else none, wear_outs.get(other) else none, wanted)
+  )
+}
+
+// Each pair of a group's copies counts once.
+spec fn misses_of_group(holders: [DriveId], wear_outs: [Day?], wanted: Int) -> Int {
+  range_list(0, holders.size).sum(i => misses_of_copy(holders, i, wear_outs, wanted))
+}
+
 // Squaring makes two copies that fail together count for more than several near misses.
 fn pair_shortfall(a: Day?, b: Day?, wanted: Interval) -> Int {
+  claim result == squared_miss(a, b, wanted)
   claim result >= 0
   claim (result > 0) == are_close(a, b, wanted)
 
@@ -24,9 +44,21 @@ pub proof fn wider_is_better(day: Day, near: Day, far: Day, wanted: Interval) {
 }
 
 pub fn group_shortfall(holders: [DriveId], wear_outs: [Day?], wanted: Interval) -> Int {
+  claim result == misses_of_group(holders, wear_outs, wanted)
+
   var total = 0
   for i, a in holders {
-    for b in holders[..i] { total += pair_shortfall(wear_outs[a], wear_outs[b], wanted) }
+    invariant total == range_list(0, i).sum(k => misses_of_copy(holders, k, wear_outs, wanted))
+
+    spec start = total
+    for j, b in holders[..i] {
+      invariant total
+        == start + holders[..j].sum(
+          other => squared_miss(wear_outs.get(a) else none, wear_outs.get(other) else none, wanted)
+        )
+
+      total += pair_shortfall(wear_outs[a], wear_outs[b], wanted)
+    }
   }
 
   total
@@ -34,6 +66,10 @@ pub fn group_shortfall(holders: [DriveId], wear_outs: [Day?], wanted: Interval) 
 
 // The measure that an exchange has to lower. It's 0 once all copies are far enough apart.
 pub fn shortfall(layout: Layout, wanted: Interval) -> Int {
+  claim if layout.wear_outs() returns days {
+    result == layout.holders.sum(holders => misses_of_group(holders, days, wanted))
+  }
+
   wear_outs = layout.wear_outs()
   layout.holders.sum(holders => group_shortfall(holders, wear_outs, wanted))
 }
