@@ -82,7 +82,10 @@ pub fn moved(holders: [DriveId], from: DriveId, to: DriveId) -> List<DriveId> {
   holders.map(drive => if drive == from { to } else { drive })
 }
 
+// The drive has paid for the copy that arrives, and for the writes to the one that's leaving on
+// each day that the larger of the two takes to copy. From today it has the new replica's load.
 spec fn is_charged(
+  fleet: Fleet,
   before: Gauge,
   after: Gauge,
   today: Day,
@@ -90,9 +93,35 @@ spec fn is_charged(
   arriving: Group,
 ) -> Bool {
   left_today = before.left - (today - before.day) * before.daily_writes
+  days = max(leaving.size, arriving.size).ceil_div(24 * fleet.hourly_copy)
   after.day == today
     and after.left <= left_today - arriving.size
+    and after.left == left_today - arriving.size - days * leaving.daily_writes
     and after.daily_writes == before.daily_writes - leaving.daily_writes + arriving.daily_writes
+}
+
+// Where the exchange puts the copy of `group` that's now on `drive`.
+spec fn destination(exchange: Exchange, group: Int, drive: DriveId) -> DriveId {
+  Exchange { proposer, partner } = exchange
+  if group == proposer.gives and drive == proposer.drive { return partner.drive }
+  if group == partner.gives and drive == partner.drive { return proposer.drive }
+  drive
+}
+
+// The two replicas have changed places. Every other copy and every other drive is as it was.
+spec fn is_swapped(before: Layout, after: Layout, exchange: Exchange) -> Bool {
+  after.holders.size == before.holders.size
+    and after.gauges.size == before.gauges.size
+    and (every group, drives in before.holders {
+      after.holders[group].size == drives.size and every i, drive in drives {
+        after.holders[group][i] == destination(exchange, group, drive)
+      }
+    })
+    and every drive, gauge in before.gauges {
+      drive == exchange.proposer.drive
+        or drive == exchange.partner.drive
+        or after.gauges[drive] == gauge
+    }
 }
 
 pub fn layout_after(
@@ -102,6 +131,10 @@ pub fn layout_after(
   today: Day,
   cost: Cost = :planned,
 ) -> Layout {
+  claim if exchange.proposer.gives != exchange.partner.gives {
+    is_swapped(layout, result, exchange)
+  }
+
   Exchange { proposer, partner } = exchange
   var after = copy layout
   (proposer_gauge, partner_gauge) = gauges_after(fleet, layout, exchange, today, cost)
@@ -148,8 +181,23 @@ pub fn approve(fleet: Fleet, layout: Layout, exchange: Exchange, today: Day) -> 
   claim if succeeds {
     future = layout_after(fleet, layout, exchange, today)
     shortfall(future, fleet.separation_days) < shortfall(layout, fleet.separation_days)
-      and is_charged(layout.gauges[a.drive], future.gauges[a.drive], today, given, taken)
-      and is_charged(layout.gauges[b.drive], future.gauges[b.drive], today, taken, given)
+      and is_charged(fleet, layout.gauges[a.drive], future.gauges[a.drive], today, given, taken)
+      and is_charged(fleet, layout.gauges[b.drive], future.gauges[b.drive], today, taken, given)
+  }
+
+  // That forecast is of this exchange alone, and each drive has the replica that it's to give.
+  claim if succeeds {
+    is_swapped(layout, layout_after(fleet, layout, exchange, today), exchange)
+  }
+
+  claim if succeeds {
+    layout.holders[a.gives].has(a.drive) and layout.holders[b.gives].has(b.drive)
+  }
+
+  // The gain doesn't come from the move's own wear.
+  claim if succeeds {
+    shortfall(layout_after(fleet, layout, exchange, today, :nothing), fleet.separation_days)
+      < shortfall(layout, fleet.separation_days)
   }
 
   // No safe group becomes risky, and worn-out drives wait no longer for the crew.
