@@ -1,34 +1,146 @@
 // Books each drive into one of the crew's visits.
-import ./fleet { Crew, Day, DriveId, Hour }
+import ./fleet { Crew, Day, DriveId, DrivesPerVisit, Hour }
 
 pub data Booking { drive: DriveId, wears_out: Day, visit: Day }
 
 // The crew comes before a day's writes, so a visit on the day that a drive wears out is in time.
 pub fn Booking.days_late(self) -> Int { max(@visit - @wears_out, 0) }
 
+spec fn is_visit_day(crew: Crew, day: Int) -> Bool {
+  day >= crew.first_visit_day and (day - crew.first_visit_day) % crew.every_days == 0
+}
+
 // The calendar from `today` on, in order of wearing out. It has each drive that will wear out.
 pub fn plan(crew: Crew, today: Day, wear_outs: [Day?]) -> List<Booking> {
+  // Each drive that will wear out is booked exactly once, with its own forecast, and no other is.
+  claim every drive, wear_out in wear_outs {
+    result.count(booking => booking.drive == drive) == if wear_out is none { 0 } else { 1 }
+  }
+
+  claim every booking in result {
+    booking.drive < wear_outs.size and wear_outs[booking.drive] == booking.wears_out
+  }
+
+  // The crew comes on each of those days, none of them is past, and none has too many drives.
+  claim every booking in result { is_visit_day(crew, booking.visit) and booking.visit >= today }
+  claim every day: Day {
+    result.count(booking => booking.visit == day) <= crew.drives_per_visit
+  }
+
+  // No drive is fitted after one that wears out later.
+  claim every i, later in result {
+    every j in 0..i {
+      result[j].wears_out <= later.wears_out and result[j].visit <= later.visit
+    }
+  }
+
+  // A drive is late only if those ahead of it are enough to fill every earlier visit.
+  claim every i, booking in result {
+    booking.visit <= booking.wears_out
+      or booking.visit == next_visit(crew, today) + i / crew.drives_per_visit * crew.every_days
+  }
+
+  due = by_wear_out(wear_outs)
+  visits = book_visits(crew, next_visit(crew, today), due.map(((day, _)) => day))
+  bookings = List.filled_by(due.size, i => Booking {
+    drive: due[i].1,
+    wears_out: due[i].0,
+    visit: visits[i],
+  })
+
+  prove every drive in 0..wear_outs.size {
+    bookings.count(booking => booking.drive == drive) == due.count(each => each.1 == drive)
+  } by {
+    counts_agree(bookings, due, drive)
+  }
+
+  prove every day: Day {
+    bookings.count(booking => booking.visit == day) <= crew.drives_per_visit
+  } by {
+    no_day_is_overbooked(bookings, crew.drives_per_visit, day)
+  }
+
+  bookings
+}
+
+// The drives that will wear out, soonest first.
+fn by_wear_out(wear_outs: [Day?]) -> List<(Day, DriveId)> {
+  claim every drive, wear_out in wear_outs {
+    result.count(each => each.1 == drive) == if wear_out is none { 0 } else { 1 }
+  }
+
+  claim every each in result { each.1 < wear_outs.size and wear_outs[each.1] == each.0 }
+  claim every i, later in result {
+    every j in 0..i { result[j].0 <= later.0 }
+  }
+
   var due = List<(Day, DriveId)>()
   for drive, wear_out in wear_outs {
+    invariant every each in due { each.1 < drive and wear_outs[each.1] == each.0 }
+    invariant every id, forecast in wear_outs {
+      due.count(each => each.1 == id) == if id >= drive or forecast is none { 0 } else { 1 }
+    }
+
     if wear_out is some(day) { due.push((day, drive)) }
   }
 
   due.sort()
-  visits = book_visits(crew, next_visit(crew, today), due.map(((day, _)) => day))
-  List.filled_by(due.size, i => Booking { drive: due[i].1, wears_out: due[i].0, visit: visits[i] })
+  due
+}
+
+proof fn counts_agree(bookings: [Booking], due: [(Day, DriveId)], drive: Int) {
+  require bookings.size == due.size, every i, booking in bookings { booking.drive == due[i].1 }
+  claim bookings.count(booking => booking.drive == drive) == due.count(each => each.1 == drive)
+
+  if due.size > 0 {
+    counts_agree(bookings[..due.size - 1], due[..due.size - 1], drive)
+  }
+}
+
+// The bookings for a day are all among the `limit` that start with its first one.
+proof fn no_day_is_overbooked(bookings: [Booking], limit: DrivesPerVisit, day: Day) {
+  require every i, later in bookings {
+    every j in 0..i { bookings[j].visit <= later.visit }
+  }
+
+  require every i in limit..bookings.size { bookings[i - limit].visit < bookings[i].visit }
+  claim bookings.count(booking => booking.visit == day) <= limit
+
+  if bookings.find_where(booking => booking.visit == day) is some(first) {
+    end = min(first + limit, bookings.size)
+    prove bookings[..first].count(booking => booking.visit == day) == 0
+    prove every i in end..bookings.size { bookings[i].visit > day }
+    prove bookings[end..].count(booking => booking.visit == day) == 0
+    prove bookings[first..end].count(booking => booking.visit == day) <= limit
+  }
 }
 
 // The total of the days that worn-out drives would wait for the crew.
 pub fn days_late(crew: Crew, today: Day, wear_outs: [Day?]) -> Int {
+  claim if plan(crew, today, wear_outs) returns bookings {
+    result == bookings.sum(booking => if booking.visit > booking.wears_out {
+      booking.visit - booking.wears_out
+    } else {
+      0
+    })
+  }
+
   plan(crew, today, wear_outs).sum(booking => booking.days_late())
 }
 
 pub fn next_visit(crew: Crew, today: Day) -> Day {
+  claim is_visit_day(crew, result) and result >= today
+  claim result == crew.first_visit_day or result - crew.every_days < today
+
   if today <= crew.first_visit_day { return crew.first_visit_day }
   crew.first_visit_day + (today - crew.first_visit_day).round_up(crew.every_days)
 }
 
-pub fn is_visit_hour(crew: Crew, now: Hour) -> Bool { now == next_visit(crew, now / 24) * 24 }
+pub fn is_visit_hour(crew: Crew, now: Hour) -> Bool {
+  claim result == (now % 24 == 0 and is_visit_day(crew, now / 24))
+
+  now == next_visit(crew, now / 24) * 24
+}
 
 // The visit that reaches the drive at this place in the queue, if every visit before it is full.
 fn soonest_visit(crew: Crew, first_visit: Day, place: Size) -> Day {
@@ -40,6 +152,7 @@ fn soonest_visit(crew: Crew, first_visit: Day, place: Size) -> Day {
 fn book_visits(crew: Crew, first_visit: Day, deadlines: [Day]) -> List<Day> {
   claim result.size == deadlines.size
   claim every visit in result { visit >= first_visit }
+  claim every visit in result { (visit - first_visit) % crew.every_days == 0 }
 
   // Visits are in order, and no more than `drives_per_visit` drives in a row share one.
   claim every i in 1..result.size { result[i - 1] <= result[i] }
