@@ -1,4 +1,6 @@
+import time
 import ./drive { Wear }
+import ./fleet { Crew }
 import ./network { Conditions }
 import ./samples { even_fleet, short_lived_fleet }
 import ./simulation { Faults }
@@ -120,4 +122,64 @@ test "the extra wear includes moves to drives that were replaced since" {
   })
 
   expect moved_twice
+}
+
+fn day_printed(fleet: Fleet, printed: Str) -> Day {
+  parsed = time.Date.parse(printed) else panic("that's a date")
+  parsed.day_number() - fleet.start.day_number()
+}
+
+// Checks the printed calendar, and returns the names of the drives that it gives to today's visit.
+fn check_printed_calendar(run: Simulation) -> List<Text> {
+  crew = run.fleet.crew
+  rows = printed_rows(run, "Replacement calendar")
+  done = rows.filter(row => row.last() == "done")
+  expect done.map(row => (day_printed(run.fleet, row[0]), row[1])) == replaced_since(run, 0)
+
+  upcoming = rows[done.size..]
+  expect upcoming.map(row => row[1]).sorted() == run.fleet.drives.map(drive => drive.name)
+  wear_outs = run.layout().wear_outs()
+  for id, drive in run.fleet.drives {
+    row = upcoming.first_where(each => each[1] == drive.name) else panic("each drive has a row")
+    if wear_outs[id] is some(day) {
+      expect day_printed(run.fleet, row[2]) == day and day_printed(run.fleet, row[0]) >= run.today()
+    } else {
+      expect row == ["none", drive.name, "never"]
+    }
+  }
+
+  for row in rows.filter(each => each[0] != "none") {
+    visit = day_printed(run.fleet, row[0])
+    margin = day_printed(run.fleet, row[2]) - visit
+    expect visit >= crew.first_visit_day and (visit - crew.first_visit_day) % crew.every_days == 0
+    expect rows.count(other => other[0] == row[0]) <= crew.drives_per_visit
+    expect row[3] == margin.abs().with_commas() and row.has("LATE") == (margin < 0)
+  }
+
+  upcoming.filter(row => row[0] == date(run.fleet, run.today())).map(row => row[1])
+}
+
+fn replaced_since(run: Simulation, day: Day) -> List<(Day, Text)> {
+  run.log
+    .filter(entry => entry.hour >= day * 24 and entry.happening is :replaced(_, _))
+    .map(entry => (entry.hour / 24, run.fleet.drives[entry.drive].name))
+}
+
+type Few = Int where 1 <= it <= 3
+type Soon = Int where 0 <= it <= 30
+
+test "each morning's printed calendar has every drive once, and the crew follows it" (
+  seed: u32,
+  first_visit_day: Soon,
+  drives_per_visit: Few,
+) {
+  set_time_limit(120s)
+  var mixed = short_lived_fleet(seed)
+  mixed.crew = Crew { ..mixed.crew, first_visit_day, drives_per_visit }
+  var run = Simulation(mixed, rough, seed)
+  for day in 0..40 {
+    promised = check_printed_calendar(run)
+    run.run(1)
+    expect replaced_since(run, day).map(((_, name)) => name) == promised
+  }
 }

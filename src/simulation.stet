@@ -260,6 +260,7 @@ fn Simulation.notice_wear(edit self, id: DriveId) {
     == ((old @machines)[id].worn_out_on is not none or @nodes[id].drive.is_used_up())
   claim @nodes[id].drive.is_used_up() == (old @nodes)[id].drive.is_used_up()
   claim @nodes[id].drive.written() == (old @nodes)[id].drive.written()
+  claim fitted(@log) == fitted(old @log)
   claim @nodes.size == old @nodes.size
   claim every other in 0..@nodes.size {
     other == id
@@ -281,6 +282,7 @@ fn Simulation.notice_wear(edit self, id: DriveId) {
 fn Simulation.notice_loss(edit self, id: DriveId, group: GroupId) {
   claim @is_kept_or_logged(group)
   claim if @has_working_copy(group) { @log == old @log }
+  claim fitted(@log) == fitted(old @log)
   claim (old @log).is_prefix_of(@log)
 
   survives = @nodes.any(each => {
@@ -290,13 +292,36 @@ fn Simulation.notice_loss(edit self, id: DriveId, group: GroupId) {
   if not survives { @record(id, :lost(group)) }
 }
 
+// The bookings that the crew has carried out.
+spec fn fitted(log: [Entry]) -> [calendar.Booking] {
+  log.filter_map(entry => if entry.happening is :replaced(booking, _) {
+    some(booking)
+  } else {
+    none
+  })
+}
+
 // The crew reads the drives themselves, and fits those that the calendar gives to this visit.
 fn Simulation.receive_crew(edit self) {
+  // It carries out all of today's bookings, and no other.
+  claim if calendar.plan(@fleet.crew, @today(), (old self).layout().wear_outs()) returns bookings {
+    fitted(@log) == fitted(old @log) + bookings.filter(booking => booking.visit == @today())
+  }
+
   claim hides_no_wear(old self, self)
   claim hides_no_loss(old self, self)
 
-  for booking in calendar.plan(@fleet.crew, @today(), @layout().wear_outs()) {
-    if booking.visit != @today() { break }
+  today = @today()
+  bookings = calendar.plan(@fleet.crew, today, @layout().wear_outs())
+  for at, booking in bookings {
+    invariant fitted(@log) == fitted(old @log) + bookings[..at].filter(each => each.visit == today)
+
+    if booking.visit != today {
+      prove every later in bookings[at..] { later.visit > today }
+      prove bookings[at..].filter(each => each.visit == today).size == 0
+      break
+    }
+
     id = booking.drive
     @record(id, :replaced(booking, @nodes[id].drive.wear))
     @nodes[id].fit_new_drive()

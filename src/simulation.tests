@@ -207,13 +207,18 @@ fn plain_wear_out(today: Day, left: Int, daily_writes: Int) -> Day? {
   day
 }
 
+fn plain_daily_writes(world: Simulation, homes: [List<DriveId>], id: DriveId) -> Int {
+  var rate = 0
+  for index, data in world.fleet.groups {
+    if homes[index].has(id) { rate += data.daily_writes }
+  }
+
+  rate
+}
+
 fn plain_shortfalls(world: Simulation, homes: [List<DriveId>], left: [Int]) -> List<Int> {
   days = List.filled_by(left.size, id => {
-    var rate = 0
-    for index, data in world.fleet.groups {
-      if homes[index].has(id) { rate += data.daily_writes }
-    }
-
+    rate = plain_daily_writes(world, homes, id)
     world.machines[id].worn_out_on else plain_wear_out(world.today(), left[id], rate)
   })
 
@@ -269,6 +274,27 @@ fn Auditor.check(edit self, world: Simulation) {
   }
 }
 
+// The calendar and the risky groups are made from this forecast, so it has to match the drives.
+fn Auditor.check_forecast(self, world: Simulation) {
+  expected = world.nodes.map(each => {
+    var left = each.drive.left()
+    for index, data in world.fleet.groups {
+      copied = each.drive.replicas.first_where(replica => replica.group == index)?.filled else 0
+      if @homes[index].has(each.id) { left -= data.size - copied }
+    }
+
+    if left <= 0 {
+      return some(world.machines[each.id].worn_out_on else world.today())
+    }
+
+    plain_wear_out(world.today(), left, plain_daily_writes(world, @homes, each.id))
+  })
+
+  layout = world.layout()
+  expect layout.wear_outs() == expected
+  expect layout.holders == @homes.map(drives => drives.sorted())
+}
+
 // For each drive, the endurance that's left plus the data that's on it. Storing a byte without
 // counting it would raise this.
 fn Simulation.unspent(self) -> List<Int> {
@@ -310,6 +336,7 @@ fn Simulation.run_audited(edit self, days: Days) -> ignorable Int {
 
     @end_hour_audited()
     observer.check(self, now)
+    if now % 24 == 23 { auditor.check_forecast(self) }
   }
 
   expect @layout().holders == auditor.homes.map(drives => drives.sorted())
