@@ -16,6 +16,13 @@ data Outcome {
 }
 
 fn Outcome.new(run: Simulation) -> Outcome {
+  // No loss that was logged is left out.
+  claim every entry in run.log {
+    if entry.happening is :lost(group) {
+      any loss in result.lost { loss.1 == group }
+    }
+  }
+
   layout = run.layout()
   wear_outs = layout.wear_outs()
   var outcome = Outcome {

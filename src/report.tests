@@ -183,3 +183,57 @@ test "each morning's printed calendar has every drive once, and the crew follows
     expect replaced_since(run, day).map(((_, name)) => name) == promised
   }
 }
+
+// The names of the groups that have one copy, or two that wear out too close together.
+fn plainly_risky(run: Simulation) -> List<Text> {
+  layout = run.layout()
+  var names = List<Text>()
+  for id, drives in layout.holders {
+    days = drives.filter_map(drive => layout.gauges[drive].wear_out()).sorted()
+    var is_risky = drives.size == 1
+    for i in 1..days.size {
+      if days[i] - days[i - 1] < run.fleet.separation_days { is_risky = true }
+    }
+
+    if is_risky { names.push(run.fleet.groups[id].name) }
+  }
+
+  names
+}
+
+// The date and the name for each loss in the log.
+fn logged_losses(run: Simulation) -> List<List<Text>> {
+  var rows = List<List<Text>>()
+  for entry in run.log {
+    if entry.happening is :lost(id) {
+      rows.push([date(run.fleet, entry.hour / 24), run.fleet.groups[id].name])
+    }
+  }
+
+  rows
+}
+
+test "every risky group and every loss is printed, and no other" (
+  seed: u32,
+  first_visit_day: Soon,
+) {
+  set_time_limit(120s)
+  var mixed = short_lived_fleet(seed)
+  mixed.crew = Crew { first_visit_day, every_days: 6, drives_per_visit: 1 }
+  mixed.groups.push(samples.group(1, 0, [0]))
+  var run = Simulation(mixed, rough, seed)
+  for _ in 0..10 {
+    run.run(5)
+    expect printed_rows(run, "Risky groups:").map(row => row[0]).sorted() == plainly_risky(run)
+    expect printed_rows(run, "Lost groups") == logged_losses(run)
+  }
+}
+
+test "a group that's lost twice is listed twice, and counted once" {
+  var doomed = samples.fleet_of(1, [samples.group(10, 30_000, [0])])
+  doomed.crew.first_visit_day = 10
+  var run = Simulation(doomed, rough, 1)
+  run.run(15)
+  expect printed_rows(run, "Lost groups") == [["2027-01-04", "group"], ["2027-01-14", "group"]]
+  expect Measure.lost.of(Outcome(run)) == 1
+}

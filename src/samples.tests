@@ -41,6 +41,7 @@ pub fn random_fleet(seed: u32) -> Fleet {
 
   var mixed = fleet_of(ids.size, groups)
   mixed.separation_days = 60
+  for id, edit each in mixed.groups { each.name = "g{id}" }
   for edit drive in mixed.drives { drive.written = rng.below(5000) }
   mixed
 }
