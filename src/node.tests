@@ -220,3 +220,65 @@ test "answers from before the crew's visit don't count after it" {
   bench.deliver_all()
   expect bench.out.events is [:proposed(_), :withdrew(:refused(:no_gain))]
 }
+
+test "a late answer to an earlier proposal doesn't count for a new one" {
+  var bench = proposed()
+  stale = bench.deliver_except(envelope => envelope.from == 3)
+  bench.nodes[0].crash()
+  bench.tick(2, 1)
+  bench.deliver_all()
+
+  bench.tick(0, 24)
+  bench.deliver_except(envelope => envelope.from == 3)
+  for envelope in stale { bench.deliver(envelope) }
+  expect stale.size == 1 and bench.movers().is_empty()
+
+  bench.tick(0, 25)
+  bench.deliver_all()
+  expect bench.movers() == [0, 2]
+}
+
+test "a proposer whose drive has been replaced judges the exchange by the new one" {
+  var bench = Bench(even_fleet())
+  for edit each in bench.nodes { each.take_writes(20_000, false) }
+  bench.nodes[1].readings = bench.nodes.map(each => each.reading(bench.fleet, 9))
+  bench.tick(1, 9 * 24 + 1)
+  bench.deliver_except(envelope => envelope.from == 0)
+
+  // The crew comes before node 1's hour to report. It fits a drive in each mirrored pair.
+  for id in [1, 3] { bench.nodes[id].fit_new_drive() }
+  bench.tick(1, 10 * 24)
+  bench.deliver_all()
+  expect bench.out.events is [:proposed(_), :withdrew(:refused(:no_gain))]
+}
+
+test "a proposal is given up after 48 hours" {
+  var bench = proposed()
+  bench.tick(0, 47)
+  expect bench.out.events is [:proposed(_)]
+  bench.tick(0, 48)
+  expect bench.out.events is [:proposed(_), :withdrew(:timed_out)]
+}
+
+test "a replica settles from the day that it arrives" {
+  var bench = approved()
+  for now in 100..105 {
+    bench.tick_all(now)
+    bench.deliver_all()
+  }
+
+  expect bench.nodes[0].settled_groups(33) == [0]
+  expect bench.nodes[0].settled_groups(34) == [0, 1]
+}
+
+test "a repeated receipt discards nothing more" {
+  var bench = approved(), receipts = List<Envelope>()
+  for now in 4..7 {
+    bench.tick_all(now)
+    receipts.append(bench.deliver_except(envelope => envelope.message is :stored(_)))
+  }
+
+  for envelope in receipts + receipts { bench.deliver(envelope) }
+  expect bench.nodes[2].move() is not none
+  expect bench.out.events.count(event => event is :discarded(_)) == 1
+}

@@ -398,3 +398,17 @@ test "the forecast takes an approved move as finished, even before the partner h
   expect simulation.nodes[2].move() is not none
   expect simulation.layout() == unheard and simulation.shortfall() == 0
 }
+
+// The forecast takes a move as finished, so no other test would see one that's stuck.
+test "once the faults stop, every exchange that was under way ends" (seed: u32, weather: Weather) {
+  set_time_limit(120s)
+  var simulation = after_days(3, samples.random_fleet(seed), weather.faults, seed)
+  simulation.faults = calm
+  simulation.network = Network<Envelope>.new(calm.network, random.new(seed))
+
+  // A node is down for a day at most, a proposal lasts for two, and a copy takes three hours.
+  simulation.run(4)
+  for each in simulation.nodes {
+    if each.engaged_in() is some(ticket) { expect ticket.opened >= 3 * 24 }
+  }
+}
