@@ -135,6 +135,13 @@ pub fn layout_after(
     is_swapped(layout, result, exchange)
   }
 
+  // At no cost, each drive has just what it would have had today.
+  claim if cost is :nothing {
+    every side in [exchange.proposer, exchange.partner] {
+      result.gauges[side.drive].left == layout.gauges[side.drive].left_on(today)
+    }
+  }
+
   Exchange { proposer, partner } = exchange
   var after = copy layout
   (proposer_gauge, partner_gauge) = gauges_after(fleet, layout, exchange, today, cost)
@@ -200,7 +207,7 @@ pub fn approve(fleet: Fleet, layout: Layout, exchange: Exchange, today: Day) -> 
       < shortfall(layout, fleet.separation_days)
   }
 
-  // No safe group becomes risky, and worn-out drives wait no longer for the crew.
+  // No safe group becomes risky.
   claim if succeeds {
     future = layout_after(fleet, layout, exchange, today)
     every group in risky_groups(future.holders, future.wear_outs(), fleet.separation_days) {
@@ -208,6 +215,15 @@ pub fn approve(fleet: Fleet, layout: Layout, exchange: Exchange, today: Day) -> 
     }
   }
 
+  // Nor does one become risky if the move costs just the copy.
+  claim if succeeds {
+    future = layout_after(fleet, layout, exchange, today, :copy_only)
+    every group in risky_groups(future.holders, future.wear_outs(), fleet.separation_days) {
+      risky_groups(layout.holders, layout.wear_outs(), fleet.separation_days).has(group)
+    }
+  }
+
+  // Worn-out drives wait no longer for the crew.
   claim if succeeds {
     future = layout_after(fleet, layout, exchange, today)
     calendar.days_late(fleet.crew, today, future.wear_outs())

@@ -100,6 +100,16 @@ test "a drive has to outlast the move" {
   expect approve_at_start(worn, busy_for_quiet) fails :too_worn
 }
 
+test "either drive may wear out on the day after the move, but no sooner" {
+  // Drive 2 pays 100 MB for the copy and 100 for a day's doubled writes, and then takes 600 a day.
+  trade = each(busy_for_quiet, between(2, 3, 0, 0))
+  var worn = even_fleet()
+  worn.drives[2].written = 100_000 - 801
+  expect approve_at_start(worn, trade) succeeds
+  worn.drives[2].written = 100_000 - 800
+  expect approve_at_start(worn, trade) fails :too_worn
+}
+
 test "an exchange can't make a drive wear out before the crew can come" {
   var remote = even_fleet()
   remote.crew = fleet.Crew { first_visit_day: 166, every_days: 10, drives_per_visit: 1 }

@@ -20,6 +20,7 @@ test "amounts are read as exact megabytes" {
   expect parsed.groups[0]
     == Group { name: "logs", size: 80_000, daily_writes: 1250, first_holders: [1, 0] }
   expect parsed.crew == Crew { first_visit_day: 0, every_days: 14, drives_per_visit: 2 }
+  expect parsed.hourly_copy == 200_000
 }
 
 test "the separation is the crew's interval, unless the file gives one" {

@@ -41,3 +41,10 @@ test "the quick estimate of a gain agrees with the whole fleet's shortfall" (see
     }
   }
 }
+
+test "a group that's only a day short of its separation is helped" {
+  var near = even_fleet()
+  near.drives[0].written = 3600  // Drive 0 wears out nine days before drive 1.
+  near.drives[3].written = 50_000
+  expect suggestion(near, 0) is not none
+}

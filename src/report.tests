@@ -237,3 +237,11 @@ test "a group that's lost twice is listed twice, and counted once" {
   expect printed_rows(run, "Lost groups") == [["2027-01-04", "group"], ["2027-01-14", "group"]]
   expect Measure.lost.of(Outcome(run)) == 1
 }
+
+test "a drive that's one day late is counted as late, and one that's just in time isn't" {
+  var tight = samples.fleet_of(1, [samples.group(10, 4000, [0])])  // It wears out on day 24.
+  tight.crew.first_visit_day = 24
+  expect Measure.late.of(Outcome(Simulation(tight, rough, 1))) == 0
+  tight.crew.first_visit_day = 25
+  expect Measure.late.of(Outcome(Simulation(tight, rough, 1))) == 1
+}

@@ -177,6 +177,15 @@ fn Simulation.crash_or_restart(edit self, id: DriveId) {
 }
 
 fn Simulation.dispatch(edit self, id: DriveId, take out: Outbox) {
+  // The run doesn't go on after a discard that leaves a group short of copies.
+  claim every event in (old out).events {
+    if event is :discarded(group) {
+      group < @fleet.groups.size
+        and @nodes.count(each => each.drive.has_whole(group))
+          >= @fleet.groups[group].first_holders.size
+    }
+  }
+
   claim hides_no_loss(old self, self)
   claim (old @log).is_prefix_of(@log)
   claim every event in (old out).events {

@@ -181,6 +181,24 @@ test "a discard is logged as a loss if the other copies have worn out since the 
   ]
 }
 
+test "a group's loss isn't logged again when a drive with part of a copy wears out" {
+  var simulation = Simulation(even_fleet(), calm, 1)
+  simulation.run_hours(2)
+  for id in 0..3 { simulation.wear_down(id, left: 0) }
+  expect simulation.failures().map(entry => entry.happening)
+    == [:wore_out, :wore_out, :lost(0), :lost(2), :wore_out]
+}
+
+test "once the new copy is whole, the writes to the old one are the extra ones" {
+  var simulation = Simulation(even_fleet(), calm, 1)
+  simulation.run_hours(5)
+  simulation.begin_hour()
+  while not simulation.nodes[2].drive.has_whole(2) { expect simulation.deliver_one() }
+  simulation.force_crash(0)  // It misses the receipt.
+  simulation.run_hours(19)
+  expect simulation.nodes.map(each => each.drive.wear.doubled) == [100, 0, 0, 0]
+}
+
 test "a replacement that's used up by being filled is logged as worn out" {
   var flimsy = fleet_of(1, [group(10, 10, [0])])
   flimsy.drives[0].endurance = 10
@@ -402,13 +420,14 @@ test "the forecast takes an approved move as finished, even before the partner h
 // The forecast takes a move as finished, so no other test would see one that's stuck.
 test "once the faults stop, every exchange that was under way ends" (seed: u32, weather: Weather) {
   set_time_limit(120s)
-  var simulation = after_days(3, samples.random_fleet(seed), weather.faults, seed)
+  faulty_hours = 1 + Int(seed % 72)
+  var simulation = Simulation(samples.random_fleet(seed), weather.faults, seed)
+  simulation.run_hours(faulty_hours)
   simulation.faults = calm
   simulation.network = Network<Envelope>.new(calm.network, random.new(seed))
 
   // A node is down for a day at most, a proposal lasts for two, and a copy takes three hours.
   simulation.run(4)
-  for each in simulation.nodes {
-    if each.engaged_in() is some(ticket) { expect ticket.opened >= 3 * 24 }
-  }
+  tickets = simulation.nodes.filter_map(each => each.engaged_in())
+  expect tickets.all(ticket => ticket.opened >= faulty_hours)
 }

@@ -10,3 +10,11 @@ code=0
 "$PROGRAM" missing.json 2> err || code=$?
 [ "$code" = 2 ]
 grep -q 'no such file or folder' err
+
+# A report that can't be written isn't a success.
+if [ -w /dev/full ]; then
+  code=0
+  "$PROGRAM" even.json > /dev/full 2> err || code=$?
+  [ "$code" = 3 ]
+  grep -q 'the output is incomplete' err
+fi
