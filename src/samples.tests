@@ -55,3 +55,20 @@ pub fn short_lived_fleet(seed: u32) -> Fleet {
   for edit specs in mixed.drives { specs.endurance = 8000 }
   mixed
 }
+
+// Short-lived drives with little room to spare, and groups that have from one copy to four.
+pub fn cramped_fleet(seed: u32) -> Fleet {
+  var rng = random.stream(seed, 1), mixed = short_lived_fleet(seed)
+  ids: List<DriveId> = List.filled_by(mixed.drives.size, id => id)
+  for edit each in mixed.groups {
+    each.first_holders = rng.sample(ids, rng.between(1, min(4, ids.size)))
+  }
+
+  for id in ids {
+    mixed.drives[id].capacity = mixed.total_size(mixed.first_groups(id)) + rng.between(1, 120)
+  }
+
+  mixed.crew.first_visit_day = rng.below(20)
+  mixed.crew.drives_per_visit = rng.between(1, 3)
+  mixed
+}

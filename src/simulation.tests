@@ -283,6 +283,11 @@ fn Auditor.check(edit self, world: Simulation) {
   }
 
   @entries_seen = world.log.size
+  for id, each in world.nodes {
+    held = each.drive.replicas.sum(replica => world.fleet.groups[replica.group].size)
+    expect held <= world.fleet.drives[id].capacity
+  }
+
   for id, data in world.fleet.groups {
     holders = world.nodes.count(each => {
       each.drive.replicas.any(replica => replica.group == id and replica.filled == data.size)
@@ -388,6 +393,12 @@ test "the rules hold while drives wear out and are replaced" (seed: u32, weather
   simulation.run_audited(40)
 }
 
+test "the rules hold when drives are nearly full" (seed: u32, weather: Weather) {
+  set_time_limit(120s)
+  var simulation = Simulation(samples.cramped_fleet(seed), weather.faults, seed)
+  simulation.run_audited(40)
+}
+
 test "an audited run is the same run as the command's" {
   var audited = Simulation(short_lived_fleet(1), stormy, 1)
   audited.run_audited(40)
@@ -397,9 +408,11 @@ test "an audited run is the same run as the command's" {
 
 test "the audited runs do make exchanges" {
   weather = each(Weather.all)
+  is_cramped = each(false, true)
   var approvals = 0
   for seed in 0..5 {
-    var simulation = Simulation(short_lived_fleet(u32(seed)), weather.faults, seed)
+    mixed = if is_cramped { samples.cramped_fleet(u32(seed)) } else { short_lived_fleet(u32(seed)) }
+    var simulation = Simulation(mixed, weather.faults, seed)
     approvals += simulation.run_audited(40)
   }
 
