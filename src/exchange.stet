@@ -176,6 +176,38 @@ fn endangers_a_group(before: Layout, after: Layout, wanted: Interval) -> Bool {
   risky_groups(after.holders, after.wear_outs(), wanted).any(group => not was_risky.has(group))
 }
 
+spec fn has_every_gauge(layout: Layout) -> Bool {
+  every drives in layout.holders {
+    every drive in drives { drive < layout.gauges.size }
+  }
+}
+
+// Returns the shortfall afterward, and fails unless it's lower and every safe group stays safe.
+fn check_gain(
+  before: Layout,
+  after: Layout,
+  wanted: Interval,
+  shortfall_before: Int,
+) -> ignorable Int {
+  claim if succeeds {
+    result == shortfall(after, wanted) and result < shortfall_before
+  }
+
+  // risky_groups requires this, so approve's claims need it.
+  claim if succeeds { has_every_gauge(before) and has_every_gauge(after) }
+
+  claim if succeeds {
+    every group in risky_groups(after.holders, after.wear_outs(), wanted) {
+      risky_groups(before.holders, before.wear_outs(), wanted).has(group)
+    }
+  }
+
+  shortfall_after = shortfall(after, wanted)
+  if shortfall_after >= shortfall_before { fail Refusal.no_gain }
+  if endangers_a_group(before, after, wanted) { fail Refusal.endangers_group }
+  shortfall_after
+}
+
 pub fn approve(fleet: Fleet, layout: Layout, exchange: Exchange, today: Day) -> Approval {
   spec a = exchange.proposer
   spec b = exchange.partner
@@ -255,18 +287,16 @@ pub fn approve(fleet: Fleet, layout: Layout, exchange: Exchange, today: Day) -> 
     }
   }
 
-  shortfall_before = shortfall(layout, fleet.separation_days)
-  shortfall_after = shortfall(after, fleet.separation_days)
-  if shortfall_after >= shortfall_before { fail Refusal.no_gain }
-  if endangers_a_group(layout, after, fleet.separation_days) { fail Refusal.endangers_group }
+  wanted = fleet.separation_days
+  shortfall_before = shortfall(layout, wanted)
+  shortfall_after = check_gain(layout, after, wanted, shortfall_before)
 
   // The gain has to come from the change in load. If the move's own wear were enough, nodes would
   // swap the same replicas back and forth, and burn their drives to push the dates apart.
-  for cost in [Cost.copy_only, :nothing] {
-    cheaper = layout_after(fleet, layout, exchange, today, cost)
-    if shortfall(cheaper, fleet.separation_days) >= shortfall_before { fail Refusal.no_gain }
-    if endangers_a_group(layout, cheaper, fleet.separation_days) { fail Refusal.endangers_group }
-  }
+  after_copy_only = layout_after(fleet, layout, exchange, today, :copy_only)
+  check_gain(layout, after_copy_only, wanted, shortfall_before)
+  after_no_cost = layout_after(fleet, layout, exchange, today, :nothing)
+  check_gain(layout, after_no_cost, wanted, shortfall_before)
 
   late_before = calendar.days_late(fleet.crew, today, layout.wear_outs())
   late_after = calendar.days_late(fleet.crew, today, after.wear_outs())
