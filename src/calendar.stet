@@ -48,12 +48,6 @@ pub fn plan(crew: Crew, today: Day, wear_outs: [Day?]) -> List<Booking> {
     visit: visits[i],
   })
 
-  prove every drive in 0..wear_outs.size {
-    bookings.count(booking => booking.drive == drive) == due.count(each => each.1 == drive)
-  } by {
-    counts_agree(bookings, due, drive)
-  }
-
   prove every day: Day {
     bookings.count(booking => booking.visit == day) <= crew.drives_per_visit
   } by {
@@ -77,6 +71,8 @@ fn by_wear_out(wear_outs: [Day?]) -> List<(Day, DriveId)> {
   var due = List<(Day, DriveId)>()
   for drive, wear_out in wear_outs {
     invariant every each in due { each.1 < drive and wear_outs[each.1] == each.0 }
+
+    // Each drive so far is listed once if it wears out. Sorting doesn't change a count.
     invariant every id, forecast in wear_outs {
       due.count(each => each.1 == id) == if id >= drive or forecast is none { 0 } else { 1 }
     }
@@ -86,15 +82,6 @@ fn by_wear_out(wear_outs: [Day?]) -> List<(Day, DriveId)> {
 
   due.sort()
   due
-}
-
-proof fn counts_agree(bookings: [Booking], due: [(Day, DriveId)], drive: Int) {
-  require bookings.size == due.size, every i, booking in bookings { booking.drive == due[i].1 }
-  claim bookings.count(booking => booking.drive == drive) == due.count(each => each.1 == drive)
-
-  if due.size > 0 {
-    counts_agree(bookings[..due.size - 1], due[..due.size - 1], drive)
-  }
 }
 
 // The bookings for a day are all among the `limit` that start with its first one.
@@ -109,9 +96,7 @@ proof fn no_day_is_overbooked(bookings: [Booking], limit: DrivesPerVisit, day: D
   if bookings.find_where(booking => booking.visit == day) is some(first) {
     end = min(first + limit, bookings.size)
     prove bookings[..first].count(booking => booking.visit == day) == 0
-    prove every i in end..bookings.size { bookings[i].visit > day }
     prove bookings[end..].count(booking => booking.visit == day) == 0
-    prove bookings[first..end].count(booking => booking.visit == day) <= limit
   }
 }
 

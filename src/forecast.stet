@@ -59,6 +59,7 @@ pub fn Layout.new(fleet: Fleet, readings: [Reading]) -> Layout {
 
   var holders = List.filled(fleet.groups.size, List<DriveId>())
   for drive, reading in readings {
+    // The holders are right for the drives so far.
     invariant every id, drives in holders {
       every other: DriveId {
         drives.has(other) == (other < drive and readings[other].groups.has(id))
@@ -67,7 +68,6 @@ pub fn Layout.new(fleet: Fleet, readings: [Reading]) -> Layout {
 
     spec before = holders
     for at, group in reading.groups {
-      invariant holders.size == before.size
       invariant every id, drives in holders {
         every other: DriveId {
           drives.has(other)

@@ -227,7 +227,7 @@ fn Simulation.write_days_data(edit self) {
   claim hides_no_loss(old self, self)
 
   for id in 0..@nodes.size {
-    invariant @nodes.size == old @nodes.size
+    // The drives so far have been charged, and the rest are untouched.
     invariant every done in 0..id {
       @nodes[done].drive.written() == (old self).written_by_tomorrow(done)
     }
@@ -239,11 +239,6 @@ fn Simulation.write_days_data(edit self) {
     if @machines[id].worn_out_on is not none { continue }
     spec start = self
     for at, replica in copy @nodes[id].drive.replicas {
-      invariant @nodes.size == start.nodes.size
-      invariant every other in 0..@nodes.size {
-        other == id or identical(@nodes[other], start.nodes[other])
-      }
-
       invariant @nodes[id].drive.written()
         == start.nodes[id].drive.written()
           + daily_writes_to(@fleet, start.nodes[id].drive.replicas[..at])
@@ -326,7 +321,6 @@ fn Simulation.receive_crew(edit self) {
     invariant fitted(@log) == fitted(old @log) + bookings[..at].filter(each => each.visit == today)
 
     if booking.visit != today {
-      prove every later in bookings[at..] { later.visit > today }
       prove bookings[at..].filter(each => each.visit == today).size == 0
       break
     }
