@@ -52,6 +52,13 @@ pub type Node {
   // Only the crew gives a node a fresh drive.
   claim every pub method except [fit_new_drive] { drive.counts_its_writes(old @drive, @drive) }
 
+  // Only a message can make a node give up a whole copy, and `receive` says which.
+  claim every pub method except [receive] {
+    every group: GroupId {
+      if (old @drive).has_whole(group) { @drive.has_whole(group) }
+    }
+  }
+
 // A node starts with the readings in the operator's file.
 pub fn Node.new(fleet: Fleet, id: DriveId, readings: [Reading], take rng: Rng) -> Node {
   Node {
