@@ -1,3 +1,4 @@
+import ./fleet { Crew }
 import ./observer { Observer }
 import ./samples { even_fleet, fleet_of, group, short_lived_fleet }
 import ./separation
@@ -443,4 +444,11 @@ test "once the faults stop, every exchange that was under way ends" (seed: u32, 
   simulation.run(4)
   tickets = simulation.nodes.filter_map(each => each.engaged_in())
   expect tickets.all(ticket => ticket.opened >= faulty_hours)
+}
+
+test "an exchange on the day of a visit doesn't count on the crew, who have already gone" {
+  // Any exchange brings a drive forward from day 249 to day 166, and the next visit is on day 200.
+  var remote = even_fleet()
+  remote.crew = Crew { first_visit_day: 0, every_days: 200, drives_per_visit: 4 }
+  expect after_days(201, remote, calm).failures() == []
 }
