@@ -46,6 +46,17 @@ pub fn random_fleet(seed: u32) -> Fleet {
   mixed
 }
 
+// Each drive has about a month left, and a new one lasts for at least 50 days.
+pub fn aging_fleet(seed: u32) -> Fleet {
+  var rng = random.stream(seed, 1), mixed = random_fleet(seed)
+  for id in 0..mixed.drives.size {
+    daily_writes = mixed.first_groups(id).sum(held => mixed.groups[held].daily_writes)
+    mixed.drives[id].written = 100_000 - rng.between(1, 500) - rng.between(20, 40) * daily_writes
+  }
+
+  mixed
+}
+
 // The drives last a few weeks, copies take days, and the crew comes often but can't always keep up.
 pub fn short_lived_fleet(seed: u32) -> Fleet {
   var mixed = random_fleet(seed)

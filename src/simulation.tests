@@ -452,3 +452,18 @@ test "an exchange on the day of a visit doesn't count on the crew, who have alre
   remote.crew = Crew { first_visit_day: 0, every_days: 200, drives_per_visit: 4 }
   expect after_days(201, remote, calm).failures() == []
 }
+
+type Gap = Int where 1 <= it <= 30
+
+// Each drive lasts until the first visit, and a new one for longer than any gap. The crew can fit
+// them all at once, so none would wear out if nothing moved.
+test "with no faults, moves never wear out a drive that the crew would have reached in time" (
+  seed: u32,
+  every_days: Gap,
+) {
+  set_time_limit(120s)
+  var mixed = samples.aging_fleet(seed)
+  mixed.crew = Crew { first_visit_day: Int(seed % 3), every_days, drives_per_visit: 6 }
+  mixed.hourly_copy = 120
+  expect after_days(60, mixed, calm).failures() == []
+}
