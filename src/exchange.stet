@@ -255,11 +255,11 @@ pub fn approve(fleet: Fleet, layout: Layout, exchange: Exchange, today: Day) -> 
     }
   }
 
-  // Worn-out drives wait no longer for the crew.
+  // Worn-out drives wait no longer for the crew, at the visits that are still to come.
   claim if succeeds {
     future = layout_after(fleet, layout, exchange, today)
-    calendar.days_late(fleet.crew, today, future.wear_outs())
-      <= calendar.days_late(fleet.crew, today, layout.wear_outs())
+    calendar.days_late(fleet.crew, today + 1, future.wear_outs())
+      <= calendar.days_late(fleet.crew, today + 1, layout.wear_outs())
   }
 
   // Neither drive gets a second copy of a group, or more than it has room for.
@@ -298,8 +298,9 @@ pub fn approve(fleet: Fleet, layout: Layout, exchange: Exchange, today: Day) -> 
   after_no_cost = layout_after(fleet, layout, exchange, today, :nothing)
   check_gain(layout, after_no_cost, wanted, shortfall_before)
 
-  late_before = calendar.days_late(fleet.crew, today, layout.wear_outs())
-  late_after = calendar.days_late(fleet.crew, today, after.wear_outs())
+  // The crew comes at the start of a day, so any visit today is over.
+  late_before = calendar.days_late(fleet.crew, today + 1, layout.wear_outs())
+  late_after = calendar.days_late(fleet.crew, today + 1, after.wear_outs())
   if late_after > late_before { fail Refusal.overloads_crew }
 
   Approval { exchange, shortfall_before, shortfall_after }

@@ -104,6 +104,7 @@ test "either drive may wear out on the day after the move, but no sooner" {
   // Drive 2 pays 100 MB for the copy and 100 for a day's doubled writes, and then takes 600 a day.
   trade = each(busy_for_quiet, between(2, 3, 0, 0))
   var worn = even_fleet()
+  worn.crew.first_visit_day = 1
   worn.drives[2].written = 100_000 - 801
   expect approve_at_start(worn, trade) succeeds
   worn.drives[2].written = 100_000 - 800
