@@ -1,4 +1,4 @@
-import ./fleet { Crew }
+import ./fleet { Crew, DriveSpec }
 import ./observer { Observer }
 import ./samples { even_fleet, fleet_of, group, short_lived_fleet }
 import ./separation
@@ -466,4 +466,21 @@ test "with no faults, moves never wear out a drive that the crew would have reac
   mixed.crew = Crew { first_visit_day: Int(seed % 3), every_days, drives_per_visit: 6 }
   mixed.hourly_copy = 120
   expect after_days(60, mixed, calm).failures() == []
+}
+
+test "an exchange isn't approved for a gain that its real cost takes away" {
+  // Drive 0 could give a small replica for a large one. It would be rid of the small one in hours,
+  // but drive 2 would take the large one's writes for three weeks.
+  var uneven =
+    fleet_of(4, [group(1000, 310, [2, 1]), group(10, 300, [3, 0]), group(10, 355, [0, 2])])
+  for id, left in [206_000, 108_000, 207_000, 106_000] {
+    uneven.drives[id] = DriveSpec { ..uneven.drives[id], endurance: left, capacity: 2000 }
+  }
+
+  uneven.separation_days = 28
+  uneven.hourly_copy = 2
+  var simulation = Simulation(uneven, calm, 1)
+  before = simulation.shortfall()
+  simulation.run(21)
+  expect simulation.shortfall() <= before
 }
