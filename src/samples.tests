@@ -57,6 +57,19 @@ pub fn aging_fleet(seed: u32) -> Fleet {
   mixed
 }
 
+// All groups are busy, and a copy takes anything from an hour to ten days.
+pub fn slow_fleet(seed: u32) -> Fleet {
+  var rng = random.stream(seed, 1), mixed = random_fleet(seed)
+  for edit each in mixed.groups {
+    each.size = rng.between(1, 240)
+    each.daily_writes = rng.between(100, 140)
+  }
+
+  for edit specs in mixed.drives { specs.capacity = 2000 }
+  mixed.hourly_copy = 1
+  mixed
+}
+
 // The drives last a few weeks, copies take days, and the crew comes often but can't always keep up.
 pub fn short_lived_fleet(seed: u32) -> Fleet {
   var mixed = random_fleet(seed)

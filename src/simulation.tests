@@ -484,3 +484,27 @@ test "an exchange isn't approved for a gain that its real cost takes away" {
   simulation.run(21)
   expect simulation.shortfall() <= before
 }
+
+fn Simulation.approvals(self) -> List<exchange.Approval> {
+  @log.filter_map(entry => if entry.happening is :acted(:approved(it)) { some(it) } else { none })
+}
+
+fn Simulation.risky_groups(self) -> List<GroupId> {
+  layout = @layout()
+  separation.risky_groups(layout.holders, layout.wear_outs(), @fleet.separation_days)
+}
+
+test "with no faults, a move ends with the separation that its approval promised" (seed: u32) {
+  set_time_limit(120s)
+  var simulation = Simulation(samples.slow_fleet(seed), calm, seed)
+  was_risky = simulation.risky_groups()
+  while simulation.approvals().is_empty() and simulation.today() < 3 { simulation.run_hours(1) }
+  while simulation.nodes.any(each => each.move() is not none) {
+    if simulation.approvals().size > 1 { return }
+    simulation.run_hours(1)
+  }
+
+  [approval] = simulation.approvals() else return
+  expect simulation.shortfall() == approval.shortfall_after
+  expect simulation.risky_groups().all(id => was_risky.has(id))
+}
