@@ -42,8 +42,10 @@ SPEC.md is a brief, so these were decided here. The owner may want other answers
 - The two replicas in an exchange have different write rates. Each drive needs room for both at
   once, and has to outlast the move.
 - An exchange's planned cost is the copy, plus doubled writes for the whole days that copying
-  should take. It also has to be a gain with the copy alone and with no cost at all, so that nodes
-  never burn a drive just to shift its date. Faults can make a move cost more than was planned.
+  should take. It also has to be a gain at its expected cost, where each replica's doubled writes
+  stop once that replica is copied, and `--log` gives that gain. So that nodes never burn a drive
+  just to shift its date, it has to be a gain with the copy alone and with no cost at all too.
+- Faults can make a move cost more than was planned.
 - The effect on the crew is judged with current reports from the drives that share data, and the
   latest ones known from the rest. A visit on the day of an approval is already over.
 - A node waits 30 days before it offers a replica that has just arrived, though a partner may ask

@@ -1,7 +1,7 @@
 // Decides whether two drives may exchange replicas. A node can't start a move without the Approval
 // that only this module makes.
 import ./calendar
-import ./fleet { Day, DriveId, Fleet, Group, GroupId, Interval, Megabytes }
+import ./fleet { Day, DriveId, Fleet, Group, GroupId, HourOfDay, Interval, Megabytes }
 import ./forecast { Gauge, Layout }
 import ./separation { risky_groups, shortfall }
 
@@ -9,6 +9,7 @@ import ./separation { risky_groups, shortfall }
 pub data Side { drive: DriveId, gives: GroupId }
 pub data Exchange { proposer: Side, partner: Side }
 
+// `shortfall_after` is what the move will leave if nothing holds it up.
 pub type Approval {
   pub readonly exchange: Exchange,
   pub readonly shortfall_before: Int,
@@ -33,19 +34,28 @@ fn days_to_copy(fleet: Fleet, exchange: Exchange) -> Int {
   largest.ceil_div(fleet.hourly_copy * 24)
 }
 
-// What a forecast charges a drive for its half of a move. The planned cost is the copy that
-// arrives, and the writes to the one that's leaving until the move ends.
-pub type Cost = planned | copy_only | nothing
+// What a forecast charges a drive for its half of a move: the copy that arrives, and the writes to
+// the replica that's leaving.
+pub type Cost =
+  | planned              // those writes go on for all the days that the move may take
+  | expected(HourOfDay)  // they stop once it's copied, in a move that starts at this hour
+  | copy_only
+  | nothing
 
-fn Cost.amount(self, leaving: Group, arriving: Group, days: Int) -> Megabytes {
+fn Cost.amount(self, fleet: Fleet, leaving: Group, arriving: Group, days: Int) -> Megabytes {
   match self {
     :planned => arriving.size + days * leaving.daily_writes
+    :expected(hour) => {
+      last_chunk = hour + leaving.size.ceil_div(fleet.hourly_copy)
+      arriving.size + last_chunk / 24 * leaving.daily_writes
+    }
     :copy_only => arriving.size
     :nothing => 0
   }
 }
 
 fn gauge_after(
+  fleet: Fleet,
   gauge: Gauge,
   today: Day,
   leaving: Group,
@@ -55,7 +65,7 @@ fn gauge_after(
 ) -> Gauge {
   Gauge {
     day: today,
-    left: gauge.left_on(today) - cost.amount(leaving, arriving, days),
+    left: gauge.left_on(today) - cost.amount(fleet, leaving, arriving, days),
     daily_writes: gauge.daily_writes - leaving.daily_writes + arriving.daily_writes,
     room: gauge.room + leaving.size - arriving.size,
   }
@@ -73,8 +83,8 @@ pub fn gauges_after(
   taken = fleet.groups[exchange.partner.gives]
   days = days_to_copy(fleet, exchange)
   (
-    gauge_after(layout.gauges[exchange.proposer.drive], today, given, taken, cost, days),
-    gauge_after(layout.gauges[exchange.partner.drive], today, taken, given, cost, days),
+    gauge_after(fleet, layout.gauges[exchange.proposer.drive], today, given, taken, cost, days),
+    gauge_after(fleet, layout.gauges[exchange.partner.drive], today, taken, given, cost, days),
   )
 }
 
@@ -83,17 +93,16 @@ pub fn moved(holders: [DriveId], from: DriveId, to: DriveId) -> List<DriveId> {
 }
 
 // The drive has paid for the copy that arrives, and for the writes to the one that's leaving on
-// each day that the larger of the two takes to copy. From today it has the new replica's load.
+// each of `days`. From today it has the new replica's load.
 spec fn is_charged(
-  fleet: Fleet,
   before: Gauge,
   after: Gauge,
   today: Day,
   leaving: Group,
   arriving: Group,
+  days: Int,
 ) -> Bool {
   left_today = before.left - (today - before.day) * before.daily_writes
-  days = max(leaving.size, arriving.size).ceil_div(24 * fleet.hourly_copy)
   after.day == today
     and after.left <= left_today - arriving.size
     and after.left == left_today - arriving.size - days * leaving.daily_writes
@@ -133,6 +142,19 @@ pub fn layout_after(
 ) -> Layout {
   claim if exchange.proposer.gives != exchange.partner.gives {
     is_swapped(layout, result, exchange)
+  }
+
+  // At the expected cost, a replica's writes stop with its last chunk, and one is copied each hour.
+  claim if cost is :expected(hour) and exchange.proposer.drive != exchange.partner.drive {
+    every (own, other) in [
+      (exchange.proposer, exchange.partner),
+      (exchange.partner, exchange.proposer),
+    ] {
+      leaving = fleet.groups[own.gives]
+      arriving = fleet.groups[other.gives]
+      days = (hour + leaving.size.ceil_div(fleet.hourly_copy)) / 24
+      is_charged(layout.gauges[own.drive], result.gauges[own.drive], today, leaving, arriving, days)
+    }
   }
 
   // At no cost, each drive has just what it would have had today.
@@ -208,7 +230,13 @@ fn check_gain(
   shortfall_after
 }
 
-pub fn approve(fleet: Fleet, layout: Layout, exchange: Exchange, today: Day) -> Approval {
+pub fn approve(
+  fleet: Fleet,
+  layout: Layout,
+  exchange: Exchange,
+  today: Day,
+  hour: HourOfDay,
+) -> Approval {
   spec a = exchange.proposer
   spec b = exchange.partner
   spec given = fleet.groups[a.gives]
@@ -219,9 +247,17 @@ pub fn approve(fleet: Fleet, layout: Layout, exchange: Exchange, today: Day) -> 
   // The separation improves, in a forecast that has charged each drive for the copy that it gets.
   claim if succeeds {
     future = layout_after(fleet, layout, exchange, today)
+    days = max(given.size, taken.size).ceil_div(24 * fleet.hourly_copy)
     shortfall(future, fleet.separation_days) < shortfall(layout, fleet.separation_days)
-      and is_charged(fleet, layout.gauges[a.drive], future.gauges[a.drive], today, given, taken)
-      and is_charged(fleet, layout.gauges[b.drive], future.gauges[b.drive], today, taken, given)
+      and is_charged(layout.gauges[a.drive], future.gauges[a.drive], today, given, taken, days)
+      and is_charged(layout.gauges[b.drive], future.gauges[b.drive], today, taken, given, days)
+  }
+
+  // It improves at the expected cost too, and that's the gain that the approval gives.
+  claim if succeeds {
+    future = layout_after(fleet, layout, exchange, today, :expected(hour))
+    result.shortfall_after == shortfall(future, fleet.separation_days)
+      and result.shortfall_before == shortfall(layout, fleet.separation_days)
   }
 
   // That forecast is of this exchange alone, and each drive has the replica that it's to give.
@@ -247,7 +283,14 @@ pub fn approve(fleet: Fleet, layout: Layout, exchange: Exchange, today: Day) -> 
     }
   }
 
-  // Nor does one become risky if the move costs just the copy.
+  // Nor does one become risky if the move costs what's expected, or just the copy.
+  claim if succeeds {
+    future = layout_after(fleet, layout, exchange, today, :expected(hour))
+    every group in risky_groups(future.holders, future.wear_outs(), fleet.separation_days) {
+      risky_groups(layout.holders, layout.wear_outs(), fleet.separation_days).has(group)
+    }
+  }
+
   claim if succeeds {
     future = layout_after(fleet, layout, exchange, today, :copy_only)
     every group in risky_groups(future.holders, future.wear_outs(), fleet.separation_days) {
@@ -289,7 +332,11 @@ pub fn approve(fleet: Fleet, layout: Layout, exchange: Exchange, today: Day) -> 
 
   wanted = fleet.separation_days
   shortfall_before = shortfall(layout, wanted)
-  shortfall_after = check_gain(layout, after, wanted, shortfall_before)
+  check_gain(layout, after, wanted, shortfall_before)
+
+  // Less wear isn't always better for separation, so the plan's spare days can hide a loss.
+  as_expected = layout_after(fleet, layout, exchange, today, :expected(hour))
+  shortfall_after = check_gain(layout, as_expected, wanted, shortfall_before)
 
   // The gain has to come from the change in load. If the move's own wear were enough, nodes would
   // swap the same replicas back and forth, and burn their drives to push the dates apart.

@@ -8,7 +8,7 @@ fn between(drive: DriveId, gives: GroupId, partner: DriveId, gets: GroupId) -> E
 fn first_layout(fleet: Fleet) -> Layout { Layout(fleet, forecast.first_readings(fleet)) }
 
 fn approve_at_start(fleet: Fleet, exchange: Exchange) -> Approval {
-  approve(fleet, first_layout(fleet), exchange, 0)
+  approve(fleet, first_layout(fleet), exchange, 0, 0)
 }
 
 const busy_for_quiet = between(0, 0, 2, 3)

@@ -8,6 +8,7 @@ pub type Megabytes = Int
 // Days and hours are counted from the start of the run.
 pub type Day = Int
 pub type Hour = Int
+pub type HourOfDay = Int where 0 <= it < 24
 
 // Positions in `Fleet.drives` and `Fleet.groups`. A node has one drive, and goes by its id.
 pub type DriveId = Size

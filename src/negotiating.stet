@@ -21,7 +21,8 @@ fn Node.settled_groups(self, today: Day) -> List<GroupId> {
 
 fn Node.propose(edit self, fleet: Fleet, now: Hour, edit out: Outbox) {
   movable = @settled_groups(day_of(now))
-  suggested = planner.suggest(fleet, @readings, @id, movable, day_of(now), edit @rng) else return
+  suggested =
+    planner.suggest(fleet, @readings, @id, movable, day_of(now), now % 24, edit @rng) else return
   ticket = Ticket { opened: now, proposer: @id }
   @role = :proposing(Proposal { ticket, exchange: suggested, answered: Set() })
   out.events.push(:proposed(suggested))
@@ -101,7 +102,13 @@ fn Node.decide(edit self, fleet: Fleet, proposal: Proposal, now: Hour, edit out:
     return @withdraw(proposal, :lost_track, edit out)
   }
 
-  approval = exchange.approve(fleet, layout, proposal.exchange, day_of(now)) catch refusal {
+  approval = exchange.approve(
+    fleet,
+    layout,
+    proposal.exchange,
+    day_of(now),
+    now % 24,
+  ) catch refusal {
     return @withdraw(proposal, :refused(refusal), edit out)
   }
 

@@ -1,7 +1,7 @@
 // Looks for an exchange that's worth proposing. It only suggests: exchange.approve decides.
 import random { Rng }
 import ./exchange { Exchange, Side }
-import ./fleet { Day, DriveId, Fleet, GroupId }
+import ./fleet { Day, DriveId, Fleet, GroupId, HourOfDay }
 import ./forecast { Layout, Reading }
 import ./separation { group_shortfall }
 
@@ -17,6 +17,7 @@ pub fn suggest(
   drive: DriveId,
   movable: [GroupId],
   today: Day,
+  hour: HourOfDay,
   edit rng: Rng,
 ) -> Exchange? {
   layout = Layout(fleet, readings)
@@ -36,7 +37,7 @@ pub fn suggest(
 
   useful.sort_by(((gain, candidate)) => (-gain, upheaval(fleet, candidate)))
   for (_, candidate) in useful.first_items(approvals_per_turn) {
-    _ = exchange.approve(fleet, layout, candidate, today) catch _ { continue }
+    _ = exchange.approve(fleet, layout, candidate, today, hour) catch _ { continue }
     return candidate
   }
 

@@ -3,7 +3,7 @@ import ./samples { even_fleet, fleet_of, group, random_fleet }
 
 fn suggestion(fleet: Fleet, drive: DriveId) -> Exchange? {
   var rng = random.new(1)
-  suggest(fleet, first_readings(fleet), drive, fleet.first_groups(drive), 0, edit rng)
+  suggest(fleet, first_readings(fleet), drive, fleet.first_groups(drive), 0, 0, edit rng)
 }
 
 // Four exchanges would clear the shortfall at the same cost, and the first one found is chosen.

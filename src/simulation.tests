@@ -255,9 +255,21 @@ fn plain_shortfalls(world: Simulation, homes: [List<DriveId>], left: [Int]) -> L
   })
 }
 
+// What a replica that's leaving takes from now until it has been copied, at a chunk an hour.
+fn plain_doubled_writes(world: Simulation, id: GroupId, copied: Int, next_chunk: Hour) -> Int {
+  leaving = world.fleet.groups[id]
+  var hour = world.now, done = copied, total = 0
+  loop {
+    if hour >= next_chunk { done += world.fleet.hourly_copy }
+    if done >= leaving.size { return total }
+    if hour % 24 == 23 { total += leaving.daily_writes }
+    hour += 1
+  }
+}
+
 fn Auditor.check_approval(edit self, world: Simulation, approval: exchange.Approval) {
-  var left = world.nodes.map(each => each.drive.left())
-  before = plain_shortfalls(world, @homes, left)
+  var planned = world.nodes.map(each => each.drive.left()), expected = copy planned
+  before = plain_shortfalls(world, @homes, planned)
 
   a = approval.exchange.proposer
   b = approval.exchange.partner
@@ -267,13 +279,18 @@ fn Auditor.check_approval(edit self, world: Simulation, approval: exchange.Appro
     expect @homes[from.gives].has(from.drive) and not @homes[from.gives].has(to.drive)
     @homes[from.gives].retain(id => id != from.drive)
     @homes[from.gives].push(to.drive)
-    left[to.drive] -= groups[from.gives].size + days * groups[to.gives].daily_writes
+    planned[to.drive] -= groups[from.gives].size + days * groups[to.gives].daily_writes
+    expected[to.drive] -= groups[from.gives].size
+      + plain_doubled_writes(world, to.gives, copied: 0, next_chunk: world.now + 1)
   }
 
-  after = plain_shortfalls(world, @homes, left)
-  for id, was in before { expect was > 0 or after[id] == 0 }
-  gain = before.sum() - after.sum()
-  expect gain > 0
+  for left in [planned, expected] {
+    after = plain_shortfalls(world, @homes, left)
+    for id, was in before { expect was > 0 or after[id] == 0 }
+    expect after.sum() < before.sum()
+  }
+
+  gain = before.sum() - plain_shortfalls(world, @homes, expected).sum()
   expect gain == approval.shortfall_before - approval.shortfall_after
   @approvals += 1
 }
@@ -411,13 +428,13 @@ test "the audited runs do make exchanges" {
   weather = each(Weather.all)
   is_cramped = each(false, true)
   var approvals = 0
-  for seed in 0..5 {
+  for seed in 0..10 {
     mixed = if is_cramped { samples.cramped_fleet(u32(seed)) } else { short_lived_fleet(u32(seed)) }
     var simulation = Simulation(mixed, weather.faults, seed)
     approvals += simulation.run_audited(40)
   }
 
-  expect approvals >= 5
+  expect approvals >= 10
 }
 
 test "the forecast takes an approved move as finished, even before the partner hears of it" {
