@@ -525,3 +525,15 @@ test "with no faults, a move ends with the separation that its approval promised
   expect simulation.shortfall() == approval.shortfall_after
   expect simulation.risky_groups().all(id => was_risky.has(id))
 }
+
+test "the crew allows for the writes that a replica takes until it has left" {
+  // Drive 0 takes three weeks to give away its busy replica, and so won't last until day 30.
+  var slow = fleet_of(4, [group(1000, 400, [0, 1]), group(10, 100, [0, 1]), group(10, 100, [2, 3])])
+  for edit specs in slow.drives { specs.capacity = 2000 }
+  for id in [0, 1] { slow.drives[id].written = 86_000 }
+  slow.crew = Crew { first_visit_day: 2, every_days: 28, drives_per_visit: 4 }
+  slow.separation_days = 28
+  slow.hourly_copy = 2
+  simulation = after_days(31, slow, calm)
+  expect simulation.approvals().size == 1 and simulation.failures() == []
+}
