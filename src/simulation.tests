@@ -511,19 +511,22 @@ fn Simulation.risky_groups(self) -> List<GroupId> {
   separation.risky_groups(layout.holders, layout.wear_outs(), @fleet.separation_days)
 }
 
-test "with no faults, a move ends with the separation that its approval promised" (seed: u32) {
+test "with no faults, a move ends as its approval and every forecast on the way said" (seed: u32) {
   set_time_limit(120s)
   var simulation = Simulation(samples.slow_fleet(seed), calm, seed)
   was_risky = simulation.risky_groups()
   while simulation.approvals().is_empty() and simulation.today() < 3 { simulation.run_hours(1) }
+  var forecasts = List<List<Day?>>()
   while simulation.nodes.any(each => each.move() is not none) {
     if simulation.approvals().size > 1 { return }
+    forecasts.push(simulation.layout().wear_outs())
     simulation.run_hours(1)
   }
 
   [approval] = simulation.approvals() else return
   expect simulation.shortfall() == approval.shortfall_after
   expect simulation.risky_groups().all(id => was_risky.has(id))
+  for dates in forecasts { expect dates == simulation.layout().wear_outs() }
 }
 
 test "the crew allows for the writes that a replica takes until it has left" {
