@@ -53,8 +53,8 @@ SPEC.md is a brief, so these were decided here. The owner may want other answers
 - A proposal is given up after 48 hours, and answers from before a crew's visit don't count after it.
 - A crash loses a node's proposal and the last chunk of an unfinished copy, which is written and
   counted again. A node's own records survive, and aren't kept on the drive that wears.
-- Forecasts take a move that's under way as finished, with the rest of its copying charged, but not
-  its future doubled writes.
+- Forecasts take a move that's under way as finished, with the rest of its copying charged. The
+  calendar and the risky groups also charge the doubled writes that are to come if it isn't held up.
 - A group with one copy is always risky. A drive that nothing writes to never wears out.
 - A drive with no endurance left, or with more data than fits, is refused in the fleet file.
 - A date after the year 9999 is printed as a day's number.

@@ -3,7 +3,7 @@
 import random { Rng }
 import ./calendar
 import ./drive { Replica, Wear }
-import ./fleet { Day, Days, DriveId, Fleet, GroupId, Hour }
+import ./fleet { Day, Days, DriveId, Fleet, GroupId, Hour, Megabytes }
 import ./forecast { Layout, Reading }
 import ./messages { Envelope }
 import ./network { Conditions, Hours, Network }
@@ -350,17 +350,29 @@ pub fn Simulation.wear_of(self, id: DriveId) -> List<Wear> {
   wear + [@nodes[id].drive.wear]
 }
 
-// The true state of the fleet, with every approved move taken as finished.
+// The writes that the old copy of a group will take before `receiver` has the rest of the new one,
+// if it gets a chunk in this hour and each one after.
+fn Simulation.writes_until_copied(self, id: GroupId, receiver: Node) -> Megabytes {
+  group = @fleet.groups[id]
+  copied = receiver.drive.replicas.first_where(replica => replica.group == id)?.filled else 0
+  last_chunk = @now + (group.size - copied - 1) / @fleet.hourly_copy
+  (node.day_of(last_chunk) - @today()) * group.daily_writes
+}
+
+// The true state of the fleet, with every approved move taken as finished and paid for.
 pub fn Simulation.layout(self) -> Layout {
   var readings = @nodes.map(each => each.reading(@fleet, @today()))
   for mover in @nodes {
     move = mover.move() else continue
     partner = @nodes[move.partner]
-    has_heard = partner.has_stored(move.ticket) or partner.move() is not none
-    if has_heard { continue }
+    if partner.has_stored(move.ticket) { continue }
+    readings[mover.id].gauge.left -= @writes_until_copied(move.gives, partner)
+    if partner.move() is not none { continue }
 
+    // The partner hasn't heard of the approval, so its reading leaves the move out.
     groups = readings[partner.id].groups.map(id => if id == move.gets { move.gives } else { id })
-    left = partner.drive.left() - @fleet.groups[move.gives].size
+    left =
+      partner.drive.left() - @fleet.groups[move.gives].size - @writes_until_copied(move.gets, mover)
     readings[partner.id] = Reading(@fleet, partner.id, @today(), left, groups)
   }
 

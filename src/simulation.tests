@@ -213,7 +213,14 @@ test "a replacement that's used up by being filled is logged as worn out" {
 
 // Checks the rules in NOTES.md against the real drives. It keeps its own record of where each group
 // belongs, and its own plain forecast, and calls none of the code that makes the decisions.
-type Auditor { homes: List<List<DriveId>>, entries_seen: Size = 0, approvals: Int = 0 }
+type Auditor {
+  homes: List<List<DriveId>>,
+  copying: List<Copying> = [],
+  entries_seen: Size = 0,
+  approvals: Int = 0,
+}
+
+data Copying { group: GroupId, from: DriveId, to: DriveId }
 
 fn plain_wear_out(today: Day, left: Int, daily_writes: Int) -> Day? {
   if daily_writes == 0 { return none }
@@ -279,6 +286,7 @@ fn Auditor.check_approval(edit self, world: Simulation, approval: exchange.Appro
     expect @homes[from.gives].has(from.drive) and not @homes[from.gives].has(to.drive)
     @homes[from.gives].retain(id => id != from.drive)
     @homes[from.gives].push(to.drive)
+    @copying.push(Copying { group: from.gives, from: from.drive, to: to.drive })
     planned[to.drive] -= groups[from.gives].size + days * groups[to.gives].daily_writes
     expected[to.drive] -= groups[from.gives].size
       + plain_doubled_writes(world, to.gives, copied: 0, next_chunk: world.now + 1)
@@ -298,6 +306,9 @@ fn Auditor.check_approval(edit self, world: Simulation, approval: exchange.Appro
 fn Auditor.check(edit self, world: Simulation) {
   for entry in world.log[@entries_seen..] {
     if entry.happening is :acted(:approved(approval)) { @check_approval(world, approval) }
+    if entry.happening is :acted(:stored(id)) {
+      @copying.retain(each => each.group != id or each.to != entry.drive)
+    }
   }
 
   @entries_seen = world.log.size
@@ -315,13 +326,21 @@ fn Auditor.check(edit self, world: Simulation) {
   }
 }
 
+fn copied_so_far(holder: Node, id: GroupId) -> Int {
+  holder.drive.replicas.first_where(replica => replica.group == id)?.filled else 0
+}
+
 // The calendar and the risky groups are made from this forecast, so it has to match the drives.
 fn Auditor.check_forecast(self, world: Simulation) {
   expected = world.nodes.map(each => {
     var left = each.drive.left()
     for index, data in world.fleet.groups {
-      copied = each.drive.replicas.first_where(replica => replica.group == index)?.filled else 0
-      if @homes[index].has(each.id) { left -= data.size - copied }
+      if @homes[index].has(each.id) { left -= data.size - copied_so_far(each, index) }
+    }
+
+    for leaving in @copying.filter(it => it.from == each.id) {
+      copied = copied_so_far(world.nodes[leaving.to], leaving.group)
+      left -= plain_doubled_writes(world, leaving.group, copied, next_chunk: world.now)
     }
 
     if left <= 0 {
