@@ -559,3 +559,18 @@ test "the crew allows for the writes that a replica takes until it has left" {
   simulation = after_days(31, slow, calm)
   expect simulation.approvals().size == 1 and simulation.failures() == []
 }
+
+test "replacing a drive in the middle of a move doesn't wear out its partner" {
+  // Drive 2 is replaced on day 3. Drive 0 lasts until the next visit if its move ends on day 8.
+  var slow =
+    fleet_of(4, [group(1000, 800, [0, 1]), group(10, 200, [0, 1]), group(500, 200, [2, 3])])
+  for edit specs in slow.drives {
+    specs = DriveSpec { ..specs, endurance: 600_000, written: 586_000, capacity: 2000 }
+  }
+
+  slow.crew = Crew { first_visit_day: 3, every_days: 14, drives_per_visit: 4 }
+  slow.separation_days = 14
+  slow.hourly_copy = 5
+  simulation = after_days(18, slow, calm)
+  expect simulation.replacements().has((3, 2)) and simulation.failures() == []
+}
