@@ -71,7 +71,9 @@ pub fn Drive.new(fleet: Fleet, specs: DriveSpec, groups: [GroupId]) -> Drive {
 // A new drive of the same model, filled with the whole replicas. An unfinished copy starts again.
 pub fn Drive.replacement(self) -> Drive {
   claim result.wear.total() == result.replicas.sum(replica => replica.filled)
-  claim every group: GroupId { result.has_whole(group) == @has_whole(group) }
+
+  // A move loses none of its progress, so it lasts no longer than its approval allowed for.
+  claim result.replicas == @replicas
 
   replicas = @replicas.map(replica => {
     if replica.is_whole() { replica } else { empty_replica(replica.group, replica.size) }

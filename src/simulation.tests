@@ -496,11 +496,12 @@ type Gap = Int where 1 <= it <= 30
 test "with no faults, moves never wear out a drive that the crew would have reached in time" (
   seed: u32,
   every_days: Gap,
+  is_slow: Bool,
 ) {
   set_time_limit(120s)
   var mixed = samples.aging_fleet(seed)
   mixed.crew = Crew { first_visit_day: Int(seed % 3), every_days, drives_per_visit: 6 }
-  mixed.hourly_copy = 120
+  mixed.hourly_copy = if is_slow { 1 } else { 120 }
   expect after_days(60, mixed, calm).failures() == []
 }
 
