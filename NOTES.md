@@ -38,7 +38,8 @@ SPEC.md is a brief, so these were decided here. The owner may want other answers
   restored from a backup.
 - The crew comes at the start of a day. Each drive gets the last visit that's in time and has room,
   with no safety margin. Its replacement is the same model, and is filled at once, which wears it.
-  That isn't reported as extra wear from moving, even for a whole spare copy in the middle of a move.
+  An unfinished copy carries on from where it was, and writing that part again is extra wear from
+  moving. The rest isn't, even for a whole spare copy in the middle of a move.
 - The two replicas in an exchange have different write rates. Each drive needs room for both at
   once, and has to outlast the move.
 - An exchange's planned cost is the copy, plus doubled writes for the whole days that copying

@@ -7,7 +7,7 @@ pub data Wear {
   workload: Megabytes = 0,  // writes to the copies that a group needs
   doubled: Megabytes = 0,   // writes to the spare copy that a group has while it moves
   copied: Megabytes = 0,    // replicas that moved here, with any chunks that were written again
-  rebuilt: Megabytes = 0,   // filling the drive when it was fitted
+  rebuilt: Megabytes = 0,   // filling the drive with its whole replicas when it was fitted
 }
 
 pub fn Wear.total(self) -> Megabytes { @workload + @doubled + @copied + @rebuilt }
@@ -68,19 +68,16 @@ pub fn Drive.new(fleet: Fleet, specs: DriveSpec, groups: [GroupId]) -> Drive {
   drive
 }
 
-// A new drive of the same model, filled with the whole replicas. An unfinished copy starts again.
+// A new drive of the same model, filled with all that this one holds.
 pub fn Drive.replacement(self) -> Drive {
   claim result.wear.total() == result.replicas.sum(replica => replica.filled)
 
   // A move loses none of its progress, so it lasts no longer than its approval allowed for.
   claim result.replicas == @replicas
 
-  replicas = @replicas.map(replica => {
-    if replica.is_whole() { replica } else { empty_replica(replica.group, replica.size) }
-  })
-
-  wear = Wear { rebuilt: replicas.sum(replica => replica.filled) }
-  Drive { ..self, written_before: 0, wear, replicas }
+  filled = @replicas.sum(replica => replica.filled)
+  copied = @replicas.sum(replica => if replica.is_whole() { 0 } else { replica.filled })
+  Drive { ..copy self, written_before: 0, wear: Wear { copied, rebuilt: filled - copied } }
 }
 
 // The endurance that's left. The write that uses it up is counted in full, so this can be negative.

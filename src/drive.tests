@@ -49,11 +49,11 @@ test "the chunk that wears a drive out doesn't complete a copy" {
   expect drive.is_worn_out() and not drive.has_whole(1)
 }
 
-test "a replacement pays for the whole replicas, and starts an unfinished copy again" {
+test "a replacement pays for the whole replicas, and again for an unfinished copy" {
   var drive = sample_drive()
   drive.begin_copy(1, 100)
   drive.write_chunk(1, 40)
   fitted = drive.replacement()
-  expect fitted.wear == Wear { rebuilt: 300 } and fitted.left() == 100_000 - 300
-  expect fitted.has_whole(0) and fitted.has_whole(2) and fitted.replica(1).filled == 0
+  expect fitted.wear == Wear { copied: 40, rebuilt: 300 } and fitted.left() == 100_000 - 340
+  expect fitted.has_whole(0) and fitted.has_whole(2) and fitted.replica(1).filled == 40
 }
