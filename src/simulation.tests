@@ -575,3 +575,23 @@ test "replacing a drive in the middle of a move doesn't wear out its partner" {
   simulation = after_days(18, slow, calm)
   expect simulation.replacements().has((3, 2)) and simulation.failures() == []
 }
+
+test "a stale report of a queue for the crew doesn't excuse wearing out a drive" {
+  // Node 0 hasn't heard that drive 3 was replaced this morning. It would seem to shorten the queue
+  // by taking drive 1's busy replica, and wear out on day 9.
+  var queued =
+    fleet_of(4, [group(500, 800, [1, 2]), group(200, 400, [3, 2]), group(1000, 200, [0, 2])])
+  for id, left in [8000, 38_000, 67_000, 12_000] {
+    queued.drives[id] = DriveSpec {
+      ..queued.drives[id],
+      endurance: 1_500_000,
+      written: 1_500_000 - left,
+      capacity: 2000,
+    }
+  }
+
+  queued.crew.every_days = 14
+  queued.separation_days = 14
+  queued.hourly_copy = 200
+  expect after_days(15, queued, calm).failures() == []
+}
