@@ -198,6 +198,10 @@ fn endangers_a_group(before: Layout, after: Layout, wanted: Interval) -> Bool {
   risky_groups(after.holders, after.wear_outs(), wanted).any(group => not was_risky.has(group))
 }
 
+spec fn has_endurance_on(gauge: Gauge, day: Int) -> Bool {
+  gauge.left > (day - gauge.day) * gauge.daily_writes
+}
+
 spec fn has_every_gauge(layout: Layout) -> Bool {
   every drives in layout.holders {
     every drive in drives { drive < layout.gauges.size }
@@ -303,6 +307,18 @@ pub fn approve(
     future = layout_after(fleet, layout, exchange, today)
     calendar.days_late(fleet.crew, today + 1, future.wear_outs())
       <= calendar.days_late(fleet.crew, today + 1, layout.wear_outs())
+  }
+
+  // Whatever the other drives are reported to gain, a drive that would have lasted until the crew
+  // next comes still does.
+  claim if succeeds {
+    future = layout_after(fleet, layout, exchange, today)
+    visit = calendar.next_visit(fleet.crew, today + 1)
+    every side in [a, b] {
+      if has_endurance_on(layout.gauges[side.drive], visit) {
+        has_endurance_on(future.gauges[side.drive], visit)
+      }
+    }
   }
 
   // Neither drive gets a second copy of a group, or more than it has room for.
