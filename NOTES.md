@@ -48,7 +48,8 @@ SPEC.md is a brief, so these were decided here. The owner may want other answers
   just to shift its date, it has to be a gain with the copy alone and with no cost at all too.
 - Faults can make a move cost more than was planned.
 - The effect on the crew is judged with current reports from the drives that share data, and the
-  latest ones known from the rest. A visit on the day of an approval is already over.
+  latest ones known from the rest. A visit on the day of an approval is already over. Whatever it saves
+  elsewhere, an exchange may not bring either drive's end forward to before the next visit.
 - A node waits 30 days before it offers a replica that has just arrived, though a partner may ask
   for it sooner.
 - A proposal is given up after 48 hours, and answers from before a crew's visit don't count after it.

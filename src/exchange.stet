@@ -366,5 +366,14 @@ pub fn approve(
   late_after = calendar.days_late(fleet.crew, today + 1, after.wear_outs())
   if late_after > late_before { fail Refusal.overloads_crew }
 
+  // That total rests on stale reports too, so it can't excuse a delay that's certain.
+  next_visit = calendar.next_visit(fleet.crew, today + 1)
+  for side in [exchange.proposer, exchange.partner] {
+    was_in_time = layout.gauges[side.drive].left_on(next_visit) > 0
+    if was_in_time and after.gauges[side.drive].left_on(next_visit) <= 0 {
+      fail Refusal.overloads_crew
+    }
+  }
+
   Approval { exchange, shortfall_before, shortfall_after }
 }
