@@ -1,7 +1,7 @@
 // Small fleets for the other tests.
 import random
 import time
-import ./fleet { Crew, DriveId, DriveSpec, Fleet, Group }
+import ./fleet { Crew, Day, DriveId, DriveSpec, Fleet, Group }
 
 pub fn group(size: Int, daily_writes: Int, take on: List<DriveId>) -> Group {
   Group { name: "group", size, daily_writes, first_holders: on }
@@ -29,6 +29,17 @@ pub fn even_fleet() -> Fleet {
     group(200, 100, [0, 1]),
     group(200, 100, [2, 3]),
   ])
+}
+
+// Drive 0 lasts for `lifespan` days, as each of its replacements will. The others are old, wear out
+// on the given days, and have replacements that last for years. There's no room to move anything.
+pub fn one_busy_drive(lifespan: Int, wear_outs: [Day]) -> Fleet {
+  count = wear_outs.size + 1
+  var mixed = fleet_of(count, List.filled_by(count, id => group(1, 50, [id])))
+  for edit specs in mixed.drives { specs.capacity = 1 }
+  mixed.drives[0].endurance = 50 * (lifespan + 1)
+  for at, day in wear_outs { mixed.drives[at + 1].written = 100_000 - 50 * (day + 1) }
+  mixed
 }
 
 // Three to six drives with two or three copies of each group. Their wear-out days tend to be close.

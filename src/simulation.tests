@@ -595,3 +595,10 @@ test "a stale report of a queue for the crew doesn't excuse wearing out a drive"
   queued.hourly_copy = 200
   expect after_days(15, queued, calm).failures() == []
 }
+
+test "the crew doesn't spend its visits on one busy drive while a dozen others come due" {
+  // There are 21 visits by day 200, for twelve old drives and four of the busy ones.
+  simulation = after_days(201, samples.one_busy_drive(50, List.filled(12, 200)), calm)
+  expect simulation.failures() == []
+  expect simulation.replacements().count(((_, id)) => id == 0) == 4
+}
