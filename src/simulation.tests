@@ -602,3 +602,42 @@ test "the crew doesn't spend its visits on one busy drive while a dozen others c
   expect simulation.failures() == []
   expect simulation.replacements().count(((_, id)) => id == 0) == 4
 }
+
+// Whether a crew would be in time if it fitted the busy drive at the last moment, and gave every
+// other place to the most urgent of the rest.
+fn can_keep_up(crew: Crew, lifespan: Int, wear_outs: [Day]) -> Bool {
+  var waiting = wear_outs.sorted().reversed(), busy_until = lifespan, visit = 0
+  while not waiting.is_empty() {
+    var places: Int = crew.drives_per_visit
+    if busy_until < visit + crew.every_days {
+      busy_until = visit + lifespan
+      places -= 1
+    }
+
+    for _ in 0..places {
+      if waiting.pop() is some(day) and day < visit { return false }
+    }
+
+    visit += crew.every_days
+  }
+
+  true
+}
+
+test "no drive wears out if there's a plain way for the crew to keep up" (seed: u32) {
+  var rng = random.new(seed)
+  crew = Crew {
+    first_visit_day: 0,
+    every_days: rng.between(3, 10),
+    drives_per_visit: rng.between(1, 3),
+  }
+
+  lifespan = rng.between(crew.every_days, 60)
+  wear_outs = List.filled_by(rng.between(1, 30), _ => rng.between(70, 100))
+  if not can_keep_up(crew, lifespan, wear_outs) { return }
+
+  var simulation =
+    Simulation.without_moves(Fleet { ..samples.one_busy_drive(lifespan, wear_outs), crew }, calm)
+  simulation.run(101)
+  expect simulation.failures() == []
+}
