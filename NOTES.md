@@ -14,9 +14,11 @@ SPEC.md is a brief, so these were decided here. The owner may want other answers
 - **Should a node that's down hold up its neighbors?** It does. No exchange is approved without an
   answer from every drive that shares a group with either side, and an approved move waits as long
   as it must. Where every drive shares data with every other, one dead node stops all staggering.
-- **Should the calendar look past each node's next drive?** It doesn't, so over several
-  generations a crew with little slack can be late more often with moves than without. The report
-  compares the two.
+- **How far should the calendar look past each node's next drive?** It keeps places for up to ten
+  years of later drives, as if each were fitted just in time. One that's fitted sooner is due again
+  sooner, so a busy crew can still be late where the calendar said that it wouldn't. An approval
+  looks only at the drives in service, so such a crew can also be late more often with moves than
+  without. The report compares the two.
 
 ## Rules that must always hold
 1. Every byte written to a drive counts toward its wear, including what's written to move data.
@@ -37,7 +39,9 @@ SPEC.md is a brief, so these were decided here. The owner may want other answers
 - If every copy of a group wears out, it's reported as lost, and the run carries on as if it were
   restored from a backup.
 - The crew comes at the start of a day. Each drive gets the last visit that's in time and has room,
-  with no safety margin. Its replacement is the same model, and is filled at once, which wears it.
+  with no safety margin. When a visit is full, the oldest drives are brought forward, going by how
+  many days of their node's writes they've had. The places kept for later drives aren't printed.
+- A replacement is the same model, and is filled at once, which wears it.
   An unfinished copy carries on from where it was, and writing that part again is extra wear from
   moving. The rest isn't, even for a whole spare copy in the middle of a move.
 - The two replicas in an exchange have different write rates. Each drive needs room for both at

@@ -10,8 +10,129 @@ spec fn is_visit_day(crew: Crew, day: Int) -> Bool {
   day >= crew.first_visit_day and (day - crew.first_visit_day) % crew.every_days == 0
 }
 
-// The calendar from `today` on, in order of wearing out. It has each drive that will wear out.
-pub fn plan(crew: Crew, today: Day, wear_outs: [Day?]) -> List<Booking> {
+// The calendar from `today` on, in order of visits. It has each drive that will wear out.
+// `lifespans` says for how many days a new drive would last in each node.
+pub fn plan(crew: Crew, today: Day, wear_outs: [Day?], lifespans: [Int?]) -> List<Booking> {
+  // Each drive that will wear out is booked exactly once, with its own forecast, and no other is.
+  claim every drive, wear_out in wear_outs {
+    result.count(booking => booking.drive == drive) == if wear_out is none { 0 } else { 1 }
+  }
+
+  claim every booking in result {
+    booking.drive < wear_outs.size and wear_outs[booking.drive] == booking.wears_out
+  }
+
+  // The crew comes on each of those days, none of them is past, and none has too many drives.
+  claim every booking in result { is_visit_day(crew, booking.visit) and booking.visit >= today }
+  claim every day: Day {
+    result.count(booking => booking.visit == day) <= crew.drives_per_visit
+  }
+
+  claim is_in_visit_order(result)
+
+  // A drive is late only if it's just as late in a queue of these drives and their successors.
+  claim if queue(crew, today, lives(crew, today, wear_outs, lifespans).wear_outs) returns queued {
+    every booking in result { booking.visit <= booking.wears_out or queued.has(booking) }
+  }
+
+  all = lives(crew, today, wear_outs, lifespans)
+  var bookings = queue(crew, today, all.wear_outs)
+  fit_oldest_first(edit bookings, all.starts)
+  prove every drive, wear_out in wear_outs {
+    all.wear_outs[drive] == wear_out
+      and bookings.count(booking => booking.drive == drive) == if wear_out is none { 0 } else { 1 }
+  }
+
+  prove every booking in bookings {
+    booking.drive < all.wear_outs.size and all.wear_outs[booking.drive] == booking.wears_out
+  }
+
+  bookings.filter(booking => booking.drive < wear_outs.size)
+}
+
+spec fn is_in_visit_order(bookings: [Booking]) -> Bool {
+  every i, later in bookings {
+    every j in 0..i { bookings[j].visit <= later.visit }
+  }
+}
+
+// This bounds the work when one drive is hardly written to, and others are replaced often.
+const days_ahead = 3650
+
+// When each drive was new and when it will wear out, going by its node's present writes.
+data Lives { starts: List<Day>, wear_outs: List<Day?> }
+
+// The drives in service, followed by the successors that will need a visit as soon as the last of
+// them does. Each successor is taken to be fitted just in time.
+fn lives(crew: Crew, today: Day, wear_outs: [Day?], lifespans: [Int?]) -> Lives {
+  claim wear_outs.is_prefix_of(result.wear_outs)
+
+  last_due = min(wear_outs.filter_map(day => day).max() else today, today + days_ahead)
+  horizon = last_visit_by(crew, last_due) + crew.every_days
+  var all = Lives { starts: List.filled(wear_outs.size, today), wear_outs: copy wear_outs }
+  for drive, wear_out in wear_outs {
+    (some(day), some(lifespan)) = (wear_out, lifespans[drive]) else continue
+
+    // However soon its drives wear out, a node only gets one at each visit.
+    days = max(lifespan, crew.every_days)
+    all.starts[drive] = day - days
+    var fitted = max(last_visit_by(crew, day), next_visit(crew, today))
+    while fitted + days < horizon {
+      all.starts.push(fitted)
+      all.wear_outs.push(fitted + days)
+      fitted = last_visit_by(crew, fitted + days)
+    }
+  }
+
+  all
+}
+
+// No two are equal, so the calendar isn't shuffled from one visit to the next.
+fn newness(booking: Booking, starts: [Day]) -> (Day, DriveId) {
+  (starts[booking.drive], booking.drive)
+}
+
+// Of the drives that could wait for a visit, gives it to the newest, and brings the others forward.
+// Replacing a drive only puts off its node's next need by the drive's age, so a busy drive that
+// was brought forward would soon be back in the same queue.
+fn fit_oldest_first(edit bookings: List<Booking>, starts: [Day]) {
+  proved require is_in_visit_order(bookings)
+
+  // The visits stay as they were, and a drive is only moved to one that's in time.
+  claim bookings.size == old bookings.size
+  claim every i, booking in bookings {
+    booking.visit == (old bookings)[i].visit
+      and (booking.visit <= booking.wears_out or booking == (old bookings)[i])
+  }
+
+  // Drives only change places, and each keeps its own forecast.
+  claim every drive: DriveId {
+    bookings.count(booking => booking.drive == drive)
+      == (old bookings).count(booking => booking.drive == drive)
+  }
+
+  claim every booking in bookings {
+    any was in old bookings {
+      was.drive == booking.drive and was.wears_out == booking.wears_out
+    }
+  }
+
+  for place in reverse 0..bookings.size {
+    visit = bookings[place].visit
+    var newest = place
+    for other in reverse 0..=place {
+      if bookings[other].wears_out < visit { break }
+      if newness(bookings[other], starts) > newness(bookings[newest], starts) { newest = other }
+    }
+
+    displaced = bookings[place]
+    bookings[place] = Booking { ..bookings[newest], visit }
+    bookings[newest] = Booking { ..displaced, visit: bookings[newest].visit }
+  }
+}
+
+// Books the drives in order of wearing out, which leaves the fewest late days.
+fn queue(crew: Crew, today: Day, wear_outs: [Day?]) -> List<Booking> {
   // Each drive that will wear out is booked exactly once, with its own forecast, and no other is.
   claim every drive, wear_out in wear_outs {
     result.count(booking => booking.drive == drive) == if wear_out is none { 0 } else { 1 }
@@ -100,9 +221,9 @@ proof fn no_day_is_overbooked(bookings: [Booking], limit: DrivesPerVisit, day: D
   }
 }
 
-// The total of the days that worn-out drives would wait for the crew.
+// The total of the days that worn-out drives would wait for the crew, leaving out successors.
 pub fn days_late(crew: Crew, today: Day, wear_outs: [Day?]) -> Int {
-  claim if plan(crew, today, wear_outs) returns bookings {
+  claim if queue(crew, today, wear_outs) returns bookings {
     result == bookings.sum(booking => if booking.visit > booking.wears_out {
       booking.visit - booking.wears_out
     } else {
@@ -110,7 +231,7 @@ pub fn days_late(crew: Crew, today: Day, wear_outs: [Day?]) -> Int {
     })
   }
 
-  plan(crew, today, wear_outs).sum(booking => booking.days_late())
+  queue(crew, today, wear_outs).sum(booking => booking.days_late())
 }
 
 pub fn next_visit(crew: Crew, today: Day) -> Day {
@@ -119,6 +240,11 @@ pub fn next_visit(crew: Crew, today: Day) -> Day {
 
   if today <= crew.first_visit_day { return crew.first_visit_day }
   crew.first_visit_day + (today - crew.first_visit_day).round_up(crew.every_days)
+}
+
+// This is before the crew's first visit if `day` is.
+fn last_visit_by(crew: Crew, day: Day) -> Day {
+  day - (day - crew.first_visit_day).floor_mod(crew.every_days)
 }
 
 pub fn is_visit_hour(crew: Crew, now: Hour) -> Bool {

@@ -1,7 +1,8 @@
 const weekly = Crew { first_visit_day: 3, every_days: 7, drives_per_visit: 2 }
 
 fn visits(today: Day, wear_outs: [Day?]) -> List<(DriveId, Day)> {
-  plan(weekly, today, wear_outs).map(booking => (booking.drive, booking.visit))
+  lifespans: List<Int?> = wear_outs.map(_ => some(1000))
+  plan(weekly, today, wear_outs, lifespans).map(booking => (booking.drive, booking.visit))
 }
 
 test "a drive gets the last visit before it wears out, and an idle one gets none" {
@@ -31,7 +32,7 @@ test "the crew can keep the calendar, and no order of work has fewer late days" 
 ) {
   crew = Crew { first_visit_day, every_days, drives_per_visit }
   wear_outs: List<Day?> = days.map(day => some(Int(day)))
-  bookings = plan(crew, today, wear_outs)
+  bookings = plan(crew, today, wear_outs, List.filled(days.size, some(1000)))
   expect bookings.map(booking => booking.drive).sorted() == List.filled_by(days.size, id => id)
   for booking in bookings {
     expect booking.wears_out == days[booking.drive]
@@ -51,4 +52,25 @@ test "the crew can keep the calendar, and no order of work has fewer late days" 
   }
 
   expect days_late(crew, today, wear_outs) == least_late
+}
+
+const single = Crew { first_visit_day: 0, every_days: 10, drives_per_visit: 1 }
+
+fn visits_with(wear_outs: [Day?], lifespans: [Int?]) -> List<(DriveId, Day)> {
+  plan(single, 0, wear_outs, lifespans).map(booking => (booking.drive, booking.visit))
+}
+
+test "the oldest drive is brought forward, even if a newer one wears out first" {
+  expect visits_with([41, 42], [1000, 1000]) == [(0, 30), (1, 40)]
+  expect visits_with([41, 42], [100, 1000]) == [(1, 30), (0, 40)]
+}
+
+test "places are kept for a busy drive's successors" {
+  // They're due on days 30 and 50.
+  expect visits_with([10, 50, 50], [20, 1000, 1000]) == [(0, 10), (1, 20), (2, 40)]
+}
+
+test "a drive is shown as late if successors will take the places ahead of it" {
+  expect visits_with([0, 25], [1000, 1000]) == [(0, 0), (1, 20)]
+  expect visits_with([0, 25], [each(0, 10), 1000]) == [(0, 0), (1, 30)]
 }

@@ -88,3 +88,11 @@ pub fn Layout.wear_outs(self) -> List<Day?> {
 
   @gauges.map(gauge => gauge.wear_out())
 }
+
+// For each node, the days from the fitting of a new drive to its wearing out.
+pub fn Layout.lifespans(self, fleet: Fleet) -> List<Int?> {
+  List.filled_by(@gauges.size, id => {
+    filled = fleet.drives[id].capacity - @gauges[id].room
+    Gauge { ..@gauges[id], day: 0, left: fleet.drives[id].endurance - filled }.wear_out()
+  })
+}

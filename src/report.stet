@@ -27,7 +27,7 @@ fn Outcome.new(run: Simulation) -> Outcome {
   wear_outs = layout.wear_outs()
   var outcome = Outcome {
     fitted: [],
-    booked: calendar.plan(run.fleet.crew, run.today(), wear_outs),
+    booked: run.bookings(),
     risky: separation.risky_groups(layout.holders, wear_outs, run.fleet.separation_days),
     lost: [],
   }

@@ -305,10 +305,15 @@ spec fn fitted(log: [Entry]) -> [calendar.Booking] {
   })
 }
 
+pub fn Simulation.bookings(self) -> List<calendar.Booking> {
+  layout = @layout()
+  calendar.plan(@fleet.crew, @today(), layout.wear_outs(), layout.lifespans(@fleet))
+}
+
 // The crew reads the drives themselves, and fits those that the calendar gives to this visit.
 fn Simulation.receive_crew(edit self) {
   // It carries out all of today's bookings, and no other.
-  claim if calendar.plan(@fleet.crew, @today(), (old self).layout().wear_outs()) returns bookings {
+  claim if (old self).bookings() returns bookings {
     fitted(@log) == fitted(old @log) + bookings.filter(booking => booking.visit == @today())
   }
 
@@ -316,7 +321,7 @@ fn Simulation.receive_crew(edit self) {
   claim hides_no_loss(old self, self)
 
   today = @today()
-  bookings = calendar.plan(@fleet.crew, today, @layout().wear_outs())
+  bookings = @bookings()
   for at, booking in bookings {
     invariant fitted(@log) == fitted(old @log) + bookings[..at].filter(each => each.visit == today)
 

@@ -607,17 +607,15 @@ test "the crew doesn't spend its visits on one busy drive while a dozen others c
 // other place to the most urgent of the rest.
 fn can_keep_up(crew: Crew, lifespan: Int, wear_outs: [Day]) -> Bool {
   var waiting = wear_outs.sorted().reversed(), busy_until = lifespan, visit = 0
-  while not waiting.is_empty() {
+  while waiting.last() is some(most_urgent) {
+    if most_urgent < visit { return false }
     var places: Int = crew.drives_per_visit
     if busy_until < visit + crew.every_days {
       busy_until = visit + lifespan
       places -= 1
     }
 
-    for _ in 0..places {
-      if waiting.pop() is some(day) and day < visit { return false }
-    }
-
+    waiting.truncate(max(waiting.size - places, 0))
     visit += crew.every_days
   }
 
@@ -638,6 +636,10 @@ test "no drive wears out if there's a plain way for the crew to keep up" (seed: 
 
   var simulation =
     Simulation.without_moves(Fleet { ..samples.one_busy_drive(lifespan, wear_outs), crew }, calm)
+  promised = simulation.bookings().map(booking => (booking.visit, booking.drive))
   simulation.run(101)
   expect simulation.failures() == []
+
+  // The first day's calendar was kept, too.
+  for booking in promised { expect simulation.replacements().has(booking) }
 }
