@@ -1,7 +1,8 @@
 // Looks for an exchange that's worth proposing. It only suggests: exchange.approve decides.
+import cost
 import random { Rng }
 import ./exchange { Exchange, Side }
-import ./fleet { Day, DriveId, Fleet, GroupId, HourOfDay }
+import ./fleet { Day, DriveId, Fleet, GroupId, HourOfDay, Interval }
 import ./forecast { Layout, Reading }
 import ./separation { group_shortfall }
 
@@ -90,8 +91,7 @@ fn gain_of(
 
   var gain = 0
   for group in affected {
-    before = group_shortfall(layout.holders[group], wear_outs, fleet.separation_days)
-    after = group_shortfall(holders_after(layout, candidate, group), later, fleet.separation_days)
+    (before, after) = shortfalls(layout, candidate, group, wear_outs, later, fleet.separation_days)
     if before == 0 and after > 0 { return none }
     gain += before - after
   }
@@ -99,7 +99,27 @@ fn gain_of(
   gain
 }
 
+// A group's shortfall before the exchange and after it.
+fn shortfalls(
+  layout: Layout,
+  candidate: Exchange,
+  group: GroupId,
+  wear_outs: [Day?],
+  later: [Day?],
+  wanted: Interval,
+) -> (Int, Int) {
+  // This runs for every candidate, so it mustn't compare every pair of copies.
+  claim cost.steps() <= 20 * (layout.holders[group].size + 1)
+
+  (
+    group_shortfall(layout.holders[group], wear_outs, wanted),
+    group_shortfall(holders_after(layout, candidate, group), later, wanted),
+  )
+}
+
 fn holders_after(layout: Layout, candidate: Exchange, group: GroupId) -> List<DriveId> {
+  claim cost.steps() <= 2 * (layout.holders[group].size + 1)
+
   Exchange { proposer, partner } = candidate
   holders = layout.holders[group]
   if group == proposer.gives {
