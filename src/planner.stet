@@ -4,7 +4,7 @@ import random { Rng }
 import ./exchange { Exchange, Side }
 import ./fleet { Day, DriveId, Fleet, GroupId, HourOfDay, Interval }
 import ./forecast { Layout, Reading }
-import ./separation { group_shortfall }
+import ./separation { group_shortfall, shortfall_around }
 
 // These bound the work of one turn. In a large fleet, later turns sample other exchanges.
 const candidates_per_turn = 400
@@ -29,10 +29,11 @@ pub fn suggest(
 
   if not is_at_risk { return none }
 
+  is_safe = safe_groups(fleet, layout, wear_outs)
   var useful = List<(Int, Exchange)>()
   for candidate in candidates(readings, drive, movable, edit rng) {
     if candidate.obstacle(fleet, layout) is not none { continue }
-    gain = gain_of(fleet, readings, layout, wear_outs, candidate, today) else continue
+    gain = gain_of(fleet, readings, layout, wear_outs, is_safe, candidate, today) else continue
     if gain > 0 { useful.push((gain, candidate)) }
   }
 
@@ -68,6 +69,10 @@ fn candidates(
   })
 }
 
+fn safe_groups(fleet: Fleet, layout: Layout, wear_outs: [Day?]) -> List<Bool> {
+  layout.holders.map(holders => group_shortfall(holders, wear_outs, fleet.separation_days) == 0)
+}
+
 // How far the shortfall would drop, or none if a safe group would become risky. Only the groups on
 // the two drives can change.
 fn gain_of(
@@ -75,6 +80,7 @@ fn gain_of(
   readings: [Reading],
   layout: Layout,
   wear_outs: [Day?],
+  is_safe: [Bool],
   candidate: Exchange,
   today: Day,
 ) -> Int? {
@@ -92,14 +98,14 @@ fn gain_of(
   var gain = 0
   for group in affected {
     (before, after) = shortfalls(layout, candidate, group, wear_outs, later, fleet.separation_days)
-    if before == 0 and after > 0 { return none }
+    if is_safe[group] and after > 0 { return none }
     gain += before - after
   }
 
   gain
 }
 
-// A group's shortfall before the exchange and after it.
+// The part of a group's shortfall that the exchange can change, before it and after it.
 fn shortfalls(
   layout: Layout,
   candidate: Exchange,
@@ -111,9 +117,11 @@ fn shortfalls(
   // This runs for every candidate, so it mustn't compare every pair of copies.
   claim cost.steps() <= 20 * (layout.holders[group].size + 1)
 
+  a = candidate.proposer.drive
+  b = candidate.partner.drive
   (
-    group_shortfall(layout.holders[group], wear_outs, wanted),
-    group_shortfall(holders_after(layout, candidate, group), later, wanted),
+    shortfall_around(a, b, layout.holders[group], wear_outs, wanted),
+    shortfall_around(a, b, holders_after(layout, candidate, group), later, wanted),
   )
 }
 

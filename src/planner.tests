@@ -28,11 +28,12 @@ test "the quick estimate of a gain agrees with the whole fleet's shortfall" (see
   mixed = random_fleet(seed)
   readings = first_readings(mixed)
   layout = Layout(mixed, readings)
+  is_safe = safe_groups(mixed, layout, layout.wear_outs())
   var rng = random.new(seed)
   for candidate in candidates(readings, 0, readings[0].groups, edit rng) {
     if candidate.obstacle(mixed, layout) is not none { continue }
     after = exchange.layout_after(mixed, layout, candidate, 5)
-    gain = gain_of(mixed, readings, layout, layout.wear_outs(), candidate, 5)
+    gain = gain_of(mixed, readings, layout, layout.wear_outs(), is_safe, candidate, 5)
     was_risky = separation.risky_groups(layout.holders, layout.wear_outs(), 60)
     if separation.risky_groups(after.holders, after.wear_outs(), 60).all(id => was_risky.has(id)) {
       expect gain == separation.shortfall(layout, 60) - separation.shortfall(after, 60)

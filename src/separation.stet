@@ -1,5 +1,6 @@
 // How far apart the drives that hold the same group will wear out. Every function here takes the
 // `wanted` separation in days, and each drive's forecast in `wear_outs`.
+import cost
 import ./fleet { Day, DriveId, GroupId, Interval }
 import ./forecast { Layout }
 
@@ -58,6 +59,32 @@ pub fn group_shortfall(holders: [DriveId], wear_outs: [Day?], wanted: Interval) 
         )
 
       total += pair_shortfall(wear_outs[a], wear_outs[b], wanted)
+    }
+  }
+
+  total
+}
+
+// The part of a group's shortfall that's from pairs with drive `a` or drive `b` in them.
+pub fn shortfall_around(
+  a: DriveId,
+  b: DriveId,
+  holders: [DriveId],
+  wear_outs: [Day?],
+  wanted: Interval,
+) -> Int {
+  claim cost.steps() <= 4 * (holders.size + 1)
+
+  has_a = holders.has(a)
+  has_b = holders.has(b)
+  var total = 0
+  for other in holders {
+    if has_a and other != a {
+      total += pair_shortfall(wear_outs[a], wear_outs[other], wanted)
+    }
+
+    if has_b and other != a and other != b {
+      total += pair_shortfall(wear_outs[b], wear_outs[other], wanted)
     }
   }
 
