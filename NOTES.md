@@ -10,13 +10,18 @@ SPEC.md is a brief, so these were decided here. The owner may want other answers
 - **What is "a schedule people can meet"?** The crew comes at a fixed interval and fits a fixed
   number of drives. The calendar brings drives forward when a visit is full, and an exchange may
   not add to the days that worn-out drives are forecast to wait.
+- **Is a group risky if its copies wear out far apart, but all before the crew comes?** It isn't.
+  Such a group will be lost, and the only warning is that its drives are LATE in the calendar.
+- **Should drives be fitted with time to spare?** They aren't. Faults can make a move cost more than
+  was planned, which can take away its gain. It can also wear out a drive just before its visit, and
+  even lose a group. A margin would make that less likely, and use more drives.
 - **How many drives has a node?** One, so copies on distinct drives are on distinct nodes too.
 - **Should a node that's down hold up its neighbors?** It does. No exchange is approved without an
   answer from every drive that shares a group with either side, and an approved move waits as long
   as it must. Where every drive shares data with every other, one dead node stops all staggering.
 - **How far should the calendar look past each node's next drive?** It keeps places for up to ten
   years of later drives, as if each were fitted just in time. One that's fitted sooner is due again
-  sooner, so a busy crew can still be late where the calendar said that it wouldn't. An approval
+  sooner, so a busy crew can still be late where an earlier calendar said it wouldn't. An approval
   looks only at the drives in service, so such a crew can also be late more often with moves than
   without. The report compares the two.
 
@@ -41,19 +46,19 @@ SPEC.md is a brief, so these were decided here. The owner may want other answers
 - The crew comes at the start of a day. Each drive gets the last visit that's in time and has room,
   with no safety margin. When a visit is full, the oldest drives are brought forward, going by how
   many days of their node's writes they've had. The places kept for later drives aren't printed.
-- A replacement is the same model, and is filled at once, which wears it.
-  An unfinished copy carries on from where it was, and writing that part again is extra wear from
-  moving. The rest isn't, even for a whole spare copy in the middle of a move.
+- A replacement is the same model, and is filled at once, which wears it. An unfinished copy carries
+  on from where it was, and writing that part again is extra wear from moving. The rest isn't, even
+  for a whole spare copy in the middle of a move.
 - The two replicas in an exchange have different write rates. Each drive needs room for both at
   once, and has to outlast the move.
 - An exchange's planned cost is the copy, plus doubled writes for the whole days that copying
   should take. It also has to be a gain at its expected cost, where each replica's doubled writes
   stop once that replica is copied, and `--log` gives that gain. So that nodes never burn a drive
   just to shift its date, it has to be a gain with the copy alone and with no cost at all too.
-- Faults can make a move cost more than was planned.
 - The effect on the crew is judged with current reports from the drives that share data, and the
-  latest ones known from the rest. A visit on the day of an approval is already over. Whatever it saves
-  elsewhere, an exchange may not bring either drive's end forward to before the next visit.
+  latest ones known from the rest, so two unrelated exchanges can count on the same place at a
+  visit. A visit on the day of an approval is already over. Whatever it saves elsewhere, an exchange
+  may not bring either drive's end forward to before the next visit.
 - A node waits 30 days before it offers a replica that has just arrived, though a partner may ask
   for it sooner.
 - A proposal is given up after 48 hours, and answers from before a crew's visit don't count after it.
