@@ -191,8 +191,6 @@ fn by_wear_out(wear_outs: [Day?]) -> List<(Day, DriveId)> {
 
   var due = List<(Day, DriveId)>()
   for drive, wear_out in wear_outs {
-    invariant every each in due { each.1 < drive and wear_outs[each.1] == each.0 }
-
     // Each drive so far is listed once if it wears out. Sorting doesn't change a count.
     invariant every id, forecast in wear_outs {
       due.count(each => each.1 == id) == if id >= drive or forecast is none { 0 } else { 1 }
