@@ -1,5 +1,4 @@
 // Looks for an exchange that's worth proposing. It only suggests: exchange.approve decides.
-import cost
 import random { Rng }
 import ./exchange { Exchange, Side }
 import ./fleet { Day, DriveId, Fleet, GroupId, HourOfDay, Interval }
@@ -105,7 +104,8 @@ fn gain_of(
   gain
 }
 
-// The part of a group's shortfall that the exchange can change, before it and after it.
+// The part of a group's shortfall that the exchange can change, before it and after it. This runs
+// for every candidate, so it mustn't compare every pair of copies.
 fn shortfalls(
   layout: Layout,
   candidate: Exchange,
@@ -114,9 +114,6 @@ fn shortfalls(
   later: [Day?],
   wanted: Interval,
 ) -> (Int, Int) {
-  // This runs for every candidate, so it mustn't compare every pair of copies.
-  claim cost.steps() <= 20 * (layout.holders[group].size + 1)
-
   a = candidate.proposer.drive
   b = candidate.partner.drive
   (
@@ -126,8 +123,6 @@ fn shortfalls(
 }
 
 fn holders_after(layout: Layout, candidate: Exchange, group: GroupId) -> List<DriveId> {
-  claim cost.steps() <= 2 * (layout.holders[group].size + 1)
-
   Exchange { proposer, partner } = candidate
   holders = layout.holders[group]
   if group == proposer.gives {

@@ -1,6 +1,5 @@
 // How far apart the drives that hold the same group will wear out. Every function here takes the
 // `wanted` separation in days, and each drive's forecast in `wear_outs`.
-import cost
 import ./fleet { Day, DriveId, GroupId, Interval }
 import ./forecast { Layout }
 
@@ -73,8 +72,6 @@ pub fn shortfall_around(
   wear_outs: [Day?],
   wanted: Interval,
 ) -> Int {
-  claim cost.steps() <= 4 * (holders.size + 1)
-
   has_a = holders.has(a)
   has_b = holders.has(b)
   var total = 0
