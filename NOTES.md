@@ -1,29 +1,7 @@
 # Notes
 
 ## Open questions
-SPEC.md is a brief, so these were decided here. The owner may want other answers.
-
-- **What is "separation"?** Any two drives that hold the same group should wear out at least
-  `separation_days` apart. The fleet's *shortfall* adds up the square of the days that each such
-  pair is short, and an exchange has to lower it. An exchange may narrow the gap of a group
-  that's already risky, to widen others by more, but may not make a safe group risky.
-- **What is "a schedule people can meet"?** The crew comes at a fixed interval and fits a fixed
-  number of drives. The calendar brings drives forward when a visit is full, and an exchange may
-  not add to the days that worn-out drives are forecast to wait.
-- **Is a group risky if its copies wear out far apart, but all before the crew comes?** It isn't.
-  Such a group will be lost, and the only warning is that its drives are LATE in the calendar.
-- **Should drives be fitted with time to spare?** They aren't. Faults can make a move cost more than
-  was planned, which can take away its gain. It can also wear out a drive just before its visit, and
-  even lose a group. A margin would make that less likely, and use more drives.
-- **How many drives has a node?** One, so copies on distinct drives are on distinct nodes too.
-- **Should a node that's down hold up its neighbors?** It does. No exchange is approved without an
-  answer from every drive that shares a group with either side, and an approved move waits as long
-  as it must. Where every drive shares data with every other, one dead node stops all staggering.
-- **How far should the calendar look past each node's next drive?** It keeps places for up to ten
-  years of later drives, as if each were fitted just in time. One that's fitted sooner is due again
-  sooner, so a busy crew can still be late where an earlier calendar said it wouldn't. An approval
-  looks only at the drives in service, so such a crew can also be late more often with moves than
-  without. The report compares the two.
+None.
 
 ## Rules that must always hold
 1. Every byte written to a drive counts toward its wear, including what's written to move data.
@@ -37,6 +15,32 @@ SPEC.md is a brief, so these were decided here. The owner may want other answers
 6. Every group whose copies will wear out too close together is reported.
 
 ## Other rules
+### Settled by the owner
+- **Separation.** Any two drives that hold the same group should wear out at least
+  `separation_days` apart. The fleet's *shortfall* adds up the square of the days that each such
+  pair is short, and an exchange has to lower it. An exchange may narrow the gap of a group
+  that's already risky, to widen others by more, but may not make a safe group risky.
+- **The crew's visits are fixed.** It comes at a fixed interval and fits a fixed number of drives.
+  The calendar brings drives forward when a visit is full, and an exchange may not add to the days
+  that worn-out drives are forecast to wait.
+- **There's no safety margin.** Faults can make a move cost more than was planned, which can take
+  away its gain. It can also wear out a drive just before its visit, and even lose a group.
+- **A node has one drive,** so copies on distinct drives are on distinct nodes too.
+- **A node that's down holds up its neighbors.** No exchange is approved without an answer from
+  every drive that shares a group with either side, and an approved move waits as long as it must.
+  Where every drive shares data with every other, one dead node stops all staggering.
+- **The look-ahead is approximate.** The calendar keeps places for up to ten years of later drives,
+  as if each were fitted just in time. One that's fitted sooner is due again sooner, so a busy crew
+  can still be late where an earlier calendar said it wouldn't. An approval adds up the days of
+  waiting for the drives in service alone, so such a crew can also be late more often with moves
+  than without. The report compares the two.
+- **Two unrelated exchanges may count on the same place at a visit.** The effect on the crew is
+  judged with current reports from the drives that share data, and the latest ones known from the
+  rest.
+- **Refilling a whole spare copy isn't extra wear,** when a drive is replaced in the middle of a
+  move.
+
+### Decided here
 - Write rates are constant, and a day's writes land at its end, on every copy, whole or not. A node
   that's down is charged for them as if it had caught up.
 - A drive wears out when its writes reach its endurance. Its node then stops until the crew comes.
@@ -47,18 +51,15 @@ SPEC.md is a brief, so these were decided here. The owner may want other answers
   with no safety margin. When a visit is full, the oldest drives are brought forward, going by how
   many days of their node's writes they've had. The places kept for later drives aren't printed.
 - A replacement is the same model, and is filled at once, which wears it. An unfinished copy carries
-  on from where it was, and writing that part again is extra wear from moving. The rest isn't, even
-  for a whole spare copy in the middle of a move.
+  on from where it was, and writing that part again is extra wear from moving. The rest isn't.
 - The two replicas in an exchange have different write rates. Each drive needs room for both at
   once, and has to outlast the move.
 - An exchange's planned cost is the copy, plus doubled writes for the whole days that copying
   should take. It also has to be a gain at its expected cost, where each replica's doubled writes
   stop once that replica is copied, and `--log` gives that gain. So that nodes never burn a drive
   just to shift its date, it has to be a gain with the copy alone and with no cost at all too.
-- The effect on the crew is judged with current reports from the drives that share data, and the
-  latest ones known from the rest, so two unrelated exchanges can count on the same place at a
-  visit. A visit on the day of an approval is already over. Whatever it saves elsewhere, an exchange
-  may not bring either drive's end forward to before the next visit.
+- A visit on the day of an approval is already over. Whatever it saves elsewhere, an exchange may
+  not bring either drive's end forward to before the next visit.
 - A node waits 30 days before it offers a replica that has just arrived, though a partner may ask
   for it sooner.
 - A proposal is given up after 48 hours, and answers from before a crew's visit don't count after it.
