@@ -6,6 +6,9 @@ const overdue: [u8] = embed "../examples/overdue.json"
 const even_report: [u8] = embed "../test/expected/even.txt"
 const even_log: [u8] = embed "../test/expected/even.log.txt"
 const overdue_report: [u8] = embed "../test/expected/overdue.txt"
+const fleets = embed "../test/fleets/"
+
+const no_faults = "--lost 0 --repeated 0 --late 0 --crashes 0"
 
 fn with_tool(scene: fn()) {
   scenarios.run(
@@ -14,6 +17,13 @@ fn with_tool(scene: fn()) {
     files: [("even.json", even), ("overdue.json", overdue), ("empty.json", "\{}")],
     scene,
   )
+}
+
+// Runs the command on one of the fleets in test/fleets.
+fn run_fleet(name: Str, options: Str) -> CommandResult {
+  (_, source) = fleets.first_where(((file, _)) => file == "{name}.json") else panic("it's there")
+  scenarios.write_file("fleet.json", source)
+  run_command("fleet.json {options}")
 }
 
 test "an evenly worn fleet is staggered" with scenarios {
@@ -110,5 +120,29 @@ test "a node that always crashes is down for no longer than --max-downtime" with
     expect hours_when("restarts", "--crashes 8760 --max-downtime 1")
       == List.filled_by(12, i => "{(2 * i + 1).zero_pad(2)}:00")
     expect hours_when("crashes", "--crashes 8760 --max-downtime 1000000") == ["00:00"]
+  })
+}
+
+test "a group whose copies all wear out before the crew comes is listed" with scenarios {
+  with_tool(() => {
+    printed = run_fleet("doomed-mirror", "--days 0").stdout
+    expect printed.contains("Groups that will be lost               1           1\n")
+    expect printed.contains("2027-03-22  ledger\n\nReplacement calendar")
+  })
+}
+
+test "coming losses are in order, and leave out what's lost or just in time" with scenarios {
+  with_tool(() => {
+    expect run_fleet("several-losses", "--days 12 {no_faults}").stdout.contains("""
+      2027-02-10  gone
+
+      Groups that will be lost: every copy wears out before the crew comes
+      Date        Group
+      2027-03-02  single
+      2027-04-01  users
+      2027-04-01  logs
+
+      Replacement calendar
+      """)
   })
 }
