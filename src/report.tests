@@ -167,6 +167,7 @@ fn replaced_since(run: Simulation, day: Day) -> List<(Day, Text)> {
 
 type Few = Int where 1 <= it <= 3
 type Soon = Int where 0 <= it <= 30
+type Gap = Int where 1 <= it <= 30
 
 test "each morning's printed calendar has every drive once, and the crew follows it" (
   seed: u32,
@@ -227,6 +228,65 @@ test "every risky group and every loss is printed, and no other" (
     expect printed_rows(run, "Risky groups:").map(row => row[0]).sorted() == plainly_risky(run)
     expect printed_rows(run, "Lost groups") == logged_losses(run)
   }
+}
+
+// What the table at the top of the report gives for the run with moves.
+fn printed_measure(run: Simulation, label: Str) -> Text {
+  line = text(run, run).lines().first_where(each => each.starts_with("{label}  ")) else return ""
+  "{line.words().last() else ""}"
+}
+
+// Follows the printed calendar a day at a time, until the crew reaches one of these drives. Returns
+// the day on which the last of them wears out, if that comes first.
+fn day_of_loss(run: Simulation, calendar_rows: [List<Text>], drives: [DriveId]) -> Day? {
+  names = drives.map(id => run.fleet.drives[id].name)
+  rows = calendar_rows.filter(row => names.has(row[1]) and row.last() != "done")
+  if rows.any(row => row[0] == "none") { return none }
+
+  var working = rows.count(row => day_printed(run.fleet, row[2]) >= run.today()), day = run.today()
+  while working > 0 and not rows.any(row => row[0] == date(run.fleet, day)) {
+    working -= rows.count(row => row[2] == date(run.fleet, day))
+    if working == 0 { return day }
+    day += 1
+  }
+
+  none
+}
+
+test "every group that the printed calendar will lose is listed, and no other" (
+  seed: u32,
+  every_days: Gap,
+) {
+  set_time_limit(120s)
+  var run = Simulation(samples.neglected_fleet(seed, every_days), rough, seed)
+  for _ in 0..10 {
+    calendar_rows = printed_rows(run, "Replacement calendar")
+    var expected = List<List<Text>>()
+    for id, drives in run.layout().holders {
+      day = day_of_loss(run, calendar_rows, drives) else continue
+      expected.push([date(run.fleet, day), run.fleet.groups[id].name])
+    }
+
+    expect printed_rows(run, "Groups that will be lost:") == expected.sorted()
+    expect printed_measure(run, "Groups that will be lost") == "{expected.size}"
+    run.run(4)
+  }
+}
+
+test "if nothing moves, a day's losses are just those that the morning's report gave it" (
+  seed: u32,
+  every_days: Gap,
+) {
+  set_time_limit(120s)
+  var run = Simulation.without_moves(samples.neglected_fleet(seed, every_days), rough)
+  var foretold = List<List<Text>>()
+  for day in 0..40 {
+    warnings = printed_rows(run, "Groups that will be lost:")
+    foretold.append(warnings.filter(row => row[0] == date(run.fleet, day)))
+    run.run(1)
+  }
+
+  expect foretold == logged_losses(run).sorted()
 }
 
 test "a group that's lost twice is listed twice, and counted once" {

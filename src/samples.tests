@@ -1,7 +1,7 @@
 // Small fleets for the other tests.
 import random
 import time
-import ./fleet { Crew, Day, DriveId, DriveSpec, Fleet, Group }
+import ./fleet { Crew, Day, DriveId, DriveSpec, Fleet, Group, Interval }
 
 pub fn group(size: Int, daily_writes: Int, take on: List<DriveId>) -> Group {
   Group { name: "group", size, daily_writes, first_holders: on }
@@ -105,5 +105,12 @@ pub fn cramped_fleet(seed: u32) -> Fleet {
 
   mixed.crew.first_visit_day = rng.below(20)
   mixed.crew.drives_per_visit = rng.between(1, 3)
+  mixed
+}
+
+// A cramped fleet with a crew that may come too seldom to save its data.
+pub fn neglected_fleet(seed: u32, every_days: Interval) -> Fleet {
+  var mixed = cramped_fleet(seed)
+  mixed.crew.every_days = every_days
   mixed
 }
