@@ -13,6 +13,7 @@ None.
 5. The calendar never asks more of a visit than the crew can fit, and says so when a drive will be
    late.
 6. Every group whose copies will wear out too close together is reported.
+7. Every group that the printed calendar will lose is listed, and no other.
 
 ## Other rules
 ### Settled by the owner
@@ -66,7 +67,7 @@ None.
 - A crash loses a node's proposal and the last chunk of an unfinished copy, which is written and
   counted again. A node's own records survive, and aren't kept on the drive that wears.
 - Forecasts take a move that's under way as finished, with the rest of its copying charged. The
-  calendar and the risky groups also charge the doubled writes that are to come if it isn't held up.
+  report's forecasts also charge the doubled writes that are to come if it isn't held up.
 - A group with one copy is always risky. A drive that nothing writes to never wears out.
 - A drive with no endurance left, or with more data than fits, is refused in the fleet file.
 - A date after the year 9999 is printed as a day's number.

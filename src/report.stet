@@ -5,6 +5,7 @@ import ./calendar { Booking }
 import ./fleet { Day, DriveId, Fleet, GroupId, Megabytes }
 import ./separation
 import ./simulation { Simulation }
+import ./survival
 import ./node
 
 // `fitted` is the replacements during the run, and `booked` is the next one for each drive.
@@ -13,6 +14,7 @@ data Outcome {
   booked: List<Booking>,
   risky: List<GroupId>,
   lost: List<(Day, GroupId)>,
+  will_be_lost: List<(Day, GroupId)>,
 }
 
 fn Outcome.new(run: Simulation) -> Outcome {
@@ -25,11 +27,13 @@ fn Outcome.new(run: Simulation) -> Outcome {
 
   layout = run.layout()
   wear_outs = layout.wear_outs()
+  booked = run.bookings()
   var outcome = Outcome {
     fitted: [],
-    booked: run.bookings(),
+    booked,
     risky: separation.risky_groups(layout.holders, wear_outs, run.fleet.separation_days),
     lost: [],
+    will_be_lost: survival.coming_losses(layout.holders, booked, run.today()),
   }
 
   for entry in run.log {
@@ -43,7 +47,15 @@ fn Outcome.new(run: Simulation) -> Outcome {
 pub fn text(run: Simulation, without_moves: Simulation) -> Text {
   outcome = Outcome(run)
   var sections: List<Text> = [heading(run), comparison(Outcome(without_moves), outcome)]
-  if not outcome.lost.is_empty() { sections.push(losses(run.fleet, outcome)) }
+  if not outcome.lost.is_empty() {
+    sections.push(losses(run.fleet, "Lost groups: every copy wore out", outcome.lost))
+  }
+
+  if not outcome.will_be_lost.is_empty() {
+    title = "Groups that will be lost: every copy wears out before the crew comes"
+    sections.push(losses(run.fleet, title, outcome.will_be_lost))
+  }
+
   sections.extend([
     replacements(run.fleet, outcome),
     risks(run, outcome),
@@ -67,12 +79,13 @@ fn comparison(before: Outcome, after: Outcome) -> Text {
   unicode.format_table(rows, [:left, :right, :right])
 }
 
-table Measure | label: Str {
-  risky       | "Risky groups"
-  lost        | "Groups lost"
-  fitted      | "Drives replaced so far"
-  late        | "Late replacements"
-  early       | "Days of drive life unused"
+table Measure  | label: Str {
+  risky        | "Risky groups"
+  lost         | "Groups lost"
+  will_be_lost | "Groups that will be lost"
+  fitted       | "Drives replaced so far"
+  late         | "Late replacements"
+  early        | "Days of drive life unused"
 }
 
 fn Measure.of(self, outcome: Outcome) -> Int {
@@ -80,16 +93,17 @@ fn Measure.of(self, outcome: Outcome) -> Int {
   match self {
     :risky => outcome.risky.size
     :lost => Set.of(outcome.lost.map(((_, group)) => group)).size
+    :will_be_lost => outcome.will_be_lost.size
     :fitted => outcome.fitted.size
     :late => bookings.count(booking => booking.days_late() > 0)
     :early => bookings.sum(booking => max(booking.wears_out - booking.visit, 0))
   }
 }
 
-fn losses(fleet: Fleet, outcome: Outcome) -> Text {
+fn losses(fleet: Fleet, title: Str, dated: [(Day, GroupId)]) -> Text {
   var rows: List<List<Text>> = [["Date", "Group"]]
-  for (day, group) in outcome.lost { rows.push([date(fleet, day), fleet.groups[group].name]) }
-  "Lost groups: every copy wore out\n" + unicode.format_table(rows, [])
+  for (day, group) in dated { rows.push([date(fleet, day), fleet.groups[group].name]) }
+  "{title}\n" + unicode.format_table(rows, [])
 }
 
 fn replacements(fleet: Fleet, outcome: Outcome) -> Text {

@@ -3,6 +3,7 @@
                            Without moves  With moves
 Risky groups                           8           0
 Groups lost                            0           0
+Groups that will be lost               0           0
 Drives replaced so far                 0           0
 Late replacements                      0           0
 Days of drive life unused            492         110

@@ -3,6 +3,7 @@
                            Without moves  With moves
 Risky groups                           1           1
 Groups lost                            1           1
+Groups that will be lost               0           0
 Drives replaced so far                 1           1
 Late replacements                      2           2
 Days of drive life unused             38          38
