@@ -7,6 +7,7 @@ const even_report: [u8] = embed "../test/expected/even.txt"
 const even_log: [u8] = embed "../test/expected/even.log.txt"
 const overdue_report: [u8] = embed "../test/expected/overdue.txt"
 const fleets = embed "../test/fleets/"
+const reports = embed "../test/expected/"
 
 const no_faults = "--lost 0 --repeated 0 --late 0 --crashes 0"
 
@@ -24,6 +25,14 @@ fn run_fleet(name: Str, options: Str) -> CommandResult {
   (_, source) = fleets.first_where(((file, _)) => file == "{name}.json") else panic("it's there")
   scenarios.write_file("fleet.json", source)
   run_command("fleet.json {options}")
+}
+
+// The fleet's report is the one with its name in test/expected.
+fn expect_report(name: Str, options: Str) {
+  (_, wanted) = reports.first_where(((file, _)) => file == "{name}.txt") else panic("it's there")
+  with_tool(() => {
+    expect run_fleet(name, options) == CommandResult { stdout: wanted.utf8_lossy() }
+  })
 }
 
 test "an evenly worn fleet is staggered" with scenarios {
@@ -145,4 +154,9 @@ test "coming losses are in order, and leave out what's lost or just in time" wit
       Replacement calendar
       """)
   })
+}
+
+test "a crew that can never keep up is shown as overloaded before any drive is late"
+    with scenarios {
+  expect_report("overworked-crew", "--days 0")
 }
