@@ -1,3 +1,4 @@
+import random
 import time
 import ./drive { Wear }
 import ./fleet { Crew }
@@ -304,4 +305,33 @@ test "a drive that's one day late is counted as late, and one that's just in tim
   expect Measure.late.of(Outcome(Simulation(tight, rough, 1))) == 0
   tight.crew.first_visit_day = 25
   expect Measure.late.of(Outcome(Simulation(tight, rough, 1))) == 1
+}
+
+// Up to eight nodes, some idle, whose new drives are in time for no more than six visits ahead.
+fn steady_fleet(seed: u32, crew: Crew) -> Fleet {
+  var rng = random.new(seed)
+  groups =
+    List.filled_by(rng.between(1, 8), id => samples.group(rng.between(1, 30), rng.below(5), [id]))
+  var steady = Fleet { ..samples.fleet_of(groups.size, groups), crew }
+  for id, held in groups {
+    steady.drives[id].endurance = held.size + rng.below(7 * crew.every_days) * held.daily_writes + 1
+  }
+
+  steady
+}
+
+test "the crew's load is the drives that it would fit if it could, as a share of its places" (
+  seed: u32,
+  every_days: Few,
+  drives_per_visit: Few,
+) {
+  // Once each node has had a new drive, its turns repeat exactly in any 60 visits.
+  ample = Crew { first_visit_day: 0, every_days, drives_per_visit: 8 }
+  var run = Simulation.without_moves(steady_fleet(seed, ample), rough)
+  run.run(70 * every_days)
+  needed = replaced_since(run, 10 * every_days).size
+  percent = (F64(100 * needed) / F64(60 * drives_per_visit)).round()
+
+  limited = Simulation(steady_fleet(seed, Crew { ..ample, drives_per_visit }), rough, seed)
+  expect printed_measure(limited, "Crew's load") == "{percent}%"
 }
