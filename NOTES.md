@@ -68,6 +68,7 @@ None.
   counted again. A node's own records survive, and aren't kept on the drive that wears.
 - Forecasts take a move that's under way as finished, with the rest of its copying charged. The
   report's forecasts also charge the doubled writes that are to come if it isn't held up.
+- A crew's load that's exactly halfway between two whole percents is rounded up.
 - A group with one copy is always risky. A drive that nothing writes to never wears out.
 - A drive with no endurance left, or with more data than fits, is refused in the fleet file.
 - A date after the year 9999 is printed as a day's number.

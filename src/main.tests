@@ -133,30 +133,13 @@ test "a node that always crashes is down for no longer than --max-downtime" with
 }
 
 test "a group whose copies all wear out before the crew comes is listed" with scenarios {
-  with_tool(() => {
-    printed = run_fleet("doomed-mirror", "--days 0").stdout
-    expect printed.contains("Groups that will be lost               1           1\n")
-    expect printed.contains("2027-03-22  ledger\n\nReplacement calendar")
-  })
+  expect_report("doomed-mirror", "--days 0")
 }
 
 test "coming losses are in order, and leave out what's lost or just in time" with scenarios {
-  with_tool(() => {
-    expect run_fleet("several-losses", "--days 12 {no_faults}").stdout.contains("""
-      2027-02-10  gone
-
-      Groups that will be lost: every copy wears out before the crew comes
-      Date        Group
-      2027-03-02  single
-      2027-04-01  users
-      2027-04-01  logs
-
-      Replacement calendar
-      """)
-  })
+  expect_report("several-losses", "--days 12 {no_faults}")
 }
 
-test "a crew that can never keep up is shown as overloaded before any drive is late"
-    with scenarios {
+test "a crew that can't keep up is shown as overloaded before any drive is late" with scenarios {
   expect_report("overworked-crew", "--days 0")
 }

@@ -2,6 +2,7 @@
 import decimal
 import unicode
 import ./calendar { Booking }
+import ./crew_load
 import ./fleet { Day, DriveId, Fleet, GroupId, Megabytes }
 import ./separation
 import ./simulation { Simulation }
@@ -15,6 +16,7 @@ data Outcome {
   risky: List<GroupId>,
   lost: List<(Day, GroupId)>,
   will_be_lost: List<(Day, GroupId)>,
+  load_percent: Int,
 }
 
 fn Outcome.new(run: Simulation) -> Outcome {
@@ -34,6 +36,7 @@ fn Outcome.new(run: Simulation) -> Outcome {
     risky: separation.risky_groups(layout.holders, wear_outs, run.fleet.separation_days),
     lost: [],
     will_be_lost: survival.coming_losses(layout.holders, booked, run.today()),
+    load_percent: crew_load.percent(run.fleet, layout),
   }
 
   for entry in run.log {
@@ -73,7 +76,7 @@ fn heading(run: Simulation) -> Text {
 fn comparison(before: Outcome, after: Outcome) -> Text {
   var rows: List<List<Text>> = [["", "Without moves", "With moves"]]
   for measure in Measure.all {
-    rows.push([measure.label, measure.of(before).with_commas(), measure.of(after).with_commas()])
+    rows.push([measure.label, measure.cell(before), measure.cell(after)])
   }
 
   unicode.format_table(rows, [:left, :right, :right])
@@ -86,6 +89,7 @@ table Measure  | label: Str {
   fitted       | "Drives replaced so far"
   late         | "Late replacements"
   early        | "Days of drive life unused"
+  load         | "Crew's load"
 }
 
 fn Measure.of(self, outcome: Outcome) -> Int {
@@ -97,7 +101,12 @@ fn Measure.of(self, outcome: Outcome) -> Int {
     :fitted => outcome.fitted.size
     :late => bookings.count(booking => booking.days_late() > 0)
     :early => bookings.sum(booking => max(booking.wears_out - booking.visit, 0))
+    :load => outcome.load_percent
   }
+}
+
+fn Measure.cell(self, outcome: Outcome) -> Text {
+  @of(outcome).with_commas() + if self is :load { "%" } else { "" }
 }
 
 fn losses(fleet: Fleet, title: Str, dated: [(Day, GroupId)]) -> Text {

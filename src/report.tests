@@ -315,6 +315,7 @@ fn steady_fleet(seed: u32, crew: Crew) -> Fleet {
   var steady = Fleet { ..samples.fleet_of(groups.size, groups), crew }
   for id, held in groups {
     steady.drives[id].endurance = held.size + rng.below(7 * crew.every_days) * held.daily_writes + 1
+    steady.drives[id].written = held.size  // The first drive has been filled too.
   }
 
   steady

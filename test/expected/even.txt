@@ -7,6 +7,7 @@ Groups that will be lost               0           0
 Drives replaced so far                 0           0
 Late replacements                      0           0
 Days of drive life unused            492         110
+Crew's load                          11%         10%
 
 Replacement calendar: up to 1 drive every 28 days
 Visit       Drive  Wears out    Margin

@@ -7,6 +7,7 @@ Groups that will be lost               0           0
 Drives replaced so far                 1           1
 Late replacements                      2           2
 Days of drive life unused             38          38
+Crew's load                           8%          8%
 
 Lost groups: every copy wore out
 Date        Group
