@@ -143,3 +143,14 @@ test "coming losses are in order, and leave out what's lost or just in time" wit
 test "a crew that can't keep up is shown as overloaded before any drive is late" with scenarios {
   expect_report("overworked-crew", "--days 0")
 }
+
+test "an exchange that would lose safe data isn't offered" with scenarios {
+  expect_report("harmful-exchange", "--days 1 {no_faults}")
+}
+
+test "data that's safe without moves isn't lost to a move" with scenarios {
+  with_tool(() => {
+    printed = run_fleet("harmful-exchange", "--days 120 {no_faults}").stdout
+    expect printed.contains("Groups lost                            0           0\n")
+  })
+}

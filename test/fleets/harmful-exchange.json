@@ -1,0 +1,14 @@
+{
+  "start": "2027-02-01",
+  "crew": {"every_days": 60, "drives_per_visit": 1, "first_visit_day": 10},
+  "drives": [
+    {"name": "a", "endurance_tb": 100, "written_tb": 96, "capacity_gb": 500},
+    {"name": "b", "endurance_tb": 100, "written_tb": 90, "capacity_gb": 500},
+    {"name": "c", "endurance_tb": 100, "written_tb": 90, "capacity_gb": 500}
+  ],
+  "groups": [
+    {"name": "orders", "size_gb": 10, "writes_gb_per_day": 200, "on": ["b", "c"]},
+    {"name": "users", "size_gb": 10, "writes_gb_per_day": 100, "on": ["b", "c"]},
+    {"name": "mail", "size_gb": 10, "writes_gb_per_day": 100, "on": ["a", "c"]}
+  ]
+}
