@@ -4,6 +4,7 @@ import ./calendar
 import ./fleet { Day, DriveId, Fleet, Group, GroupId, HourOfDay, Interval, Megabytes }
 import ./forecast { Gauge, Layout }
 import ./separation { risky_groups, shortfall }
+import ./survival { coming_losses }
 
 // One drive's half of an exchange.
 pub data Side { drive: DriveId, gives: GroupId }
@@ -318,6 +319,17 @@ pub fn approve(
       if has_endurance_on(layout.gauges[side.drive], visit) {
         has_endurance_on(future.gauges[side.drive], visit)
       }
+    }
+  }
+
+  // No more groups will be lost, by the calendar for the visits that are still to come.
+  claim if succeeds {
+    every cost in [Cost.planned, Cost.expected(hour)] {
+      future = layout_after(fleet, layout, exchange, today, cost)
+      booked = calendar.plan(fleet.crew, today + 1, layout.wear_outs(), layout.lifespans(fleet))
+      rebooked = calendar.plan(fleet.crew, today + 1, future.wear_outs(), future.lifespans(fleet))
+      coming_losses(future.holders, rebooked, today).size
+        <= coming_losses(layout.holders, booked, today).size
     }
   }
 

@@ -114,3 +114,24 @@ pub fn neglected_fleet(seed: u32, every_days: Interval) -> Fleet {
   mixed.crew.every_days = every_days
   mixed
 }
+
+// Every drive is due within two months, and the crew can only reach one of them in time. A new drive
+// lasts for years, and a copy takes an hour.
+pub fn backlogged_fleet(seed: u32) -> Fleet {
+  var rng = random.new(seed)
+  ids: List<DriveId> = List.filled_by(rng.between(3, 4), id => id)
+  groups = List.filled_by(rng.between(3, 5), _ => {
+    group(10, rng.between(1, 4) * 50, rng.sample(ids, 2))
+  })
+
+  var mixed = fleet_of(ids.size, groups)
+  mixed.crew = Crew { first_visit_day: 10, every_days: 60, drives_per_visit: 1 }
+  mixed.separation_days = 60
+  for id in ids {
+    daily_writes = mixed.first_groups(id).sum(held => groups[held].daily_writes)
+    mixed.drives[id].endurance = 1_000_000
+    mixed.drives[id].written = 1_000_000 - 1 - rng.between(15, 60) * daily_writes
+  }
+
+  mixed
+}

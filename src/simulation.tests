@@ -643,3 +643,28 @@ test "no drive wears out if there's a plain way for the crew to keep up" (seed: 
   // The first day's calendar was kept, too.
   for booking in promised { expect simulation.replacements().has(booking) }
 }
+
+fn Simulation.loss_count(self) -> Int { @log.count(entry => entry.happening is :lost(_)) }
+
+// Runs the fleet with its first exchange alone. Returns false if there's no such run.
+fn expect_no_more_losses(seed: u32) -> ignorable Bool {
+  var moved = Simulation(samples.backlogged_fleet(seed), calm, seed)
+  while moved.approvals().is_empty() and moved.today() < 1 { moved.run_hours(1) }
+  while moved.nodes.any(each => each.move() is not none) { moved.run_hours(1) }
+  if moved.approvals().size != 1 { return false }
+
+  moved.are_nodes_active = false
+  var unmoved = Simulation.without_moves(moved.fleet, calm)
+  moved.run(200)
+  unmoved.run(200)
+  expect moved.loss_count() <= unmoved.loss_count()
+  true
+}
+
+test "with no faults, an exchange never leads to more losses than staying put" (seed: u32) {
+  expect_no_more_losses(seed)
+}
+
+test "a backlogged fleet still makes the exchanges that cost it no data" {
+  expect List.filled_by(200, seed => expect_no_more_losses(u32(seed))).count(ran => ran) >= 40
+}
