@@ -14,6 +14,8 @@ None.
    late.
 6. Every group whose copies will wear out too close together is reported.
 7. Every group that the printed calendar will lose is listed, and no other.
+8. No exchange is approved that, on the reports it's judged by, raises the number of groups that
+   will be lost.
 
 ## Other rules
 ### Settled by the owner
@@ -61,6 +63,10 @@ None.
   just to shift its date, it has to be a gain with the copy alone and with no cost at all too.
 - A visit on the day of an approval is already over. Whatever it saves elsewhere, an exchange may
   not bring either drive's end forward to before the next visit.
+- An exchange's losses are counted at both its planned and its expected cost, by the calendar that
+  the node's reports give from tomorrow, with its places for later drives. Only the number matters,
+  so an exchange may lose one group to save another. It's the last condition to be checked, so the
+  log gives it as the reason only if every other one is met.
 - A node waits 30 days before it offers a replica that has just arrived, though a partner may ask
   for it sooner.
 - A proposal is given up after 48 hours, and answers from before a crew's visit don't count after it.

@@ -26,6 +26,7 @@ pub table Refusal | reason: Str {
   no_gain         | "it wouldn't improve the separation"
   endangers_group | "it would make a safe group risky"
   overloads_crew  | "worn-out drives would wait longer for the crew"
+  loses_groups    | "more groups would be lost"
 }
 
 // The copies are made at the same time, so the larger one sets the length of the move.
@@ -235,6 +236,12 @@ fn check_gain(
   shortfall_after
 }
 
+// How many groups will be lost. The crew comes at the start of a day, so any visit today is over.
+fn loss_count(fleet: Fleet, layout: Layout, today: Day) -> Int {
+  bookings = calendar.plan(fleet.crew, today + 1, layout.wear_outs(), layout.lifespans(fleet))
+  coming_losses(layout.holders, bookings, today).size
+}
+
 pub fn approve(
   fleet: Fleet,
   layout: Layout,
@@ -386,6 +393,10 @@ pub fn approve(
       fail Refusal.overloads_crew
     }
   }
+
+  // Less waiting in all can still leave a group with no drive that the crew reaches in time.
+  losses_after = max(loss_count(fleet, after, today), loss_count(fleet, as_expected, today))
+  if losses_after > loss_count(fleet, layout, today) { fail Refusal.loses_groups }
 
   Approval { exchange, shortfall_before, shortfall_after }
 }

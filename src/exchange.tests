@@ -118,3 +118,42 @@ test "an exchange can't make a drive wear out before the crew can come" {
   remote.crew.first_visit_day = 167
   expect approve_at_start(remote, busy_for_quiet) fails :overloads_crew
 }
+
+// Drives that have this much endurance left. The crew fits one every ten days.
+fn worn_fleet(first_visit_day: fleet.Days, left: [Megabytes], take groups: List<Group>) -> Fleet {
+  var worn = fleet_of(left.size, groups)
+  worn.crew.first_visit_day = first_visit_day
+  for id, edit specs in worn.drives { specs.written = specs.endurance - left[id] }
+  worn
+}
+
+test "an exchange is refused if it would lose another group at its planned cost alone" {
+  // With a day of doubled writes, drive 2 wears out first, and takes drive 1's place on day 5.
+  groups: List<Group> = [group(10, 300, [1, 2]), group(10, 300, [1]), group(10, 400, [0])]
+  worn = worn_fleet(5, [4900, 3700, 2600], groups)
+  expect approve_at_start(worn, between(0, 2, 2, 0)) fails :loses_groups
+}
+
+test "an exchange is refused if it would lose another group at its expected cost alone" {
+  // With no doubled writes, drive 0 outlasts drive 1, and gives up its place on day 15.
+  groups: List<Group> = [group(10, 100, [2]), group(10, 300, [2]), group(10, 400, [0, 1])]
+  worn = worn_fleet(5, [5300, 6600, 6100], groups)
+  expect approve_at_start(worn, between(0, 2, 2, 1)) fails :loses_groups
+}
+
+test "a visit on the day of an exchange can't save a group" {
+  // Drive 1 would wear out on day 18, and drive 0 needs the place on day 10.
+  groups: List<Group> = [group(10, 100, [1, 2]), group(10, 300, [0]), group(10, 100, [1])]
+  worn = worn_fleet(0, [1900, 7400, 3900], groups)
+  expect approve_at_start(worn, between(0, 1, 1, 0)) fails :loses_groups
+}
+
+test "a group can't be saved by a place that's kept for a later drive" {
+  groups: List<Group> = [group(10, 200, [1, 2]), group(10, 200, [0]), group(10, 100, [0])]
+  var worn = worn_fleet(0, [4600, 4100, 4700], groups)
+  expect approve_at_start(worn, between(0, 2, 1, 0)) succeeds
+
+  // Drive 0's replacements would now last for 11 days, and take the places ahead of drive 1.
+  worn.drives[0] = fleet.DriveSpec { ..worn.drives[0], endurance: 4600, written: 0 }
+  expect approve_at_start(worn, between(0, 2, 1, 0)) fails :loses_groups
+}

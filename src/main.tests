@@ -154,3 +154,13 @@ test "data that's safe without moves isn't lost to a move" with scenarios {
     expect printed.contains("Groups lost                            0           0\n")
   })
 }
+
+test "an offer is withdrawn if current reports show that it would lose data" with scenarios {
+  with_tool(() => {
+    // Node b makes its offer before it hears of the exchange between a and c, which averts a loss.
+    printed = run_fleet("outdated-offer", "--days 3 --log {no_faults}").stdout
+    expect printed.contains("2027-02-01 01:00  b  withdraws: more groups would be lost\n")
+    expect printed.contains("Groups that will be lost               1           0\n")
+    expect not printed.contains("Groups that will be lost:")
+  })
+}

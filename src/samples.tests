@@ -115,8 +115,8 @@ pub fn neglected_fleet(seed: u32, every_days: Interval) -> Fleet {
   mixed
 }
 
-// Every drive is due within two months, and the crew can only reach one of them in time. A new drive
-// lasts for years, and a copy takes an hour.
+// Every drive is due within two months, and the crew can only reach one of them in time. A new
+// drive lasts for years, and a copy takes an hour.
 pub fn backlogged_fleet(seed: u32) -> Fleet {
   var rng = random.new(seed)
   ids: List<DriveId> = List.filled_by(rng.between(3, 4), id => id)
