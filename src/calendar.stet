@@ -10,6 +10,12 @@ spec fn is_visit_day(crew: Crew, day: Int) -> Bool {
   day >= crew.first_visit_day and (day - crew.first_visit_day) % crew.every_days == 0
 }
 
+pub spec fn books_no_drive_twice(bookings: [Booking]) -> Bool {
+  every a in bookings {
+    every b in bookings { a.drive != b.drive or a == b }
+  }
+}
+
 // The calendar from `today` on, in order of visits. It has each drive that will wear out.
 // `lifespans` says for how many days a new drive would last in each node.
 pub fn plan(crew: Crew, today: Day, wear_outs: [Day?], lifespans: [Int?]) -> List<Booking> {
@@ -29,6 +35,7 @@ pub fn plan(crew: Crew, today: Day, wear_outs: [Day?], lifespans: [Int?]) -> Lis
   }
 
   claim is_in_visit_order(result)
+  claim books_no_drive_twice(result)
 
   // A drive is late only if it's just as late in a queue of these drives and their successors.
   claim if queue(crew, today, lives(crew, today, wear_outs, lifespans).wear_outs) returns queued {

@@ -27,6 +27,10 @@ fn Outcome.new(run: Simulation) -> Outcome {
     }
   }
 
+  // The coming losses are those of the calendar that's printed.
+  claim result.will_be_lost
+    == survival.coming_losses(run.layout().holders, result.booked, run.today())
+
   layout = run.layout()
   wear_outs = layout.wear_outs()
   booked = run.bookings()
