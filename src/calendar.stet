@@ -42,6 +42,15 @@ pub fn plan(crew: Crew, today: Day, wear_outs: [Day?], lifespans: [Int?]) -> Lis
     every booking in result { booking.visit <= booking.wears_out or queued.has(booking) }
   }
 
+  // A drive that's late in that queue is just as late here.
+  claim if queue(crew, today, lives(crew, today, wear_outs, lifespans).wear_outs) returns queued {
+    every booking in queued {
+      if booking.drive < wear_outs.size and booking.visit > booking.wears_out {
+        result.has(booking)
+      }
+    }
+  }
+
   all = lives(crew, today, wear_outs, lifespans)
   var bookings = queue(crew, today, all.wear_outs)
   fit_oldest_first(edit bookings, all.starts)
@@ -55,6 +64,31 @@ pub fn plan(crew: Crew, today: Day, wear_outs: [Day?], lifespans: [Int?]) -> Lis
   }
 
   bookings.filter(booking => booking.drive < wear_outs.size)
+}
+
+// The part of the calendar that's late. It skips `fit_oldest_first`, which is slow and moves no
+// late drive, because nodes ask for this whenever they judge an exchange.
+pub fn late_bookings(
+  crew: Crew,
+  today: Day,
+  wear_outs: [Day?],
+  lifespans: [Int?],
+) -> List<Booking> {
+  claim if plan(crew, today, wear_outs, lifespans) returns bookings {
+    is_late_part(result, bookings)
+  }
+
+  claim books_no_drive_twice(result)
+
+  all = lives(crew, today, wear_outs, lifespans)
+  queue(crew, today, all.wear_outs).filter(booking => {
+    booking.drive < wear_outs.size and booking.visit > booking.wears_out
+  })
+}
+
+pub spec fn is_late_part(late: [Booking], bookings: [Booking]) -> Bool {
+  (every booking in late { bookings.has(booking) })
+    and every booking in bookings { booking.visit <= booking.wears_out or late.has(booking) }
 }
 
 spec fn is_in_visit_order(bookings: [Booking]) -> Bool {
@@ -111,6 +145,8 @@ fn fit_oldest_first(edit bookings: List<Booking>, starts: [Day]) {
     booking.visit == (old bookings)[i].visit
       and (booking.visit <= booking.wears_out or booking == (old bookings)[i])
   }
+
+  claim every i, was in old bookings { was.visit <= was.wears_out or bookings[i] == was }
 
   // Drives only change places, and each keeps its own forecast.
   claim every drive: DriveId {
@@ -206,7 +242,7 @@ fn by_wear_out(wear_outs: [Day?]) -> List<(Day, DriveId)> {
     if wear_out is some(day) { due.push((day, drive)) }
   }
 
-  due.sort()
+  due.sort_by_int(((day, _)) => day)
   due
 }
 

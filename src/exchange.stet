@@ -146,6 +146,19 @@ pub fn layout_after(
     is_swapped(layout, result, exchange)
   }
 
+  // At the planned cost, both replicas' writes go on for the whole days that the larger one takes.
+  claim if cost is :planned and exchange.proposer.drive != exchange.partner.drive {
+    every (own, other) in [
+      (exchange.proposer, exchange.partner),
+      (exchange.partner, exchange.proposer),
+    ] {
+      leaving = fleet.groups[own.gives]
+      arriving = fleet.groups[other.gives]
+      days = max(leaving.size, arriving.size).ceil_div(24 * fleet.hourly_copy)
+      is_charged(layout.gauges[own.drive], result.gauges[own.drive], today, leaving, arriving, days)
+    }
+  }
+
   // At the expected cost, a replica's writes stop with its last chunk, and one is copied each hour.
   claim if cost is :expected(hour) and exchange.proposer.drive != exchange.partner.drive {
     every (own, other) in [
@@ -238,8 +251,33 @@ fn check_gain(
 
 // How many groups will be lost. The crew comes at the start of a day, so any visit today is over.
 fn loss_count(fleet: Fleet, layout: Layout, today: Day) -> Int {
-  bookings = calendar.plan(fleet.crew, today + 1, layout.wear_outs(), layout.lifespans(fleet))
-  coming_losses(layout.holders, bookings, today).size
+  claim if calendar.plan(
+    fleet.crew,
+    today + 1,
+    layout.wear_outs(),
+    layout.lifespans(fleet),
+  ) returns bookings {
+    if coming_losses(layout.holders, bookings, today) returns losses { result == losses.size }
+  }
+
+  wear_outs = layout.wear_outs()
+  lifespans = layout.lifespans(fleet)
+  late = calendar.late_bookings(fleet.crew, today + 1, wear_outs, lifespans)
+  proof if calendar.plan(fleet.crew, today + 1, wear_outs, lifespans) returns bookings {
+    survival.late_drives_decide(layout.holders, late, bookings, today)
+  }
+
+  coming_losses(layout.holders, late, today).size
+}
+
+// Fails if more groups will be lost at either cost.
+fn check_losses(fleet: Fleet, before: Layout, planned: Layout, expected: Layout, today: Day) {
+  claim if loss_count(fleet, before, today) returns was {
+    fails == (loss_count(fleet, planned, today) > was or loss_count(fleet, expected, today) > was)
+  }
+
+  most = max(loss_count(fleet, planned, today), loss_count(fleet, expected, today))
+  if most > 0 and most > loss_count(fleet, before, today) { fail Refusal.loses_groups }
 }
 
 pub fn approve(
@@ -329,15 +367,15 @@ pub fn approve(
     }
   }
 
-  // No more groups will be lost, by the calendar for the visits that are still to come.
+  // No more groups will be lost, at the planned cost or at the expected one.
   claim if succeeds {
-    every cost in [Cost.planned, Cost.expected(hour)] {
-      future = layout_after(fleet, layout, exchange, today, cost)
-      booked = calendar.plan(fleet.crew, today + 1, layout.wear_outs(), layout.lifespans(fleet))
-      rebooked = calendar.plan(fleet.crew, today + 1, future.wear_outs(), future.lifespans(fleet))
-      coming_losses(future.holders, rebooked, today).size
-        <= coming_losses(layout.holders, booked, today).size
-    }
+    loss_count(fleet, layout_after(fleet, layout, exchange, today), today)
+      <= loss_count(fleet, layout, today)
+  }
+
+  claim if succeeds {
+    loss_count(fleet, layout_after(fleet, layout, exchange, today, :expected(hour)), today)
+      <= loss_count(fleet, layout, today)
   }
 
   // Neither drive gets a second copy of a group, or more than it has room for.
@@ -395,8 +433,7 @@ pub fn approve(
   }
 
   // Less waiting in all can still leave a group with no drive that the crew reaches in time.
-  losses_after = max(loss_count(fleet, after, today), loss_count(fleet, as_expected, today))
-  if losses_after > loss_count(fleet, layout, today) { fail Refusal.loses_groups }
+  check_losses(fleet, layout, after, as_expected, today)
 
   Approval { exchange, shortfall_before, shortfall_after }
 }

@@ -65,6 +65,22 @@ pub fn coming_losses(
   losses
 }
 
+// Only late drives can lose a group.
+pub proof fn late_drives_decide(
+  holders: [List<DriveId>],
+  late: [Booking],
+  bookings: [Booking],
+  today: Day,
+) {
+  require calendar.is_late_part(late, bookings)
+  require calendar.books_no_drive_twice(late), calendar.books_no_drive_twice(bookings)
+  claim coming_losses(holders, late, today).size == coming_losses(holders, bookings, today).size
+
+  prove every drives in holders {
+    will_be_lost(drives, late, today) == will_be_lost(drives, bookings, today)
+  }
+}
+
 spec fn is_index_of(bookings: [Booking], booked: Map<DriveId, Booking>) -> Bool {
   (every booking in bookings { booked.get(booking.drive) == booking })
     and every drive, booking in booked { booking.drive == drive and bookings.has(booking) }
