@@ -108,6 +108,11 @@ data Lives { starts: List<Day>, wear_outs: List<Day?> }
 fn lives(crew: Crew, today: Day, wear_outs: [Day?], lifespans: [Int?]) -> Lives {
   claim wear_outs.is_prefix_of(result.wear_outs)
 
+  // No successor is fitted before the crew next comes.
+  claim every i in wear_outs.size..result.starts.size {
+    result.starts[i] >= next_visit(crew, today)
+  }
+
   last_due = min(wear_outs.filter_map(day => day).max() else today, today + days_ahead)
   horizon = last_visit_by(crew, last_due) + crew.every_days
   var all = Lives { starts: List.filled(wear_outs.size, today), wear_outs: copy wear_outs }

@@ -74,3 +74,16 @@ test "a drive is shown as late if successors will take the places ahead of it" {
   expect visits_with([0, 25], [1000, 1000]) == [(0, 0), (1, 20)]
   expect visits_with([0, 25], [each(0, 10), 1000]) == [(0, 0), (1, 30)]
 }
+
+test "places are kept for ten years, and no longer" {
+  // Drive 0's successors are due on days 30, 50 and so on, so the other gets the visit before.
+  expect visits_with([10, 3650], [20, 10_000]) == [(0, 10), (1, 3640)]
+  expect visits_with([10, 3670], [20, 10_000]) == [(0, 10), (1, 3670)]
+}
+
+test "a successor isn't fitted at a visit that's over" {
+  // Drive 0 is replaced on day 10, so its successor is due on day 40, and not on day 30.
+  lifespans: List<Int?> = [30, 1000]
+  expect plan(single, 1, [5, 30], lifespans).map(booking => booking.visit) == [10, 30]
+  expect plan(single, 1, [5, 40], lifespans).map(booking => booking.visit) == [10, 30]
+}

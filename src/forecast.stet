@@ -91,6 +91,17 @@ pub fn Layout.wear_outs(self) -> List<Day?> {
 
 // For each node, the days from the fitting of a new drive to its wearing out.
 pub fn Layout.lifespans(self, fleet: Fleet) -> List<Int?> {
+  // The data that a new drive is filled with counts toward its wear, as its days of writes do.
+  claim every id, gauge in @gauges {
+    specs = fleet.drives[id]
+    filled = specs.capacity - gauge.room
+    if gauge.daily_writes > 0 and filled < specs.endurance {
+      result[id] is some(days)
+        and filled + days * gauge.daily_writes < specs.endurance
+        and filled + (days + 1) * gauge.daily_writes >= specs.endurance
+    }
+  }
+
   List.filled_by(@gauges.size, id => {
     filled = fleet.drives[id].capacity - @gauges[id].room
     Gauge { ..@gauges[id], day: 0, left: fleet.drives[id].endurance - filled }.wear_out()

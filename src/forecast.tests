@@ -29,3 +29,11 @@ test "even use wears out every drive on the same day" {
   expect layout.holders[1] == [2, 3]
   expect layout.wear_outs().all(day => day == 249)
 }
+
+test "a new drive's life is what's left once it has been filled" {
+  // Each drive holds 300 MB and takes 400 a day, so the fill costs it a day here.
+  var even = samples.even_fleet()
+  even.drives[0].endurance = 100_300
+  even.drives[1].endurance = 100_301
+  expect Layout.new(even, first_readings(even)).lifespans(even)[..2] == [249, 250]
+}

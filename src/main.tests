@@ -4,6 +4,7 @@ import server/scenarios { CommandResult, run_command }
 const even: [u8] = embed "../examples/even.json"
 const overdue: [u8] = embed "../examples/overdue.json"
 const even_report: [u8] = embed "../test/expected/even.txt"
+const even_calm_report: [u8] = embed "../test/expected/even.calm.txt"
 const even_log: [u8] = embed "../test/expected/even.log.txt"
 const overdue_report: [u8] = embed "../test/expected/overdue.txt"
 const fleets = embed "../test/fleets/"
@@ -38,6 +39,13 @@ fn expect_report(name: Str, options: Str) {
 test "an evenly worn fleet is staggered" with scenarios {
   with_tool(() => {
     expect run_command("even.json") == CommandResult { stdout: even_report.utf8_lossy() }
+  })
+}
+
+test "an evenly worn fleet is staggered with no faults too" with scenarios {
+  with_tool(() => {
+    expect run_command("even.json --days 90 {no_faults}")
+      == CommandResult { stdout: even_calm_report.utf8_lossy() }
   })
 }
 
@@ -163,4 +171,16 @@ test "an offer is withdrawn if current reports show that it would lose data" wit
     expect printed.contains("Groups that will be lost               1           0\n")
     expect not printed.contains("Groups that will be lost:")
   })
+}
+
+test "places are kept for later drives more than nine years ahead" with scenarios {
+  expect_report("distant-drive", "--days 0")
+}
+
+test "a late drive's successor is due from the crew's next visit, and no sooner" with scenarios {
+  expect_report("late-first-drive", "--days 0")
+}
+
+test "filling a new drive shortens its life in the calendar" with scenarios {
+  expect_report("large-fill", "--days 0")
 }
