@@ -1,7 +1,10 @@
 # Notes
 
 ## Open questions
-None.
+- **Which are a group's drives while it moves?** The list of groups that will be lost takes the move
+  as finished, as every forecast does, so the copy that's leaving doesn't count. If faults hold up a
+  move until the new copy's drive and the group's others have all worn out, the group is left out,
+  though it then depends on that old copy alone. Counting it would need a forecast of a stalled move.
 
 ## Rules that must always hold
 1. Every byte written to a drive counts toward its wear, including what's written to move data.
