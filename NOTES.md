@@ -1,17 +1,19 @@
 # Notes
 
 ## Open questions
-- **Which are a group's drives while it moves?** The list of groups that will be lost takes the move
-  as finished, as every forecast does, so the copy that's leaving doesn't count. If faults hold up a
-  move until the new copy's drive and the group's others have all worn out, the group is left out,
-  though it then depends on that old copy alone. Counting it would need a forecast of a stalled move.
+- **Is a failure between a receipt and its discard bad luck too?** A node discards its old copy on
+  the other's receipt for a whole new one. If that receipt is late, the new copy's drive can fail
+  first, and since other nodes aren't told, the discard goes ahead. The group is then a working copy
+  short until the crew comes, or lost if that was its last. This is taken as the failure's doing and
+  not the move's, as it already is for a drive that wears out.
 
 ## Rules that must always hold
 1. Every byte written to a drive counts toward its wear, including what's written to move data.
+   Clients' writes count at the rate in force on their day.
 2. No exchange starts unless it improves the forecast separation after its own wear is counted,
-   however stale the report that suggested it.
+   however stale the report that suggested it. It's judged at the rates in force when it's approved.
 3. A move never leaves data with fewer whole copies than it needs, or with two on one drive,
-   whatever crashes and whatever the network loses, repeats or delays.
+   whatever crashes, fails or changes, and whatever the network loses, repeats or delays.
 4. No drive is given more data than it has room for.
 5. The calendar never asks more of a visit than the crew can fit, and says so when a drive will be
    late.
@@ -19,6 +21,8 @@
 7. Every group that the printed calendar will lose is listed, and no other.
 8. No exchange is approved that, on the reports it's judged by, raises the number of groups that
    will be lost.
+9. Nothing foresees a surprise. A run that ends before one prints exactly what it would without it,
+   log included.
 
 ## Other rules
 ### Settled by the owner
@@ -45,10 +49,25 @@
   rest.
 - **Refilling a whole spare copy isn't extra wear,** when a drive is replaced in the middle of a
   move.
+- **Forecasts take a stalled move as finished,** so the copy that's leaving doesn't count as one of
+  its group's, even for the list of groups that will be lost.
+- **A load change** holds from the start of its day, before the crew comes. Every node learns it
+  without a message, and an answer from before it doesn't count after it. An approved move is never
+  called off.
+- **A drive that fails** stops at the end of its day, after its writes, and counts as having worn
+  out then, though nothing extra is written to it. Other nodes aren't told, so a failure after it
+  has answered a proposal, or during a move, is bad luck.
+- **A missed visit** fits nothing, and later visits keep their dates and their size.
 
 ### Decided here
-- Write rates are constant, and a day's writes land at its end, on every copy, whole or not. A node
-  that's down is charged for them as if it had caught up.
+- A day's writes land at its end, on every copy, whole or not. A node that's down is charged for
+  them as if it had caught up.
+- After a load change, a node takes each report that it has as written to at the old rates until
+  that day, and at the new ones from then on. A report from before the change that arrives after it
+  is ignored, as if it were lost. An entry that repeats a group's rate is a load change all the same.
+- Nodes aren't told of a missed visit, so they ask for their answers again as after any other.
+- In `--log`, a surprise has the same words as in the report, at 00:00, or at 23:00 for a failure.
+  A drive that fails gets no line for wearing out.
 - A drive wears out when its writes reach its endurance. Its node then stops until the crew comes.
   That's a failure and not a planned move, so it can leave a group short of working copies.
 - If every copy of a group wears out, it's reported as lost, and the run carries on as if it were
