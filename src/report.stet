@@ -16,6 +16,7 @@ data Outcome {
   risky: List<GroupId>,
   lost: List<(Day, GroupId)>,
   will_be_lost: List<(Day, GroupId)>,
+  exposed_days: Int,
   load_percent: Int,
 }
 
@@ -40,6 +41,7 @@ fn Outcome.new(run: Simulation) -> Outcome {
     risky: separation.risky_groups(layout.holders, wear_outs, run.fleet.separation_days),
     lost: [],
     will_be_lost: survival.coming_losses(layout.holders, booked, run.today()),
+    exposed_days: run.exposed_days,
     load_percent: crew_load.percent(run.fleet, layout),
   }
 
@@ -92,6 +94,7 @@ table Measure  | label: Str {
   will_be_lost | "Groups that will be lost"
   fitted       | "Drives replaced so far"
   late         | "Late replacements"
+  exposed      | "Days groups were exposed"
   early        | "Days of drive life unused"
   load         | "Crew's load"
 }
@@ -104,6 +107,7 @@ fn Measure.of(self, outcome: Outcome) -> Int {
     :will_be_lost => outcome.will_be_lost.size
     :fitted => outcome.fitted.size
     :late => bookings.count(booking => booking.days_late() > 0)
+    :exposed => outcome.exposed_days
     :early => bookings.sum(booking => max(booking.wears_out - booking.visit, 0))
     :load => outcome.load_percent
   }

@@ -40,6 +40,7 @@ pub type Simulation {
   are_nodes_active: Bool = true,
   now: Hour = 0,
   pub readonly log: List<Entry> = [],
+  pub readonly exposed_days: Int = 0,  // for all groups together
 }
   claim @machines.size == @nodes.size
   claim every id, each in @nodes { each.id == id }
@@ -154,7 +155,11 @@ fn Simulation.end_hour(edit self) {
   claim hides_no_wear(old self, self)
   claim hides_no_loss(old self, self)
 
-  if @now % 24 == 23 { @write_days_data() }
+  if @now % 24 == 23 {
+    @write_days_data()
+    @exposed_days += @exposed_groups()
+  }
+
   @now += 1
   @network.next_hour()
 }
@@ -294,6 +299,24 @@ fn Simulation.notice_loss(edit self, id: DriveId, group: GroupId) {
   })
 
   if not survives { @record(id, :lost(group)) }
+}
+
+// How many groups need two copies or more, and have fewer than two whole ones on working drives.
+fn Simulation.exposed_groups(self) -> Int {
+  var copies = List.filled(@fleet.groups.size, 0)
+  for id, each in @nodes {
+    if @machines[id].worn_out_on is not none { continue }
+    for replica in each.drive.replicas {
+      if replica.is_whole() { copies[replica.group] += 1 }
+    }
+  }
+
+  var exposed = 0
+  for id, group in @fleet.groups {
+    if group.copies() >= 2 and copies[id] < 2 { exposed += 1 }
+  }
+
+  exposed
 }
 
 // The bookings that the crew has carried out.

@@ -211,6 +211,28 @@ test "a replacement that's used up by being filled is logged as worn out" {
   ]
 }
 
+test "a group is exposed if it needs two copies or more, and fewer than two work" {
+  groups = [group(10, 0, [0]), group(10, 0, [0, 1]), group(10, 0, [0, 1, 2])]
+  var simulation = Simulation.without_moves(fleet_of(3, groups), calm)
+  simulation.force_crash(2)  // Its drive still works.
+  simulation.run(1)
+  expect simulation.exposed_days == 0
+  simulation.wear_down(0, left: 0)
+  simulation.run(2)
+  expect simulation.exposed_days == 2
+  simulation.wear_down(1, left: 0)
+  simulation.run(3)
+  expect simulation.exposed_days == 2 + 2 * 3
+}
+
+test "part of a copy doesn't keep a group from being exposed" {
+  var simulation = Simulation(even_fleet(), calm, 1)
+  simulation.run_hours(2)
+  simulation.wear_down(0, left: 0)  // Drive 2 has 40 MB of group 2, and gets no more.
+  simulation.run_hours(22)
+  expect simulation.exposed_days == 2
+}
+
 // Checks the rules in NOTES.md against the real drives. It keeps its own record of where each group
 // belongs, and its own plain forecast, and calls none of the code that makes the decisions.
 type Auditor {
@@ -361,6 +383,16 @@ fn Simulation.unspent(self) -> List<Int> {
   @nodes.map(each => each.drive.left() + each.drive.replicas.sum(replica => replica.filled))
 }
 
+fn Simulation.plainly_exposed(self) -> Int {
+  var exposed = 0
+  for id, data in @fleet.groups {
+    working = @nodes.count(each => each.drive.left() > 0 and copied_so_far(each, id) == data.size)
+    if data.first_holders.size > 1 and working <= 1 { exposed += 1 }
+  }
+
+  exposed
+}
+
 // The clients' writes land in the day's last hour, on every replica of every drive that works.
 fn Simulation.end_hour_audited(edit self) {
   expected = @nodes.map(each => {
@@ -376,7 +408,7 @@ fn Simulation.end_hour_audited(edit self) {
 // Runs as `run` does, with an audit after every message. Returns the number of approvals.
 fn Simulation.run_audited(edit self, days: Days) -> ignorable Int {
   var auditor = Auditor { homes: @fleet.groups.map(data => data.first_holders) }
-  var observer = Observer(self, @faults.max_downtime)
+  var observer = Observer(self, @faults.max_downtime), exposed_days = 0
   for now in 0..days * 24 {
     @begin_hour()
     observer.check(self, now)
@@ -396,7 +428,12 @@ fn Simulation.run_audited(edit self, days: Days) -> ignorable Int {
 
     @end_hour_audited()
     observer.check(self, now)
-    if now % 24 == 23 { auditor.check_forecast(self) }
+    if now % 24 == 23 {
+      auditor.check_forecast(self)
+      exposed_days += @plainly_exposed()
+    }
+
+    expect @exposed_days == exposed_days
   }
 
   expect @layout().holders == auditor.homes.map(drives => drives.sorted())

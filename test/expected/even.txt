@@ -6,6 +6,7 @@ Groups lost                            0           0
 Groups that will be lost               0           0
 Drives replaced so far                 0           0
 Late replacements                      0           0
+Days groups were exposed               0           0
 Days of drive life unused            492         110
 Crew's load                          11%         10%
 

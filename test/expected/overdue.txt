@@ -6,6 +6,7 @@ Groups lost                            1           1
 Groups that will be lost               0           0
 Drives replaced so far                 1           1
 Late replacements                      2           2
+Days groups were exposed              21          21
 Days of drive life unused             38          38
 Crew's load                           8%          8%
 

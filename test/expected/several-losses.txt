@@ -6,6 +6,7 @@ Groups lost                            1           1
 Groups that will be lost               3           3
 Drives replaced so far                 0           0
 Late replacements                      6           6
+Days groups were exposed              25          25
 Days of drive life unused             19          19
 Crew's load                           3%          3%
 
