@@ -1,7 +1,9 @@
 // Reads the operator's JSON file, and refuses a fleet that couldn't exist.
 import json { Json }
 import time
+import ./calendar
 import ./fleet { Crew, Days, DriveId, DriveSpec, DrivesPerVisit, Fleet, Group, Interval }
+import ./surprise { Surprise, Surprises }
 
 // Both have just enough places that a unit is a megabyte. The limits keep sums inside an Int.
 type Terabytes = Decimal(6)
@@ -22,6 +24,8 @@ data DriveEntry {
 data GroupEntry { name: Name, size_gb: PositiveAmount, writes_gb_per_day: Amount, on: List<Text> }
 data CrewEntry { every_days: Interval, drives_per_visit: DrivesPerVisit, first_visit_day: Days = 0 }
 
+data SurpriseEntry { day: Days, visit_missed: Bool? }
+
 data FleetFile {
   start: time.Date,
   crew: CrewEntry,
@@ -29,13 +33,16 @@ data FleetFile {
   copy_gb_per_hour: PositiveAmount = 200,
   drives: List<DriveEntry>,
   groups: List<GroupEntry>,
+  surprises: List<SurpriseEntry> = [],
 }
 
 FleetFile is Json
 
 pub data InvalidFleet { message: Text }
 
-pub fn parse(source: [u8]) -> Fleet {
+pub data Scenario { fleet: Fleet, surprises: Surprises }
+
+pub fn parse(source: [u8]) -> Scenario {
   file = json.decode_strict<FleetFile>(source) catch e { fail InvalidFleet { message: "{e}" } }
   if file.drives.is_empty() { fail InvalidFleet { message: "there are no drives" } }
   refuse_repeats("drives", file.drives.map(drive => drive.name))
@@ -61,7 +68,7 @@ pub fn parse(source: [u8]) -> Fleet {
     }
   }
 
-  parsed
+  Scenario { fleet: parsed, surprises: parse_surprises(file.surprises, parsed.crew) }
 }
 
 fn refuse_repeats(kind: Str, names: [Text]) {
@@ -107,4 +114,33 @@ fn parse_group(entry: GroupEntry, drive_ids: Map<Text, DriveId>) -> Group {
     daily_writes: entry.writes_gb_per_day.units,
     first_holders,
   }
+}
+
+fn parse_surprises(entries: [SurpriseEntry], crew: Crew) -> Surprises {
+  var surprises: Surprises = Map(), seen = Set<(Days, Text)>()
+  for entry in entries {
+    (surprise, subject) = parse_surprise(entry, crew)
+    if seen.has((entry.day, subject)) {
+      fail InvalidFleet { message: "two surprises on day {entry.day} are for {subject}" }
+    }
+
+    seen.add((entry.day, subject))
+    surprises.get_or_insert(entry.day, []).push(surprise)
+  }
+
+  surprises
+}
+
+// Also returns the words for what the surprise happens to.
+fn parse_surprise(entry: SurpriseEntry, crew: Crew) -> (Surprise, Text) {
+  this = "a surprise on day {entry.day}"
+  if entry.visit_missed != true {
+    fail InvalidFleet { message: "{this} needs visit_missed: true" }
+  }
+
+  if calendar.next_visit(crew, entry.day) != entry.day {
+    fail InvalidFleet { message: "{this} misses a visit, but none is due" }
+  }
+
+  (:visit_missed, "the visit")
 }

@@ -14,7 +14,7 @@ const sample = """
   """
 
 test "amounts are read as exact megabytes" {
-  parsed = parse(sample)
+  parsed = parse(sample).fleet
   expect parsed.drives[0]
     == DriveSpec { name: "a", endurance: 600_000_000, written: 500_000, capacity: 960_000 }
   expect parsed.groups[0]
@@ -24,8 +24,9 @@ test "amounts are read as exact megabytes" {
 }
 
 test "the separation is the crew's interval, unless the file gives one" {
-  expect parse(sample).separation_days == 14
-  expect parse(sample.replace(`"crew"`, `"separation_days": 45, "crew"`)).separation_days == 45
+  expect parse(sample).fleet.separation_days == 14
+  expect parse(sample.replace(`"crew"`, `"separation_days": 45, "crew"`)).fleet.separation_days
+    == 45
 }
 
 // The message for the sample with one mistake put in.
@@ -54,4 +55,40 @@ test "a number out of range or a misspelled field is refused by name" {
 test "a fleet needs a drive" {
   empty = `{"start": "2027-01-01", "crew": {"every_days": 1, "drives_per_visit": 1}, "drives": [], "groups": []}`
   expect parse(empty) fails InvalidFleet { message: "there are no drives" }
+}
+
+fn with_surprises(entries: Str) -> Text {
+  sample.replace(`"crew"`, `"surprises": [` + entries + `], "crew"`)
+}
+
+test "surprises are optional, and may come in any order" {
+  expect parse(sample).surprises.is_empty() and parse(with_surprises("")).surprises.is_empty()
+  entries = `{"day": 36498, "visit_missed": true}, {"day": 0, "visit_missed": true}`
+  expect parse(with_surprises(entries)).surprises
+    == Map.of_pairs([(0, [:visit_missed]), (36_498, [:visit_missed])])
+}
+
+fn surprise_refusal(entries: Str) -> Text {
+  _ = parse(with_surprises(entries)) catch e { return e.message }
+  "accepted"
+}
+
+test "a missed visit has to be due, and can only be missed once" {
+  expect surprise_refusal(`{"day": 1000, "visit_missed": true}`)
+    == "a surprise on day 1000 misses a visit, but none is due"
+  missed = `{"day": 14, "visit_missed": true}`
+  expect surprise_refusal("{missed}, {missed}") == "two surprises on day 14 are for the visit"
+  expect parse(
+    with_surprises(missed).replace(": 2}", `: 2, "first_visit_day": 28}`)
+  ) fails InvalidFleet { message: "a surprise on day 14 misses a visit, but none is due" }
+}
+
+test "a surprise needs a day in range" {
+  entry = each(`"day": -14, `, `"day": 36512, `, "")
+  expect surprise_refusal(`{` + entry + `"visit_missed": true}`).contains("surprises[0].day")
+}
+
+test "a surprise needs exactly one form" {
+  entry = each(`{"day": 14}`, `{"day": 14, "visit_missed": false}`)
+  expect surprise_refusal(entry) == "a surprise on day 14 needs visit_missed: true"
 }

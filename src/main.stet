@@ -2,7 +2,7 @@ import cli
 import io
 import system
 import ./fleet { Days }
-import ./fleet_file
+import ./fleet_file { Scenario }
 import ./network { Conditions, Hours, Percent }
 import ./report
 import ./simulation { CrashesPerYear, Faults, Simulation }
@@ -47,10 +47,12 @@ fn report_error(exit_code: u8, message: Str) -> u8 {
 fn main() -> u8 {
   options = cli.read<Options>("stagger") catch e { return cli.report(e) }
   source = io.read(options.fleet.path()) catch e { return report_error(2, "{e}") }
-  parsed = fleet_file.parse(source) catch e { return report_error(2, e.message) }
+  Scenario { fleet: parsed, surprises } = fleet_file.parse(source) catch e {
+    return report_error(2, e.message)
+  }
 
-  var run = Simulation(parsed, options.faults(), options.seed)
-  var without_moves = Simulation.without_moves(parsed, options.faults())
+  var run = Simulation(parsed, options.faults(), options.seed, surprises)
+  var without_moves = Simulation.without_moves(parsed, options.faults(), surprises)
   run.run(options.days)
   without_moves.run(options.days)
 

@@ -91,7 +91,7 @@ test "a missing or invalid fleet, or an option out of range, ends with code 2" w
 }
 
 test "each option reaches the simulation, and no two are mixed up" with scenarios {
-  parsed = fleet_file.parse(even)
+  parsed = fleet_file.parse(even).fleet
   network = Conditions { lost: 11, repeated: 23, late: 37, max_delay: 5 }
   faults = Faults { network, crashes_per_year: 150, max_downtime: 7 }
   var run = Simulation(parsed, faults, 42), without_moves = Simulation.without_moves(parsed, faults)
@@ -183,4 +183,17 @@ test "a late drive's successor is due from the crew's next visit, and no sooner"
 
 test "filling a new drive shortens its life in the calendar" with scenarios {
   expect_report("large-fill", "--days 0")
+}
+
+test "a missed visit leaves its drives for the next one" with scenarios {
+  expect_report("missed-visit", "--days 52 {no_faults}")
+}
+
+test "a missed visit that wasn't due is refused, even if the run ends before it" with scenarios {
+  with_tool(() => {
+    expect run_fleet("no-visit-due", "--days 0") == CommandResult {
+      exit_code: 2,
+      stderr: "stagger: a surprise on day 45 misses a visit, but none is due\n",
+    }
+  })
 }

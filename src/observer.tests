@@ -43,9 +43,12 @@ pub fn Observer.check(edit self, world: Simulation, now: Hour) {
 }
 
 fn Observer.note(edit self, world: Simulation, entry: Entry) {
-  was_stopped = @is_stopped(entry.drive)
-  edit account = @accounts[entry.drive]
+  expect (entry.drive is none) == (entry.happening is :surprised(_))
+  id = entry.drive else return
+  was_stopped = @is_stopped(id)
+  edit account = @accounts[id]
   match entry.happening {
+    :surprised(_) => {}
     :acted(_) => expect not was_stopped
     :crashed => {
       expect not was_stopped
@@ -62,7 +65,7 @@ fn Observer.note(edit self, world: Simulation, entry: Entry) {
     :replaced(_, _) => {
       account.is_worn_out = false
       for group in 0..@is_lost.size {
-        if holds_whole(world.nodes[entry.drive], group) { @is_lost[group] = false }
+        if holds_whole(world.nodes[id], group) { @is_lost[group] = false }
       }
     }
     :lost(group) => {

@@ -6,6 +6,7 @@ import ./crew_load
 import ./fleet { Day, DriveId, Fleet, GroupId, Megabytes }
 import ./separation
 import ./simulation { Simulation }
+import ./surprise { Surprise }
 import ./survival
 import ./node
 
@@ -56,6 +57,8 @@ fn Outcome.new(run: Simulation) -> Outcome {
 pub fn text(run: Simulation, without_moves: Simulation) -> Text {
   outcome = Outcome(run)
   var sections: List<Text> = [heading(run), comparison(Outcome(without_moves), outcome)]
+  past = run.surprises_so_far()
+  if not past.is_empty() { sections.push(surprises(run.fleet, past)) }
   if not outcome.lost.is_empty() {
     sections.push(losses(run.fleet, "Lost groups: every copy wore out", outcome.lost))
   }
@@ -115,6 +118,18 @@ fn Measure.of(self, outcome: Outcome) -> Int {
 
 fn Measure.cell(self, outcome: Outcome) -> Text {
   @of(outcome).with_commas() + if self is :load { "%" } else { "" }
+}
+
+fn surprises(fleet: Fleet, dated: [(Day, Surprise)]) -> Text {
+  var rows: List<List<Text>> = [["Date", "Surprise"]]
+  for (day, surprise) in dated { rows.push([date(fleet, day), describe_surprise(surprise)]) }
+  "Surprises so far\n" + unicode.format_table(rows, [])
+}
+
+pub fn describe_surprise(surprise: Surprise) -> Text {
+  match surprise {
+    :visit_missed => "the crew doesn't come"
+  }
 }
 
 fn losses(fleet: Fleet, title: Str, dated: [(Day, GroupId)]) -> Text {

@@ -4,7 +4,7 @@ import ./drive { Wear }
 import ./fleet { Crew }
 import ./network { Conditions }
 import ./samples { even_fleet, short_lived_fleet }
-import ./simulation { Faults }
+import ./simulation { Entry, Faults }
 
 test gigabytes {
   0         => "0"
@@ -63,6 +63,8 @@ fn printed_rows(run: Simulation, title: Str) -> List<List<Text>> {
   section.lines().map(line => line.words().map(word => "{word}")).split_off(2)
 }
 
+fn drive_of(entry: Entry) -> DriveId { entry.drive else panic("it isn't a surprise") }
+
 // Runs a day at a time, and adds up what each day's moving wrote to each node's drive.
 fn watch_moving_wear(edit run: Simulation, days: Int) -> List<Wear> {
   var totals = List.filled(run.nodes.size, Wear {})
@@ -71,7 +73,7 @@ fn watch_moving_wear(edit run: Simulation, days: Int) -> List<Wear> {
     seen = run.log.size
     run.run(1)
     for entry in run.log[seen..] {
-      if entry.happening is :replaced(_, _) { morning[entry.drive] = Wear {} }
+      if entry.happening is :replaced(_, _) { morning[drive_of(entry)] = Wear {} }
     }
 
     for id, each in run.nodes {
@@ -163,7 +165,7 @@ fn check_printed_calendar(run: Simulation) -> List<Text> {
 fn replaced_since(run: Simulation, day: Day) -> List<(Day, Text)> {
   run.log
     .filter(entry => entry.hour >= day * 24 and entry.happening is :replaced(_, _))
-    .map(entry => (entry.hour / 24, run.fleet.drives[entry.drive].name))
+    .map(entry => (entry.hour / 24, run.fleet.drives[drive_of(entry)].name))
 }
 
 type Few = Int where 1 <= it <= 3

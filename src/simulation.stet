@@ -8,6 +8,7 @@ import ./forecast { Layout, Reading }
 import ./messages { Envelope }
 import ./network { Conditions, Hours, Network }
 import ./node { Node, Outbox }
+import ./surprise { Surprise, Surprises }
 
 const hours_per_year = 365 * 24
 
@@ -22,8 +23,10 @@ pub type Happening =
   | wore_out
   | lost(GroupId)                     // every copy is on a drive that has worn out
   | replaced(calendar.Booking, Wear)  // with the wear of the drive that was taken out
+  | surprised(Surprise)
 
-pub data Entry { hour: Hour, drive: DriveId, happening: Happening }
+// Only a surprise has no drive.
+pub data Entry { hour: Hour, drive: DriveId?, happening: Happening }
 
 // What the simulation knows about a node, and the node doesn't.
 data Machine { down_until: Hour? = none, worn_out_on: Day? = none }
@@ -33,6 +36,7 @@ spec fn Machine.is_stopped(self) -> Bool { @down_until is not none or @worn_out_
 pub type Simulation {
   pub readonly fleet: Fleet,
   faults: Faults,
+  surprises: Surprises,
   pub readonly nodes: List<Node>,
   machines: List<Machine>,
   pub readonly network: Network<Envelope>,
@@ -78,7 +82,12 @@ spec fn hides_no_loss(before: Simulation, after: Simulation) -> Bool {
   }
 }
 
-pub fn Simulation.new(take fleet: Fleet, faults: Faults, seed: Int) -> Simulation {
+pub fn Simulation.new(
+  take fleet: Fleet,
+  faults: Faults,
+  seed: Int,
+  take surprises: Surprises = Map(),
+) -> Simulation {
   claim if every specs in fleet.drives { specs.written < specs.endurance } {
     result.has_noticed_wear()
   }
@@ -89,6 +98,7 @@ pub fn Simulation.new(take fleet: Fleet, faults: Faults, seed: Int) -> Simulatio
   Simulation {
     fleet,
     faults,
+    surprises,
     machines: List.filled(nodes.size, Machine {}),
     nodes,
     network: Network<Envelope>.new(faults.network, random.stream(seed, 0)),
@@ -97,11 +107,27 @@ pub fn Simulation.new(take fleet: Fleet, faults: Faults, seed: Int) -> Simulatio
 }
 
 // The same fleet with nodes that do nothing, for comparison.
-pub fn Simulation.without_moves(take fleet: Fleet, faults: Faults) -> Simulation {
-  Simulation { ..Simulation(fleet, faults, 0), are_nodes_active: false }
+pub fn Simulation.without_moves(
+  take fleet: Fleet,
+  faults: Faults,
+  take surprises: Surprises = Map(),
+) -> Simulation {
+  Simulation { ..Simulation(fleet, faults, 0, surprises), are_nodes_active: false }
 }
 
 pub fn Simulation.today(self) -> Day { node.day_of(@now) }
+
+fn Simulation.surprises_on(self, day: Day) -> List<Surprise> { @surprises.get(day) else [] }
+
+// By day, and then in the file's order.
+pub fn Simulation.surprises_so_far(self) -> List<(Day, Surprise)> {
+  var past = List<(Day, Surprise)>()
+  for day in 0..@today() {
+    for surprise in @surprises_on(day) { past.push((day, surprise)) }
+  }
+
+  past
+}
 
 pub fn Simulation.run(edit self, days: Days) {
   claim hides_no_wear(old self, self)
@@ -118,7 +144,7 @@ fn Simulation.begin_hour(edit self) {
   claim hides_no_wear(old self, self)
   claim hides_no_loss(old self, self)
 
-  if calendar.is_visit_hour(@fleet.crew, @now) { @receive_crew() }
+  if @now % 24 == 0 { @begin_day() }
   if not @are_nodes_active { return }
 
   for id in 0..@nodes.size {
@@ -127,6 +153,17 @@ fn Simulation.begin_hour(edit self) {
     var out = Outbox {}
     @nodes[id].tick(@fleet, @now, edit out)
     @dispatch(id, out)
+  }
+}
+
+fn Simulation.begin_day(edit self) {
+  claim hides_no_wear(old self, self)
+  claim hides_no_loss(old self, self)
+
+  if @surprises_on(@today()).has(:visit_missed) {
+    @record(none, :surprised(:visit_missed))
+  } else if calendar.is_visit_hour(@fleet.crew, @now) {
+    @receive_crew()
   }
 }
 
@@ -166,7 +203,7 @@ fn Simulation.end_hour(edit self) {
 
 fn Simulation.is_running(self, id: DriveId) -> Bool { @machines[id] == Machine {} }
 
-fn Simulation.record(edit self, drive: DriveId, take happening: Happening) {
+fn Simulation.record(edit self, drive: DriveId?, take happening: Happening) {
   @log.push(Entry { hour: @now, drive, happening })
 }
 

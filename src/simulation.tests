@@ -112,7 +112,7 @@ test "a drive wears out on the day that was forecast, and takes no more writes" 
 
 fn Simulation.replacements(self) -> List<(Day, DriveId)> {
   @log.filter_map(entry => {
-    if entry.happening is :replaced(_, _) { some((entry.hour / 24, entry.drive)) } else { none }
+    if entry.happening is :replaced(_, _) { some((entry.hour / 24, try entry.drive)) } else { none }
   })
 }
 
@@ -704,4 +704,20 @@ test "with no faults, an exchange never leads to more losses than staying put" (
 
 test "a backlogged fleet still makes the exchanges that cost it no data" {
   expect List.filled_by(200, seed => expect_no_more_losses(u32(seed))).count(ran => ran) >= 40
+}
+
+fn after_surprises(days: Days, take fleet: Fleet, dated: [(Day, Surprise)]) -> Simulation {
+  var surprises: Surprises = Map()
+  for (day, surprise) in dated { surprises.get_or_insert(day, []).push(surprise) }
+  var simulation = Simulation(fleet, calm, 1, surprises)
+  simulation.run(days)
+  simulation
+}
+
+test "after a missed visit, the later ones keep their dates and their size" {
+  mirror = fleet_of(2, [group(10, 4000, [0, 1])])  // The crew would fit them on days 10 and 20.
+  simulation = after_surprises(31, mirror, [(10, :visit_missed)])
+  expect simulation.replacements() == [(20, 0), (30, 1)]
+  expect simulation.log[0]
+    == Entry { hour: 10 * 24, drive: none, happening: :surprised(:visit_missed) }
 }

@@ -9,7 +9,8 @@ import ./simulation { Happening, Simulation }
 pub fn text(run: Simulation) -> Text {
   rows: List<List<Text>> = run.log.map(entry => {
     time = "{report.date(run.fleet, node.day_of(entry.hour))} {(entry.hour % 24).zero_pad(2)}:00"
-    [time, run.fleet.drives[entry.drive].name, describe(run.fleet, entry.happening)]
+    name = entry.drive.map(id => run.fleet.drives[id].name) else ""
+    [time, name, describe(run.fleet, entry.happening)]
   })
 
   unicode.format_table(rows, [])
@@ -23,6 +24,7 @@ fn describe(fleet: Fleet, happening: Happening) -> Text {
     :wore_out => "wears out"
     :lost(group) => "had the last working copy of {fleet.groups[group].name}"
     :replaced(_, _) => "is replaced"
+    :surprised(surprise) => report.describe_surprise(surprise)
   }
 }
 
