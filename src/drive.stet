@@ -30,6 +30,7 @@ pub type Drive {
   endurance: Megabytes,
   capacity: Megabytes,
   written_before: Megabytes,
+  forfeited: Megabytes = 0,  // the endurance that it still had when it failed
   pub readonly wear: Wear,
   pub readonly replicas: List<Replica>,
 }
@@ -50,6 +51,7 @@ spec fn Drive.filled(self) -> Int { @replicas.sum(replica => replica.filled) }
 
 pub spec fn counts_its_writes(before: Drive, after: Drive) -> Bool {
   after.endurance == before.endurance
+    and after.forfeited >= before.forfeited
     and after.written() >= before.written()
     and after.written() - before.written() >= after.filled() - before.filled()
 }
@@ -77,23 +79,34 @@ pub fn Drive.replacement(self) -> Drive {
 
   filled = @replicas.sum(replica => replica.filled)
   copied = @replicas.sum(replica => if replica.is_whole() { 0 } else { replica.filled })
-  Drive { ..copy self, written_before: 0, wear: Wear { copied, rebuilt: filled - copied } }
+  Drive {
+    ..copy self,
+    written_before: 0,
+    forfeited: 0,
+    wear: Wear { copied, rebuilt: filled - copied },
+  }
 }
 
 // The endurance that's left. The write that uses it up is counted in full, so this can be negative.
 pub fn Drive.left(self) -> Megabytes {
-  claim result
-    == @endurance - @written_before - @wear.workload - @wear.doubled - @wear.copied - @wear.rebuilt
+  claim result == @endurance - @forfeited - @written()
 
-  @endurance - @written_before - @wear.total()
+  @endurance - @forfeited - @written_before - @wear.total()
 }
 
-pub spec fn Drive.is_used_up(self) -> Bool { @written() >= @endurance }
+pub spec fn Drive.is_used_up(self) -> Bool { @written() >= @endurance - @forfeited }
 
 pub fn Drive.is_worn_out(self) -> Bool {
   claim result == @is_used_up()
 
   @left() <= 0
+}
+
+// A drive that fails is as good as worn out, though nothing is written to it.
+pub fn Drive.break_down(edit self) {
+  claim @is_used_up() and @written() == (old self).written()
+
+  @forfeited += max(@left(), 0)
 }
 
 pub fn Drive.has_whole(self, group: GroupId) -> Bool {

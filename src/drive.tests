@@ -57,3 +57,10 @@ test "a replacement pays for the whole replicas, and again for an unfinished cop
   expect fitted.wear == Wear { copied: 40, rebuilt: 300 } and fitted.left() == 100_000 - 340
   expect fitted.has_whole(0) and fitted.has_whole(2) and fitted.replica(1).filled == 40
 }
+
+test "a drive that fails is worn out with nothing written, and its replacement is sound" {
+  var drive = sample_drive()
+  drive.break_down()
+  expect drive.is_worn_out() and drive.wear == Wear {}
+  expect drive.replacement().left() == 100_000 - 300
+}

@@ -24,7 +24,7 @@ data DriveEntry {
 data GroupEntry { name: Name, size_gb: PositiveAmount, writes_gb_per_day: Amount, on: List<Text> }
 data CrewEntry { every_days: Interval, drives_per_visit: DrivesPerVisit, first_visit_day: Days = 0 }
 
-data SurpriseEntry { day: Days, visit_missed: Bool? }
+data SurpriseEntry { day: Days, drive_fails: Text?, visit_missed: Bool? }
 
 data FleetFile {
   start: time.Date,
@@ -68,7 +68,7 @@ pub fn parse(source: [u8]) -> Scenario {
     }
   }
 
-  Scenario { fleet: parsed, surprises: parse_surprises(file.surprises, parsed.crew) }
+  Scenario { fleet: parsed, surprises: parse_surprises(file.surprises, parsed.crew, drive_ids) }
 }
 
 fn refuse_repeats(kind: Str, names: [Text]) {
@@ -116,10 +116,14 @@ fn parse_group(entry: GroupEntry, drive_ids: Map<Text, DriveId>) -> Group {
   }
 }
 
-fn parse_surprises(entries: [SurpriseEntry], crew: Crew) -> Surprises {
+fn parse_surprises(
+  entries: [SurpriseEntry],
+  crew: Crew,
+  drive_ids: Map<Text, DriveId>,
+) -> Surprises {
   var surprises: Surprises = Map(), seen = Set<(Days, Text)>()
   for entry in entries {
-    (surprise, subject) = parse_surprise(entry, crew)
+    (surprise, subject) = parse_surprise(entry, crew, drive_ids)
     if seen.has((entry.day, subject)) {
       fail InvalidFleet { message: "two surprises on day {entry.day} are for {subject}" }
     }
@@ -132,15 +136,27 @@ fn parse_surprises(entries: [SurpriseEntry], crew: Crew) -> Surprises {
 }
 
 // Also returns the words for what the surprise happens to.
-fn parse_surprise(entry: SurpriseEntry, crew: Crew) -> (Surprise, Text) {
+fn parse_surprise(
+  entry: SurpriseEntry,
+  crew: Crew,
+  drive_ids: Map<Text, DriveId>,
+) -> (Surprise, Text) {
   this = "a surprise on day {entry.day}"
-  if entry.visit_missed != true {
-    fail InvalidFleet { message: "{this} needs visit_missed: true" }
-  }
+  match (entry.drive_fails, entry.visit_missed) {
+    (some(name), none) => {
+      id = drive_ids.get(name)
+        else fail InvalidFleet { message: "{this} is for {name}, which isn't a drive" }
+      (:drive_fails(id), "drive {name}")
+    }
+    (none, some(true)) => {
+      if calendar.next_visit(crew, entry.day) != entry.day {
+        fail InvalidFleet { message: "{this} misses a visit, but none is due" }
+      }
 
-  if calendar.next_visit(crew, entry.day) != entry.day {
-    fail InvalidFleet { message: "{this} misses a visit, but none is due" }
+      (:visit_missed, "the visit")
+    }
+    else => fail InvalidFleet { message: "{this} needs just one of {surprise_forms}" }
   }
-
-  (:visit_missed, "the visit")
 }
+
+const surprise_forms = "drive_fails, or visit_missed: true"

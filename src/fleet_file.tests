@@ -89,6 +89,21 @@ test "a surprise needs a day in range" {
 }
 
 test "a surprise needs exactly one form" {
-  entry = each(`{"day": 14}`, `{"day": 14, "visit_missed": false}`)
-  expect surprise_refusal(entry) == "a surprise on day 14 needs visit_missed: true"
+  entry = each(
+    `{"day": 14}`,
+    `{"day": 14, "visit_missed": false}`,
+    `{"day": 14, "drive_fails": "a", "visit_missed": true}`,
+    `{"day": 14, "drive_fails": "a", "visit_missed": false}`,
+  )
+  expect surprise_refusal(entry).starts_with("a surprise on day 14 needs just one of ")
+}
+
+test "a drive that fails has to exist, and can fail once a day" {
+  expect surprise_refusal(`{"day": 3, "drive_fails": "logs"}`)
+    == "a surprise on day 3 is for logs, which isn't a drive"
+  a = `{"day": 3, "drive_fails": "a"}`
+  b = `{"day": 3, "drive_fails": "b"}`
+  expect surprise_refusal("{b}, {a}, {b}") == "two surprises on day 3 are for drive b"
+  expect parse(with_surprises("{b}, {b.replace("3", "36500")}, {a}")).surprises
+    == Map.of_pairs([(3, [:drive_fails(1), :drive_fails(0)]), (36_500, [:drive_fails(1)])])
 }

@@ -197,3 +197,30 @@ test "a missed visit that wasn't due is refused, even if the run ends before it"
     }
   })
 }
+
+test "a drive that fails counts as worn out, in the calendar and the losses" with scenarios {
+  expect_report("sudden-failure", "--days 70 {no_faults}")
+}
+
+test "the failure of an unknown drive is refused by name" with scenarios {
+  with_tool(() => {
+    expect run_fleet("unknown-drive", "--days 0") == CommandResult {
+      exit_code: 2,
+      stderr: "stagger: a surprise on day 10 is for ssd-9, which isn't a drive\n",
+    }
+  })
+}
+
+test "the log has a line for each surprise" with scenarios {
+  with_tool(() => {
+    expect run_fleet("sudden-failure", "--days 70 --log {no_faults}").stdout.starts_with("""
+      2027-03-03 00:00     the crew doesn't come
+      2027-03-12 23:00  a  wears out
+      2027-03-18 23:00     b fails
+      2027-03-18 23:00  b  had the last working copy of ledger
+      2027-04-02 00:00  a  is replaced
+
+      2 drives
+      """)
+  })
+}

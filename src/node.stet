@@ -202,6 +202,8 @@ pub fn Node.take_writes(edit self, amount: Megabytes, is_spare_copy: Bool) {
   @drive.write(amount, is_spare_copy)
 }
 
+pub fn Node.lose_drive(edit self) { @drive.break_down() }
+
 // The node's own records aren't on this drive, so it carries on with any exchange that it's in.
 pub fn Node.fit_new_drive(edit self) { @drive = @drive.replacement() }
 

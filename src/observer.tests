@@ -44,6 +44,7 @@ pub fn Observer.check(edit self, world: Simulation, now: Hour) {
 
 fn Observer.note(edit self, world: Simulation, entry: Entry) {
   expect (entry.drive is none) == (entry.happening is :surprised(_))
+  if entry.happening is :surprised(:drive_fails(id)) { @accounts[id].is_worn_out = true }
   id = entry.drive else return
   was_stopped = @is_stopped(id)
   edit account = @accounts[id]

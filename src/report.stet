@@ -122,12 +122,16 @@ fn Measure.cell(self, outcome: Outcome) -> Text {
 
 fn surprises(fleet: Fleet, dated: [(Day, Surprise)]) -> Text {
   var rows: List<List<Text>> = [["Date", "Surprise"]]
-  for (day, surprise) in dated { rows.push([date(fleet, day), describe_surprise(surprise)]) }
+  for (day, surprise) in dated {
+    rows.push([date(fleet, day), describe_surprise(fleet, surprise)])
+  }
+
   "Surprises so far\n" + unicode.format_table(rows, [])
 }
 
-pub fn describe_surprise(surprise: Surprise) -> Text {
+pub fn describe_surprise(fleet: Fleet, surprise: Surprise) -> Text {
   match surprise {
+    :drive_fails(id) => "{fleet.drives[id].name} fails"
     :visit_missed => "the crew doesn't come"
   }
 }

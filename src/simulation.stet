@@ -28,7 +28,7 @@ pub type Happening =
 // Only a surprise has no drive.
 pub data Entry { hour: Hour, drive: DriveId?, happening: Happening }
 
-// What the simulation knows about a node, and the node doesn't.
+// What the simulation knows about a node, and the node doesn't. A failure counts as wearing out.
 data Machine { down_until: Hour? = none, worn_out_on: Day? = none }
 
 spec fn Machine.is_stopped(self) -> Bool { @down_until is not none or @worn_out_on is not none }
@@ -194,6 +194,7 @@ fn Simulation.end_hour(edit self) {
 
   if @now % 24 == 23 {
     @write_days_data()
+    for id in @failures_today() { @fail_drive(id) }
     @exposed_days += @exposed_groups()
   }
 
@@ -317,9 +318,30 @@ fn Simulation.notice_wear(edit self, id: DriveId) {
   claim hides_no_loss(old self, self)
 
   if @machines[id].worn_out_on is not none or not @nodes[id].drive.is_worn_out() { return }
+  @record(id, :wore_out)
+  @stop_node(id)
+}
+
+// These are in the order of the drives, so the order of the file can't change a run.
+fn Simulation.failures_today(self) -> List<DriveId> {
+  @surprises_on(@today())
+    .filter_map(surprise => if surprise is :drive_fails(id) { some(id) } else { none })
+    .sorted()
+}
+
+fn Simulation.fail_drive(edit self, id: DriveId) {
+  claim hides_no_wear(old self, self)
+  claim hides_no_loss(old self, self)
+
+  @record(none, :surprised(:drive_fails(id)))
+  if @machines[id].worn_out_on is not none { return }
+  @nodes[id].lose_drive()
+  @stop_node(id)
+}
+
+fn Simulation.stop_node(edit self, id: DriveId) {
   @nodes[id].crash()
   @machines[id].worn_out_on = @today()
-  @record(id, :wore_out)
   for replica in copy @nodes[id].drive.replicas {
     if replica.is_whole() { @notice_loss(id, replica.group) }
   }

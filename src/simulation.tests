@@ -721,3 +721,39 @@ test "after a missed visit, the later ones keep their dates and their size" {
   expect simulation.log[0]
     == Entry { hour: 10 * 24, drive: none, happening: :surprised(:visit_missed) }
 }
+
+test "a drive fails after its day's writes, takes no more, and keeps that date" {
+  var lonely = fleet_of(1, [group(10, each(0, 100), [0])])
+  lonely.crew.first_visit_day = 100
+  simulation = after_surprises(9, lonely, [(3, :drive_fails(0)), (5, :drive_fails(0))])
+  expect simulation.nodes[0].drive.wear == Wear { workload: 4 * lonely.groups[0].daily_writes }
+  expect simulation.layout().wear_outs() == [3]
+  expect simulation.failures() == [Entry { hour: 3 * 24 + 23, drive: 0, happening: :lost(0) }]
+}
+
+test "a drive that wears out on the day that it would fail is lost only once" {
+  simulation = after_surprises(1, fleet_of(1, [group(10, 100_000, [0])]), [(0, :drive_fails(0))])
+  expect simulation.log.map(entry => entry.happening) == [
+    :replaced(calendar.Booking { drive: 0, wears_out: 0, visit: 0 }, Wear {}),
+    :wore_out,
+    :lost(0),
+    :surprised(:drive_fails(0)),
+  ]
+}
+
+test "the other nodes aren't told that a drive has failed" {
+  mirror = fleet_of(2, [group(10, 100, [0, 1])])
+  simulation = after_surprises(2, mirror, [(0, :drive_fails(1))])
+  expect simulation.network.traffic.sent == 3  // Node 1 misses its second report.
+}
+
+test "a move waits for a drive that fails, and ends once the crew has come" {
+  var slow = even_fleet()
+  slow.hourly_copy = 2  // Nodes 0 and 2 take four days over their exchange.
+  var simulation = after_surprises(10, slow, [(1, :drive_fails(each(0, 2)))])
+  expect simulation.nodes[0].drive.has_whole(2) and simulation.nodes[2].drive.has_whole(1)
+  expect simulation.exposed_days == 2 * 9
+  simulation.run(3)
+  expect simulation.nodes[2].drive.has_whole(2) and simulation.nodes[0].drive.has_whole(1)
+  expect simulation.exposed_days == 2 * 9 and simulation.failures() == []
+}

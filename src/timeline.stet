@@ -24,7 +24,7 @@ fn describe(fleet: Fleet, happening: Happening) -> Text {
     :wore_out => "wears out"
     :lost(group) => "had the last working copy of {fleet.groups[group].name}"
     :replaced(_, _) => "is replaced"
-    :surprised(surprise) => report.describe_surprise(surprise)
+    :surprised(surprise) => report.describe_surprise(fleet, surprise)
   }
 }
 
