@@ -20,26 +20,28 @@ pub fn Gauge.wear_out(self) -> Day? {
 // The endurance that's left at the start of `day`, which may be long after the gauge was read.
 pub fn Gauge.left_on(self, day: Day) -> Megabytes { @left - (day - @day) * @daily_writes }
 
-// All that a forecast needs to know about one drive.
-pub data Reading { gauge: Gauge, groups: List<GroupId> }
+// What a node knows of a drive before the writes of `day`. It has no write rate, since that always
+// comes from the fleet.
+pub data Reading { day: Day, left: Megabytes, groups: List<GroupId> }
 
-pub fn Reading.new(
-  fleet: Fleet,
-  drive: DriveId,
-  day: Day,
-  left: Megabytes,
-  groups: [GroupId],
-) -> Reading {
-  daily_writes = groups.sum(id => fleet.groups[id].daily_writes)
-  room = fleet.drives[drive].capacity - fleet.total_size(groups)
-  Reading { gauge: Gauge { day, left, daily_writes, room }, groups: copy groups }
+pub spec fn daily_writes_of(fleet: Fleet, groups: [GroupId]) -> Int {
+  groups.sum(id => fleet.groups.get(id)?.daily_writes else 0)
+}
+
+pub fn Reading.gauge(self, fleet: Fleet, drive: DriveId) -> Gauge {
+  claim result.day == @day and result.left == @left
+  claim result.daily_writes == daily_writes_of(fleet, @groups)
+
+  daily_writes = @groups.sum(id => fleet.groups[id].daily_writes)
+  room = fleet.drives[drive].capacity - fleet.total_size(@groups)
+  Gauge { day: @day, left: @left, daily_writes, room }
 }
 
 // Each drive's reading at the start of a run.
 pub fn first_readings(fleet: Fleet) -> List<Reading> {
   List.filled_by(fleet.drives.size, id => {
     drive = fleet.drives[id]
-    Reading.new(fleet, id, 0, drive.endurance - drive.written, fleet.first_groups(id))
+    Reading { day: 0, left: drive.endurance - drive.written, groups: fleet.first_groups(id) }
   })
 }
 
@@ -48,7 +50,7 @@ pub data Layout { gauges: List<Gauge>, holders: List<List<DriveId>> }
 
 pub fn Layout.new(fleet: Fleet, readings: [Reading]) -> Layout {
   claim result.gauges.size == readings.size and result.holders.size == fleet.groups.size
-  claim every drive, reading in readings { result.gauges[drive] == reading.gauge }
+  claim every drive, reading in readings { result.gauges[drive] == reading.gauge(fleet, drive) }
 
   // A group's holders are just the drives whose readings list it.
   claim every group, drives in result.holders {
@@ -79,7 +81,10 @@ pub fn Layout.new(fleet: Fleet, readings: [Reading]) -> Layout {
     }
   }
 
-  Layout { gauges: readings.map(reading => reading.gauge), holders }
+  Layout {
+    gauges: List.filled_by(readings.size, drive => readings[drive].gauge(fleet, drive)),
+    holders,
+  }
 }
 
 pub fn Layout.wear_outs(self) -> List<Day?> {

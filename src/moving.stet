@@ -35,7 +35,6 @@ fn Node.serve_chunk(self, fleet: Fleet, ticket: Ticket, offset: Megabytes, edit 
 
 fn Node.take_chunk(
   edit self,
-  fleet: Fleet,
   ticket: Ticket,
   offset: Megabytes,
   amount: Megabytes,
@@ -53,20 +52,20 @@ fn Node.take_chunk(
   @arrivals[move.gets] = day_of(now)
   @send(move.partner, :stored(ticket), edit out)
   out.events.push(:stored(move.gets))
-  @finish_if_done(fleet, move, now, edit out)
+  @finish_if_done(move, now, edit out)
 }
 
-fn Node.take_receipt(edit self, fleet: Fleet, ticket: Ticket, now: Hour, edit out: Outbox) {
+fn Node.take_receipt(edit self, ticket: Ticket, now: Hour, edit out: Outbox) {
   move = @move_for(ticket) else return
   if not @drive.has_whole(move.gives) { return }
 
   @drive.discard(move.gives)
   out.events.push(:discarded(move.gives))
-  @finish_if_done(fleet, move, now, edit out)
+  @finish_if_done(move, now, edit out)
 }
 
-fn Node.finish_if_done(edit self, fleet: Fleet, move: Move, now: Hour, edit out: Outbox) {
+fn Node.finish_if_done(edit self, move: Move, now: Hour, edit out: Outbox) {
   if not @stored.has(move.ticket) or @drive.has_whole(move.gives) { return }
   @role = :free
-  @broadcast_report(fleet, now, edit out)
+  @broadcast_report(now, edit out)
 }

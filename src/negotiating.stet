@@ -38,8 +38,8 @@ fn Node.press_proposal(edit self, proposal: Proposal, now: Hour, edit out: Outbo
   for witness in @missing_witnesses(proposal) { @send(witness, :survey(proposal.ticket), edit out) }
 }
 
-fn Node.answer(edit self, fleet: Fleet, ticket: Ticket, now: Hour, edit out: Outbox) {
-  report = @next_report(fleet, now)
+fn Node.answer(edit self, ticket: Ticket, now: Hour, edit out: Outbox) {
+  report = @next_report(now)
   @send(ticket.proposer, :answer(ticket, report), edit out)
 }
 
@@ -56,7 +56,7 @@ fn Node.take_answer(
   if earlier.ticket != ticket or earlier.answered.has(from) { return }
 
   // An answer that was on its way while the crew came may describe a drive that's gone.
-  if calendar.next_visit(fleet.crew, report.reading.gauge.day + 1) <= day_of(now) { return }
+  if calendar.next_visit(fleet.crew, report.reading.day + 1) <= day_of(now) { return }
 
   // The younger of two proposals gives way and the older keeps asking, so they can't deadlock.
   engaged_in = report.engaged_in
@@ -93,7 +93,7 @@ fn Node.missing_witnesses(self, proposal: Proposal) -> List<DriveId> {
 }
 
 fn Node.decide(edit self, fleet: Fleet, proposal: Proposal, now: Hour, edit out: Outbox) {
-  @readings[@id] = @reading(fleet, day_of(now))
+  @readings[@id] = @reading(day_of(now))
   layout = Layout(fleet, @readings)
 
   // A missing copy has moved to a drive that wasn't surveyed, since its report hasn't come yet.

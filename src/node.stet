@@ -91,11 +91,11 @@ pub fn Node.move(self) -> Move? {
 pub fn Node.has_stored(self, ticket: Ticket) -> Bool { @stored.has(ticket) }
 
 // An approved move is never undone, so a node that's in one reports how it will stand afterward.
-pub fn Node.reading(self, fleet: Fleet, today: Day) -> Reading {
+pub fn Node.reading(self, today: Day) -> Reading {
   var groups = @drive.replicas.map(replica => replica.group)
   if @role is :moving(move) { groups.retain(group => group != move.gives) }
   still_to_copy = @drive.replicas.sum(replica => replica.size - replica.filled)
-  Reading(fleet, @id, today, @drive.left() - still_to_copy, groups)
+  Reading { day: today, left: @drive.left() - still_to_copy, groups }
 }
 
 pub fn Node.tick(edit self, fleet: Fleet, now: Hour, edit out: Outbox) {
@@ -110,7 +110,7 @@ pub fn Node.tick(edit self, fleet: Fleet, now: Hour, edit out: Outbox) {
 
   // Each node has its own hour of the day, so that proposals seldom collide.
   if now % 24 == @id % 24 {
-    @broadcast_report(fleet, now, edit out)
+    @broadcast_report(now, edit out)
     if @role is :free { @propose(fleet, now, edit out) }
   }
 
@@ -164,9 +164,9 @@ pub fn Node.receive(
     :offer(ticket) => {
       // A late repeat of an offer mustn't start a finished exchange again.
       if @role is :free and not @stored.has(ticket) { @role = :promised(ticket) }
-      @answer(fleet, ticket, now, edit out)
+      @answer(ticket, now, edit out)
     }
-    :survey(ticket) => @answer(fleet, ticket, now, edit out)
+    :survey(ticket) => @answer(ticket, now, edit out)
     :answer(ticket, report) => {
       @note_report(from, report)
       @take_answer(fleet, from, ticket, report, now, edit out)
@@ -177,8 +177,8 @@ pub fn Node.receive(
     }
     :closed(ticket) => if @role == :promised(ticket) { @role = :free }
     :fetch(ticket, offset) => @serve_chunk(fleet, ticket, offset, edit out)
-    :chunk(ticket, offset, amount) => @take_chunk(fleet, ticket, offset, amount, now, edit out)
-    :stored(ticket) => @take_receipt(fleet, ticket, now, edit out)
+    :chunk(ticket, offset, amount) => @take_chunk(ticket, offset, amount, now, edit out)
+    :stored(ticket) => @take_receipt(ticket, now, edit out)
   }
 }
 
@@ -211,14 +211,14 @@ fn Node.send(self, to: DriveId, take message: Message, edit out: Outbox) {
   out.sent.push(Envelope { from: @id, to, message })
 }
 
-fn Node.next_report(edit self, fleet: Fleet, now: Hour) -> Frozen<Report> {
+fn Node.next_report(edit self, now: Hour) -> Frozen<Report> {
   @serials[@id] += 1
-  @readings[@id] = @reading(fleet, day_of(now))
+  @readings[@id] = @reading(day_of(now))
   Frozen.of(Report { serial: @serials[@id], reading: @readings[@id], engaged_in: @engaged_in() })
 }
 
-fn Node.broadcast_report(edit self, fleet: Fleet, now: Hour, edit out: Outbox) {
-  report = @next_report(fleet, now)
+fn Node.broadcast_report(edit self, now: Hour, edit out: Outbox) {
+  report = @next_report(now)
   for other in 0..@readings.size {
     if other != @id { @send(other, :report(report), edit out) }
   }

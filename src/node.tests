@@ -64,11 +64,11 @@ test "a proposal from a stale report is refused when the current one shows no ga
 
 test "an overtaken report doesn't replace a newer one" {
   var bench = Bench(even_fleet())
-  older = bench.nodes[1].next_report(bench.fleet, 0)
+  older = bench.nodes[1].next_report(0)
   bench.nodes[1].drive.write(500, false)
-  newer = bench.nodes[1].next_report(bench.fleet, 0)
+  newer = bench.nodes[1].next_report(0)
   for report in [newer, older] { bench.nodes[0].note_report(1, report) }
-  expect bench.nodes[0].readings[1].gauge.left == 99_500
+  expect bench.nodes[0].readings[1].left == 99_500
 }
 
 test "a proposer that can't account for every copy withdraws" {
@@ -209,7 +209,7 @@ test "replaying every message of a finished exchange changes nothing" {
 test "answers from before the crew's visit don't count after it" {
   var bench = Bench(even_fleet())
   for edit each in bench.nodes { each.take_writes(20_000, false) }
-  bench.nodes[0].readings = bench.nodes.map(each => each.reading(bench.fleet, 9))
+  bench.nodes[0].readings = bench.nodes.map(each => each.reading(9))
   bench.tick(0, 9 * 24)
   held = bench.deliver_except(envelope => envelope.from == 3)
 
@@ -241,7 +241,7 @@ test "a late answer to an earlier proposal doesn't count for a new one" {
 test "a proposer whose drive has been replaced judges the exchange by the new one" {
   var bench = Bench(even_fleet())
   for edit each in bench.nodes { each.take_writes(20_000, false) }
-  bench.nodes[1].readings = bench.nodes.map(each => each.reading(bench.fleet, 9))
+  bench.nodes[1].readings = bench.nodes.map(each => each.reading(9))
   bench.tick(1, 9 * 24 + 1)
   bench.deliver_except(envelope => envelope.from == 0)
 

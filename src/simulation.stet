@@ -448,23 +448,23 @@ fn Simulation.writes_until_copied(self, id: GroupId, receiver: Node) -> Megabyte
 
 // The true state of the fleet, with every approved move taken as finished and paid for.
 pub fn Simulation.layout(self) -> Layout {
-  var readings = @nodes.map(each => each.reading(@fleet, @today()))
+  var readings = @nodes.map(each => each.reading(@today()))
   for mover in @nodes {
     move = mover.move() else continue
     partner = @nodes[move.partner]
     if partner.has_stored(move.ticket) { continue }
-    readings[mover.id].gauge.left -= @writes_until_copied(move.gives, partner)
+    readings[mover.id].left -= @writes_until_copied(move.gives, partner)
     if partner.move() is not none { continue }
 
     // The partner hasn't heard of the approval, so its reading leaves the move out.
     groups = readings[partner.id].groups.map(id => if id == move.gets { move.gives } else { id })
     left =
       partner.drive.left() - @fleet.groups[move.gives].size - @writes_until_copied(move.gets, mover)
-    readings[partner.id] = Reading(@fleet, partner.id, @today(), left, groups)
+    readings[partner.id] = Reading { day: @today(), left, groups }
   }
 
   for id, machine in @machines {
-    if machine.worn_out_on is some(day) { readings[id].gauge.day = day }
+    if machine.worn_out_on is some(day) { readings[id].day = day }
   }
 
   Layout(@fleet, readings)
