@@ -1,5 +1,5 @@
-// What the operator says about the hardware, the data and the crew. None of it changes in a run,
-// and every node knows it.
+// What the operator says about the hardware, the data and the crew. Every node knows it. Only the
+// write rates change in a run, and it always has those that are in force.
 import time
 
 // Amounts of data are in megabytes. Every input is a whole number of them, so no count is rounded.

@@ -2,7 +2,7 @@
 import json { Json }
 import time
 import ./calendar
-import ./fleet { Crew, Days, DriveId, DriveSpec, DrivesPerVisit, Fleet, Group, Interval }
+import ./fleet { Crew, Days, DriveId, DriveSpec, DrivesPerVisit, Fleet, Group, GroupId, Interval }
 import ./surprise { Surprise, Surprises }
 
 // Both have just enough places that a unit is a megabyte. The limits keep sums inside an Int.
@@ -24,7 +24,13 @@ data DriveEntry {
 data GroupEntry { name: Name, size_gb: PositiveAmount, writes_gb_per_day: Amount, on: List<Text> }
 data CrewEntry { every_days: Interval, drives_per_visit: DrivesPerVisit, first_visit_day: Days = 0 }
 
-data SurpriseEntry { day: Days, drive_fails: Text?, visit_missed: Bool? }
+data SurpriseEntry {
+  day: Days,
+  group: Text?,
+  writes_gb_per_day: Amount?,
+  drive_fails: Text?,
+  visit_missed: Bool?,
+}
 
 data FleetFile {
   start: time.Date,
@@ -68,7 +74,7 @@ pub fn parse(source: [u8]) -> Scenario {
     }
   }
 
-  Scenario { fleet: parsed, surprises: parse_surprises(file.surprises, parsed.crew, drive_ids) }
+  Scenario { fleet: parsed, surprises: parse_surprises(file.surprises, parsed, drive_ids) }
 }
 
 fn refuse_repeats(kind: Str, names: [Text]) {
@@ -118,12 +124,15 @@ fn parse_group(entry: GroupEntry, drive_ids: Map<Text, DriveId>) -> Group {
 
 fn parse_surprises(
   entries: [SurpriseEntry],
-  crew: Crew,
+  fleet: Fleet,
   drive_ids: Map<Text, DriveId>,
 ) -> Surprises {
+  var group_ids = Map<Text, GroupId>()
+  for id, group in fleet.groups { group_ids[group.name] = id }
+
   var surprises: Surprises = Map(), seen = Set<(Days, Text)>()
   for entry in entries {
-    (surprise, subject) = parse_surprise(entry, crew, drive_ids)
+    (surprise, subject) = parse_surprise(entry, fleet.crew, drive_ids, group_ids)
     if seen.has((entry.day, subject)) {
       fail InvalidFleet { message: "two surprises on day {entry.day} are for {subject}" }
     }
@@ -140,15 +149,21 @@ fn parse_surprise(
   entry: SurpriseEntry,
   crew: Crew,
   drive_ids: Map<Text, DriveId>,
+  group_ids: Map<Text, GroupId>,
 ) -> (Surprise, Text) {
   this = "a surprise on day {entry.day}"
-  match (entry.drive_fails, entry.visit_missed) {
-    (some(name), none) => {
+  match (entry.group, entry.writes_gb_per_day, entry.drive_fails, entry.visit_missed) {
+    (some(name), some(rate), none, none) => {
+      id = group_ids.get(name)
+        else fail InvalidFleet { message: "{this} is for {name}, which isn't a group" }
+      (:load_changes(id, rate.units), "group {name}")
+    }
+    (none, none, some(name), none) => {
       id = drive_ids.get(name)
         else fail InvalidFleet { message: "{this} is for {name}, which isn't a drive" }
       (:drive_fails(id), "drive {name}")
     }
-    (none, some(true)) => {
+    (none, none, none, some(true)) => {
       if calendar.next_visit(crew, entry.day) != entry.day {
         fail InvalidFleet { message: "{this} misses a visit, but none is due" }
       }
@@ -159,4 +174,4 @@ fn parse_surprise(
   }
 }
 
-const surprise_forms = "drive_fails, or visit_missed: true"
+const surprise_forms = "group with writes_gb_per_day, drive_fails, or visit_missed: true"

@@ -92,6 +92,12 @@ test "a surprise needs exactly one form" {
   entry = each(
     `{"day": 14}`,
     `{"day": 14, "visit_missed": false}`,
+    `{"day": 14, "group": "logs"}`,
+    `{"day": 14, "writes_gb_per_day": 1}`,
+    `{"day": 14, "writes_gb_per_day": 1, "drive_fails": "a"}`,
+    `{"day": 14, "group": "logs", "visit_missed": true}`,
+    `{"day": 14, "group": "logs", "writes_gb_per_day": 1, "drive_fails": "a"}`,
+    `{"day": 14, "group": "logs", "writes_gb_per_day": 1, "visit_missed": true}`,
     `{"day": 14, "drive_fails": "a", "visit_missed": true}`,
     `{"day": 14, "drive_fails": "a", "visit_missed": false}`,
   )
@@ -106,4 +112,20 @@ test "a drive that fails has to exist, and can fail once a day" {
   expect surprise_refusal("{b}, {a}, {b}") == "two surprises on day 3 are for drive b"
   expect parse(with_surprises("{b}, {b.replace("3", "36500")}, {a}")).surprises
     == Map.of_pairs([(3, [:drive_fails(1), :drive_fails(0)]), (36_500, [:drive_fails(1)])])
+}
+
+test "a load change needs a group that exists and a rate in range, once a day" {
+  logs = `{"day": 3, "group": "logs", "writes_gb_per_day": 0.5}`
+  expect surprise_refusal(logs.replace("logs", "a"))
+    == "a surprise on day 3 is for a, which isn't a group"
+  expect surprise_refusal(logs.replace("0.5", each("-1", "0.0001", "1000000.001")))
+    .contains("surprises[0].writes_gb_per_day")
+  expect surprise_refusal("{logs}, {logs.replace("0.5", "2")}")
+    == "two surprises on day 3 are for group logs"
+}
+
+test "a group and a drive with the same name can each have a surprise on one day" {
+  entries = `{"day": 3, "drive_fails": "a"}, {"day": 3, "group": "a", "writes_gb_per_day": 0.5}`
+  expect parse(with_surprises(entries).replace("photos", "a")).surprises
+    == Map.of_pairs([(3, [:drive_fails(0), :load_changes(1, 500)])])
 }

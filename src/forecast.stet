@@ -37,6 +37,18 @@ pub fn Reading.gauge(self, fleet: Fleet, drive: DriveId) -> Gauge {
   Gauge { day: @day, left: @left, daily_writes, room }
 }
 
+// The reading that's forecast for `today`. A drive that's used up before then keeps its date.
+pub fn Reading.advance(edit self, fleet: Fleet, drive: DriveId, today: Day) {
+  gauge = @gauge(fleet, drive)
+  if gauge.wear_out() is some(day) and day < today {
+    @day = day
+    @left = 0
+  } else {
+    @day = today
+    @left = gauge.left_on(today)
+  }
+}
+
 // Each drive's reading at the start of a run.
 pub fn first_readings(fleet: Fleet) -> List<Reading> {
   List.filled_by(fleet.drives.size, id => {

@@ -29,8 +29,9 @@ fn run_fleet(name: Str, options: Str) -> CommandResult {
 }
 
 // The fleet's report is the one with its name in test/expected.
-fn expect_report(name: Str, options: Str) {
-  (_, wanted) = reports.first_where(((file, _)) => file == "{name}.txt") else panic("it's there")
+fn expect_report(name: Str, options: Str, suffix: Str = "") {
+  (_, wanted) =
+    reports.first_where(((file, _)) => file == "{name}{suffix}.txt") else panic("it's there")
   with_tool(() => {
     expect run_fleet(name, options) == CommandResult { stdout: wanted.utf8_lossy() }
   })
@@ -223,4 +224,20 @@ test "the log has a line for each surprise" with scenarios {
       2 drives
       """)
   })
+}
+
+test "a surprise on the day after the run hasn't happened yet" with scenarios {
+  expect_report("rising-load", "--days 5 {no_faults}", suffix: ".before")
+}
+
+test "a load that rises wears drives out before the crew comes" with scenarios {
+  expect_report("rising-load", "--days 35 {no_faults}")
+}
+
+test "surprises are listed in order, with those that changed nothing" with scenarios {
+  expect_report("many-surprises", "--days 40 {no_faults}")
+}
+
+test "a load change holds on a copy that's moving" with scenarios {
+  expect_report("load-during-move", "--days 10 {no_faults}")
 }

@@ -53,7 +53,7 @@ fn Node.take_answer(
   edit out: Outbox,
 ) {
   :proposing(earlier) = @role else return
-  if earlier.ticket != ticket or earlier.answered.has(from) { return }
+  if earlier.ticket != ticket or earlier.answered.has(from) or @is_from_old_load(report) { return }
 
   // An answer that was on its way while the crew came may describe a drive that's gone.
   if calendar.next_visit(fleet.crew, report.reading.day + 1) <= day_of(now) { return }

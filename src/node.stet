@@ -47,6 +47,7 @@ pub type Node {
   serials: List<Int>,           // the serial of each one's report
   stored: Set<Ticket>,          // the exchanges whose copy this node has completed
   arrivals: Map<GroupId, Day>,  // when each replica last moved here
+  loads_changed_on: Day = 0,
   rng: Rng,
 }
   // Only the crew gives a node a fresh drive.
@@ -202,6 +203,14 @@ pub fn Node.take_writes(edit self, amount: Megabytes, is_spare_copy: Bool) {
   @drive.write(amount, is_spare_copy)
 }
 
+// Loads change at the start of `today`. `fleet` still has the old rates, so each reading is charged
+// at those for the days until now, and forecasts only use the new ones from here on.
+pub fn Node.note_load_change(edit self, fleet: Fleet, today: Day) {
+  @loads_changed_on = today
+  for id, edit reading in @readings { reading.advance(fleet, id, today) }
+  if edit @role is :proposing(proposal) { proposal.answered.clear() }
+}
+
 pub fn Node.lose_drive(edit self) { @drive.break_down() }
 
 // The node's own records aren't on this drive, so it carries on with any exchange that it's in.
@@ -224,9 +233,11 @@ fn Node.broadcast_report(edit self, now: Hour, edit out: Outbox) {
   }
 }
 
-// A report that was overtaken on the way is ignored.
+fn Node.is_from_old_load(self, report: Report) -> Bool { report.reading.day < @loads_changed_on }
+
+// A report that was overtaken on the way, by another or by a load change, is ignored.
 fn Node.note_report(edit self, from: DriveId, report: Report) {
-  if report.serial <= @serials[from] { return }
+  if report.serial <= @serials[from] or @is_from_old_load(report) { return }
   @serials[from] = report.serial
   @readings[from] = report.reading
 }

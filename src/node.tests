@@ -282,3 +282,75 @@ test "a repeated receipt discards nothing more" {
   expect bench.nodes[2].move() is not none
   expect bench.out.events.count(event => event is :discarded(_)) == 1
 }
+
+fn Bench.change_load(edit self, day: Day, group: GroupId, daily_writes: Megabytes) {
+  for edit each in @nodes { each.note_load_change(@fleet, day) }
+  @fleet.groups[group].daily_writes = daily_writes
+}
+
+fn Bench.forecast_of(self, id: DriveId) -> List<Day?> {
+  Layout(@fleet, @nodes[id].readings).wear_outs()
+}
+
+test "an old reading is charged at each rate for the days that it was in force" {
+  var bench = Bench(even_fleet())
+  bench.change_load(100, 1, 900)  // Drives 2 and 3 have 60,000 left, and take 1,000 a day.
+  expect bench.forecast_of(0) == [249, 249, 159, 159]
+  bench.change_load(150, 1, 0)
+  expect bench.forecast_of(0) == [249, 249, 249, 249]
+}
+
+test "a load change doesn't revive a drive that's forecast to have worn out" {
+  var bench = Bench(even_fleet())
+  day = each(249, 250, 300)
+  for group in [1, 3] { bench.change_load(day, group, 0) }
+  expect bench.forecast_of(0)[2] == if day == 249 { none } else { some(249) }
+  expect bench.forecast_of(0)[0] == 249
+}
+
+test "a report from before a load change isn't charged at the new rate" {
+  var bench = Bench(even_fleet())
+  late = bench.nodes[2].next_report(0)
+  bench.change_load(100, 1, 900)
+  bench.nodes[0].note_report(2, late)
+  expect bench.forecast_of(0)[2] == 159
+}
+
+test "answers from before a load change don't count after it" {
+  var bench = proposed()
+  held = bench.deliver_except(envelope => envelope.from == 3)
+  expect held.size == 1
+
+  // Nodes 1 and 2 have answered, and node 3's answer is on its way. Each has to answer again.
+  silent: DriveId = each(1, 2, 3)
+  bench.change_load(1, 0, 301)
+  bench.tick(0, 24)
+  bench.out.sent.append(held)
+  bench.deliver_except(envelope => envelope.to == silent)
+  expect bench.movers().is_empty()
+
+  bench.tick(0, 25)
+  bench.deliver_all()
+  expect bench.movers() == [0, 2]
+}
+
+test "a proposal is judged at the rates in force, and not those that suggested it" {
+  var bench = proposed()
+  bench.deliver_except(envelope => envelope.from == 3)
+  bench.change_load(1, 1, 100)
+  bench.tick(0, 24)
+  bench.deliver_all()
+  expect bench.out.events is [:proposed(_), :withdrew(:refused(:equally_busy))]
+}
+
+test "an approved move goes on after a load change, even if the partner hasn't heard of it" {
+  var bench = proposed()
+  bench.deliver_except(envelope => envelope.message is :approved(_, _))
+  bench.change_load(1, 1, 100)
+  for now in 28..35 {
+    bench.tick_all(now)
+    bench.deliver_all()
+  }
+
+  expect bench.holders(1) == [0, 3] and bench.holders(2) == [1, 2]
+}

@@ -131,6 +131,7 @@ fn surprises(fleet: Fleet, dated: [(Day, Surprise)]) -> Text {
 
 pub fn describe_surprise(fleet: Fleet, surprise: Surprise) -> Text {
   match surprise {
+    :load_changes(id, writes) => "{fleet.groups[id].name} takes {gigabytes(writes)} GB a day"
     :drive_fails(id) => "{fleet.drives[id].name} fails"
     :visit_missed => "the crew doesn't come"
   }

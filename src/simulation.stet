@@ -1,5 +1,6 @@
 // The world around the nodes: the clock, the network, the clients' writes, the crashes and the
-// crew. It sees everything, but tells a node nothing except by the node's own drive and messages.
+// crew. It sees everything, but tells a node nothing except the loads, and what it learns from its
+// own drive and messages.
 import random { Rng }
 import ./calendar
 import ./drive { Replica, Wear }
@@ -160,10 +161,26 @@ fn Simulation.begin_day(edit self) {
   claim hides_no_wear(old self, self)
   claim hides_no_loss(old self, self)
 
-  if @surprises_on(@today()).has(:visit_missed) {
+  surprises = @surprises_on(@today())
+  if surprises.any(surprise => surprise is :load_changes(_, _)) { @change_loads(surprises) }
+  if surprises.has(:visit_missed) {
     @record(none, :surprised(:visit_missed))
   } else if calendar.is_visit_hour(@fleet.crew, @now) {
     @receive_crew()
+  }
+}
+
+// A node that has stopped is told too, which is the same as learning it when it next runs.
+fn Simulation.change_loads(edit self, surprises: [Surprise]) {
+  claim hides_no_wear(old self, self)
+  claim hides_no_loss(old self, self)
+
+  today = @today()
+  for edit each in @nodes { each.note_load_change(@fleet, today) }
+  for surprise in surprises {
+    :load_changes(group, daily_writes) = surprise else continue
+    @fleet.groups[group].daily_writes = daily_writes
+    @record(none, :surprised(surprise))
   }
 }
 

@@ -757,3 +757,22 @@ test "a move waits for a drive that fails, and ends once the crew has come" {
   expect simulation.nodes[2].drive.has_whole(2) and simulation.nodes[0].drive.has_whole(1)
   expect simulation.exposed_days == 2 * 9 and simulation.failures() == []
 }
+
+test "the crew sees a load change on the morning of its visit" {
+  lonely = fleet_of(1, [group(10, 100, [0])])
+  simulation = after_surprises(11, lonely, [(10, :load_changes(0, 20_000))])
+  expect simulation.wear_of(0)
+    == [Wear { workload: 10 * 100 }, Wear { workload: 20_000, rebuilt: 10 }]
+}
+
+test "nodes stagger again when a load change brings their dates together" {
+  var apart = even_fleet()
+  apart.groups[0].first_holders = [0, 2]
+  apart.groups[1].first_holders = [1, 3]
+  apart.groups[1].daily_writes = 200
+  for id in [2, 3] { apart.drives[id].written = 20_000 }
+  var simulation = after_surprises(5, apart, [(5, :load_changes(1, 302))])
+  expect simulation.shortfall() == 0 and simulation.approvals().is_empty()
+  simulation.run(5)
+  expect simulation.shortfall() == 0 and not simulation.approvals().is_empty()
+}
