@@ -71,7 +71,7 @@
 - A drive wears out when its writes reach its endurance. Its node then stops until the crew comes.
   That's a failure and not a planned move, so it can leave a group short of working copies.
 - If every copy of a group wears out, it's reported as lost, and the run carries on as if it were
-  restored from a backup.
+  restored from a backup. That stands even if a late chunk then completes a copy that was moving.
 - The crew comes at the start of a day. Each drive gets the last visit that's in time and has room,
   with no safety margin. When a visit is full, the oldest drives are brought forward, going by how
   many days of their node's writes they've had. The places kept for later drives aren't printed.

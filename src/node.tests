@@ -1,4 +1,6 @@
+import ./network { Conditions }
 import ./samples { even_fleet }
+import ./simulation { Faults, Simulation }
 
 // Nodes whose messages wait in `out.sent` until a test delivers them.
 type Bench { fleet: Fleet, nodes: List<Node>, out: Outbox = Outbox {}, now: Hour = 0 }
@@ -353,4 +355,21 @@ test "an approved move goes on after a load change, even if the partner hasn't h
   }
 
   expect bench.holders(1) == [0, 3] and bench.holders(2) == [1, 2]
+}
+
+test "with no messages and many crashes, every node's forecast follows the loads" (seed: u32) {
+  var mixed = samples.short_lived_fleet(seed)
+  mixed.crew.first_visit_day = 100
+  var loads = samples.random_surprises(seed, mixed, 40)
+  for _, edit today in loads { today.retain(surprise => surprise is :load_changes(_, _)) }
+
+  network = Conditions { lost: 100, repeated: 0, late: 0, max_delay: 1 }
+  var run =
+    Simulation(mixed, Faults { network, crashes_per_year: 100, max_downtime: 200 }, seed, loads)
+  for _ in 0..40 {
+    run.run(1)
+    for each in run.nodes {
+      expect Layout(run.fleet, each.readings).wear_outs() == run.layout().wear_outs()
+    }
+  }
 }

@@ -50,7 +50,12 @@ fn Observer.note(edit self, world: Simulation, entry: Entry) {
   edit account = @accounts[id]
   match entry.happening {
     :surprised(_) => {}
-    :acted(_) => expect not was_stopped
+    :acted(event) => {
+      expect not was_stopped
+
+      // A last chunk can arrive after the drive that sent it has stopped.
+      if event is :stored(group) { @is_lost[group] = false }
+    }
     :crashed => {
       expect not was_stopped
       account.down_since = entry.hour

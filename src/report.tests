@@ -5,6 +5,8 @@ import ./fleet { Crew }
 import ./network { Conditions }
 import ./samples { even_fleet, short_lived_fleet }
 import ./simulation { Entry, Faults }
+import ./surprise { Surprises }
+import ./timeline
 
 test gigabytes {
   0         => "0"
@@ -256,6 +258,18 @@ fn day_of_loss(run: Simulation, calendar_rows: [List<Text>], drives: [DriveId]) 
   none
 }
 
+fn check_coming_losses(run: Simulation) {
+  calendar_rows = printed_rows(run, "Replacement calendar")
+  var expected = List<List<Text>>()
+  for id, drives in run.layout().holders {
+    day = day_of_loss(run, calendar_rows, drives) else continue
+    expected.push([date(run.fleet, day), run.fleet.groups[id].name])
+  }
+
+  expect printed_rows(run, "Groups that will be lost:") == expected.sorted()
+  expect printed_measure(run, "Groups that will be lost") == "{expected.size}"
+}
+
 test "every group that the printed calendar will lose is listed, and no other" (
   seed: u32,
   every_days: Gap,
@@ -263,15 +277,7 @@ test "every group that the printed calendar will lose is listed, and no other" (
   set_time_limit(120s)
   var run = Simulation(samples.neglected_fleet(seed, every_days), rough, seed)
   for _ in 0..10 {
-    calendar_rows = printed_rows(run, "Replacement calendar")
-    var expected = List<List<Text>>()
-    for id, drives in run.layout().holders {
-      day = day_of_loss(run, calendar_rows, drives) else continue
-      expected.push([date(run.fleet, day), run.fleet.groups[id].name])
-    }
-
-    expect printed_rows(run, "Groups that will be lost:") == expected.sorted()
-    expect printed_measure(run, "Groups that will be lost") == "{expected.size}"
+    check_coming_losses(run)
     run.run(4)
   }
 }
@@ -337,4 +343,52 @@ test "the crew's load is the drives that it would fit if it could, as a share of
 
   limited = Simulation(steady_fleet(seed, Crew { ..ample, drives_per_visit }), rough, seed)
   expect printed_measure(limited, "Crew's load") == "{percent}%"
+}
+
+test "the report stays true through surprises" (seed: u32, every_days: Gap) {
+  set_time_limit(120s)
+  mixed = samples.neglected_fleet(seed, every_days)
+  var run = Simulation(mixed, rough, seed, samples.random_surprises(seed, mixed, 40))
+  for _ in 0..10 {
+    run.run(4)
+    _ = check_printed_calendar(run)
+    check_coming_losses(run)
+    expect printed_rows(run, "Risky groups:").map(row => row[0]).sorted() == plainly_risky(run)
+    expect printed_rows(run, "Lost groups") == logged_losses(run)
+
+    // The list has just the surprises that the log says have happened.
+    logged = run.log.filter_map(entry => {
+      :surprised(surprise) = entry.happening else return none
+      "{date(run.fleet, entry.hour / 24)} {describe_surprise(run.fleet, surprise)}"
+    })
+
+    expect printed_rows(run, "Surprises so far").map(row => row.join(" ")).sorted()
+      == logged.sorted()
+  }
+}
+
+fn log_and_report(fleet: Fleet, surprises: Surprises, days: Soon, seed: u32) -> Text {
+  var run = Simulation(fleet, rough, seed, surprises)
+  var without_moves = Simulation.without_moves(fleet, rough, surprises)
+  run.run(days)
+  without_moves.run(days)
+  timeline.text(run) + text(run, without_moves)
+}
+
+test "nothing foresees a surprise" (seed: u32, days: Soon) {
+  set_time_limit(120s)
+  mixed = samples.short_lived_fleet(seed)
+  all = samples.random_surprises(seed, mixed, 60)
+  expect log_and_report(mixed, all, days, seed)
+    == log_and_report(mixed, all.filter((day, _) => day < days), days, seed)
+}
+
+test "the order of a day's surprises only changes how they're listed" (seed: u32) {
+  set_time_limit(120s)
+  mixed = samples.short_lived_fleet(seed)
+  given = samples.random_surprises(seed, mixed, 30)
+  var reversed = copy given
+  for _, edit today in reversed { today.reverse() }
+  expect log_and_report(mixed, given, 30, seed).lines().sorted()
+    == log_and_report(mixed, reversed, 30, seed).lines().sorted()
 }

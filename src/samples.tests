@@ -2,6 +2,7 @@
 import random
 import time
 import ./fleet { Crew, Day, DriveId, DriveSpec, Fleet, Group, Interval }
+import ./surprise { Surprise, Surprises }
 
 pub fn group(size: Int, daily_writes: Int, take on: List<DriveId>) -> Group {
   Group { name: "group", size, daily_writes, first_holders: on }
@@ -134,4 +135,27 @@ pub fn backlogged_fleet(seed: u32) -> Fleet {
   }
 
   mixed
+}
+
+// Surprises of every kind for the first `days`. About one day in three has a load change.
+pub fn random_surprises(seed: u32, fleet: Fleet, days: Int) -> Surprises {
+  var rng = random.stream(seed, 2), surprises: Surprises = Map()
+  for day in 0..days {
+    var today = List<Surprise>()
+    for id in 0..fleet.groups.size {
+      if rng.below(15) == 0 { today.push(:load_changes(id, rng.below(5) * 70)) }
+    }
+
+    for id in 0..fleet.drives.size {
+      if rng.below(40) == 0 { today.push(:drive_fails(id)) }
+    }
+
+    since_first = day - fleet.crew.first_visit_day
+    is_due = since_first >= 0 and since_first % fleet.crew.every_days == 0
+    if is_due and rng.below(4) == 0 { today.push(:visit_missed) }
+    rng.shuffle(edit today)
+    surprises[day] = today
+  }
+
+  surprises
 }

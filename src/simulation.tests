@@ -240,6 +240,7 @@ type Auditor {
   copying: List<Copying> = [],
   entries_seen: Size = 0,
   approvals: Int = 0,
+  failed_at: Map<DriveId, Hour> = Map(),  // when each drive that's waiting for the crew failed
 }
 
 data Copying { group: GroupId, from: DriveId, to: DriveId }
@@ -314,6 +315,9 @@ fn Auditor.check_approval(edit self, world: Simulation, approval: exchange.Appro
       + plain_doubled_writes(world, to.gives, copied: 0, next_chunk: world.now + 1)
   }
 
+  @approvals += 1
+  if @had_bad_luck(world, approval) { return }
+
   for left in [planned, expected] {
     after = plain_shortfalls(world, @homes, left)
     for id, was in before { expect was > 0 or after[id] == 0 }
@@ -322,12 +326,28 @@ fn Auditor.check_approval(edit self, world: Simulation, approval: exchange.Appro
 
   gain = before.sum() - plain_shortfalls(world, @homes, expected).sum()
   expect gain == approval.shortfall_before - approval.shortfall_after
-  @approvals += 1
+}
+
+// Whether a drive that shares a group with either side failed while the proposal was open. Nobody
+// is told, so the approval can't allow for it.
+fn Auditor.had_bad_luck(self, world: Simulation, approval: exchange.Approval) -> Bool {
+  exchange.Exchange { proposer, partner } = approval.exchange
+  ticket = world.nodes[proposer.drive].engaged_in() else panic("the proposer is moving")
+  @failed_at.any((id, hour) => {
+    hour >= ticket.opened and @homes.any(drives => {
+      drives.has(id) and (drives.has(proposer.drive) or drives.has(partner.drive))
+    })
+  })
 }
 
 fn Auditor.check(edit self, world: Simulation) {
   for entry in world.log[@entries_seen..] {
     if entry.happening is :acted(:approved(approval)) { @check_approval(world, approval) }
+    if entry.happening is :surprised(:drive_fails(id)) {
+      _ = @failed_at.get_or_insert(id, entry.hour)
+    }
+
+    if entry.happening is :replaced(booking, _) { @failed_at.swap_remove(booking.drive) }
     if entry.happening is :acted(:stored(id)) {
       @copying.retain(each => each.group != id or each.to != entry.drive)
     }
@@ -393,8 +413,11 @@ fn Simulation.plainly_exposed(self) -> Int {
   exposed
 }
 
-// The clients' writes land in the day's last hour, on every replica of every drive that works.
+// The clients' writes land in the day's last hour, on every replica of every drive that works. A
+// drive that fails then has nothing left, and has had nothing more written to it.
 fn Simulation.end_hour_audited(edit self) {
+  failing: List<Surprise> = if @now % 24 == 23 { @surprises.get(@now / 24) else [] } else { [] }
+  before = @nodes.map(each => each.drive.left() + each.drive.wear.total())
   expected = @nodes.map(each => {
     is_written = @now % 24 == 23 and each.drive.left() > 0
     due = each.drive.replicas.sum(replica => @fleet.groups[replica.group].daily_writes)
@@ -402,7 +425,25 @@ fn Simulation.end_hour_audited(edit self) {
   })
 
   @end_hour()
-  expect @nodes.map(each => each.drive.left()) == expected
+  for id, each in @nodes {
+    expect each.drive.wear.total() == before[id] - expected[id]
+    expect each.drive.left()
+      == if failing.has(:drive_fails(id)) { min(expected[id], 0) } else { expected[id] }
+  }
+}
+
+// The rest of the audit takes its rates from the fleet, so this holds them to the surprises.
+fn Simulation.begin_hour_audited(edit self) {
+  morning: List<Surprise> = if @now % 24 == 0 { @surprises.get(@now / 24) else [] } else { [] }
+  var expected = copy @fleet
+  for surprise in morning {
+    if surprise is :load_changes(id, rate) { expected.groups[id].daily_writes = rate }
+  }
+
+  fitted_before = @replacements().size
+  @begin_hour()
+  expect @fleet == expected
+  if morning.has(:visit_missed) { expect @replacements().size == fitted_before }
 }
 
 // Runs as `run` does, with an audit after every message. Returns the number of approvals.
@@ -410,7 +451,7 @@ fn Simulation.run_audited(edit self, days: Days) -> ignorable Int {
   var auditor = Auditor { homes: @fleet.groups.map(data => data.first_holders) }
   var observer = Observer(self, @faults.max_downtime), exposed_days = 0
   for now in 0..days * 24 {
-    @begin_hour()
+    @begin_hour_audited()
     observer.check(self, now)
     stopped = @nodes.filter(each => observer.is_stopped(each.id))
     loop {
@@ -471,6 +512,46 @@ test "the rules hold when drives are nearly full" (seed: u32, weather: Weather) 
   set_time_limit(120s)
   var simulation = Simulation(samples.cramped_fleet(seed), weather.faults, seed)
   simulation.run_audited(40)
+}
+
+type Sample = long_lived | short_lived | cramped | slow
+
+fn surprising_run(seed: u32, sample: Sample, faults: Faults) -> Simulation {
+  mixed = match sample {
+    :long_lived => samples.random_fleet(seed)
+    :short_lived => short_lived_fleet(seed)
+    :cramped => samples.cramped_fleet(seed)
+    :slow => samples.slow_fleet(seed)
+  }
+
+  Simulation(mixed, faults, seed, samples.random_surprises(seed, mixed, 40))
+}
+
+test "the rules hold through surprises" (seed: u32, sample: Sample, weather: Weather) {
+  set_time_limit(120s)
+  var simulation = surprising_run(seed, sample, weather.faults)
+  simulation.run_audited(40)
+}
+
+test "a loss stays logged if a chunk that was on its way then completes a copy" {
+  var simulation = surprising_run(3_258_929_493, :cramped, stormy)
+  simulation.run_audited(40)
+  expect simulation.log.has(Entry { hour: 911, drive: 0, happening: :lost(3) })
+  expect simulation.log.has(Entry { hour: 950, drive: 1, happening: :acted(:stored(3)) })
+}
+
+test "the audited runs do make exchanges after surprises" {
+  weather = each(Weather.all)
+  var approvals = 0
+  for seed in 0..10 {
+    var simulation = surprising_run(u32(seed), :short_lived, weather.faults)
+    simulation.run_audited(40)
+    first = simulation.log.find_where(entry => entry.happening is :surprised(:load_changes(_, _)))
+      else continue
+    approvals += simulation.log[first..].count(entry => entry.happening is :acted(:approved(_)))
+  }
+
+  expect approvals >= 5
 }
 
 test "an audited run is the same run as the command's" {
