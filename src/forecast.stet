@@ -39,6 +39,15 @@ pub fn Reading.gauge(self, fleet: Fleet, drive: DriveId) -> Gauge {
 
 // The reading that's forecast for `today`. A drive that's used up before then keeps its date.
 pub fn Reading.advance(edit self, fleet: Fleet, drive: DriveId, today: Day) {
+  claim @groups == old @groups
+
+  // It's charged for just the days between, so the date can only change if the rates do.
+  claim @left == 0
+    or (@day == today and @left == old @left - (today - old @day) * daily_writes_of(fleet, @groups))
+  claim if old @day <= today {
+    @gauge(fleet, drive).wear_out() == (old self).gauge(fleet, drive).wear_out()
+  }
+
   gauge = @gauge(fleet, drive)
   if gauge.wear_out() is some(day) and day < today {
     @day = day

@@ -160,6 +160,11 @@ pub fn Node.receive(
     }
   }
 
+  // An answer from before the latest load change counts for nothing.
+  claim if message is :answer(_, report) and report.reading.day < old @loads_changed_on {
+    identical(self, old self)
+  }
+
   match message {
     :report(report) => @note_report(from, report)
     :offer(ticket) => {
@@ -203,9 +208,20 @@ pub fn Node.take_writes(edit self, amount: Megabytes, is_spare_copy: Bool) {
   @drive.write(amount, is_spare_copy)
 }
 
+pub spec fn Node.has_no_answers_before(self, day: Int) -> Bool {
+  @loads_changed_on == day
+    and if @role is :proposing(proposal) { proposal.answered.size == 0 } else { true }
+}
+
 // Loads change at the start of `today`. `fleet` still has the old rates, so each reading is charged
 // at those for the days until now, and forecasts only use the new ones from here on.
 pub fn Node.note_load_change(edit self, fleet: Fleet, today: Day) {
+  claim @has_no_answers_before(today)
+
+  // A promise is kept, and an approved move isn't called off.
+  claim old @role is :proposing(_) or identical(@role, old @role)
+  claim @drive == old @drive
+
   @loads_changed_on = today
   for id, edit reading in @readings { reading.advance(fleet, id, today) }
   if edit @role is :proposing(proposal) { proposal.answered.clear() }

@@ -142,6 +142,7 @@ pub fn Simulation.run(edit self, days: Days) {
 }
 
 fn Simulation.begin_hour(edit self) {
+  claim @now % 24 == 0 or @fleet == old @fleet
   claim hides_no_wear(old self, self)
   claim hides_no_loss(old self, self)
 
@@ -157,7 +158,23 @@ fn Simulation.begin_hour(edit self) {
   }
 }
 
+// Each group has a rate that these surprises give it, or else the one that it had.
+spec fn has_loads_of(before: Fleet, after: Fleet, surprises: [Surprise]) -> Bool {
+  after.groups.size == before.groups.size and every id, group in after.groups {
+    if any surprise in surprises { surprise is :load_changes(changed, _) and changed == id } {
+      any surprise in surprises {
+        surprise is :load_changes(changed, rate) and changed == id and rate == group.daily_writes
+      }
+    } else {
+      group == before.groups[id]
+    }
+  }
+}
+
 fn Simulation.begin_day(edit self) {
+  spec due = (old @surprises).get(old @now / 24) else []
+  claim has_loads_of(old @fleet, @fleet, due)
+  claim if due.has(:visit_missed) { fitted(@log) == fitted(old @log) }
   claim hides_no_wear(old self, self)
   claim hides_no_loss(old self, self)
 
@@ -172,12 +189,17 @@ fn Simulation.begin_day(edit self) {
 
 // A node that has stopped is told too, which is the same as learning it when it next runs.
 fn Simulation.change_loads(edit self, surprises: [Surprise]) {
+  claim has_loads_of(old @fleet, @fleet, surprises)
+  claim every each in @nodes { each.has_no_answers_before(@now / 24) }
+  claim fitted(@log) == fitted(old @log)
   claim hides_no_wear(old self, self)
   claim hides_no_loss(old self, self)
 
   today = @today()
   for edit each in @nodes { each.note_load_change(@fleet, today) }
-  for surprise in surprises {
+  for at, surprise in surprises {
+    invariant has_loads_of(old @fleet, @fleet, surprises[..at])
+
     :load_changes(group, daily_writes) = surprise else continue
     @fleet.groups[group].daily_writes = daily_writes
     @record(none, :surprised(surprise))
@@ -186,6 +208,7 @@ fn Simulation.change_loads(edit self, surprises: [Surprise]) {
 
 // Returns false once there's nothing more to deliver in this hour.
 fn Simulation.deliver_one(edit self) -> Bool {
+  claim @fleet == old @fleet
   claim hides_no_wear(old self, self)
   claim hides_no_loss(old self, self)
 
@@ -206,6 +229,7 @@ fn Simulation.deliver_one(edit self) -> Bool {
 }
 
 fn Simulation.end_hour(edit self) {
+  claim @fleet == old @fleet
   claim hides_no_wear(old self, self)
   claim hides_no_loss(old self, self)
 
@@ -347,6 +371,18 @@ fn Simulation.failures_today(self) -> List<DriveId> {
 }
 
 fn Simulation.fail_drive(edit self, id: DriveId) {
+  // It counts as worn out today, unless it has stopped already, but nothing is written to it.
+  claim @machines[id].worn_out_on == ((old @machines)[id].worn_out_on else @now / 24)
+  claim @nodes[id].drive.written() == (old @nodes)[id].drive.written()
+
+  // No other node is told, or stopped.
+  claim identical(@network, old @network)
+  claim every other in 0..@nodes.size {
+    other == id
+      or (identical(@nodes[other], (old @nodes)[other])
+        and @machines[other] == (old @machines)[other])
+  }
+
   claim hides_no_wear(old self, self)
   claim hides_no_loss(old self, self)
 
@@ -377,18 +413,54 @@ fn Simulation.notice_loss(edit self, id: DriveId, group: GroupId) {
   if not survives { @record(id, :lost(group)) }
 }
 
+// A node that has only crashed has a working drive.
+spec fn Simulation.working_copies(self, group: Int, drives: Int) -> Int {
+  range_list(0, drives).count(id => {
+    @machines.get(id)?.worn_out_on is none
+      and @nodes.get(id) is some(each)
+      and any replica in each.drive.replicas {
+        replica.group == group and replica.filled == replica.size
+      }
+  })
+}
+
+spec fn Simulation.is_exposed(self, id: Int) -> Bool {
+  @fleet.groups.get(id) is some(group)
+    and group.first_holders.size >= 2
+    and @working_copies(id, @nodes.size) < 2
+}
+
 // How many groups need two copies or more, and have fewer than two whole ones on working drives.
 fn Simulation.exposed_groups(self) -> Int {
+  claim result == range_list(0, @fleet.groups.size).count(id => @is_exposed(id))
+
   var copies = List.filled(@fleet.groups.size, 0)
   for id, each in @nodes {
+    invariant every group, count in copies { count == @working_copies(group, id) }
+
     if @machines[id].worn_out_on is not none { continue }
-    for replica in each.drive.replicas {
+    spec before = copies
+    for at, replica in each.drive.replicas {
+      invariant every group, count in copies {
+        count
+          == before[group]
+            + if any done in each.drive.replicas[..at] {
+              done.group == group and done.filled == done.size
+            } {
+              1
+            } else {
+              0
+            }
+      }
+
       if replica.is_whole() { copies[replica.group] += 1 }
     }
   }
 
   var exposed = 0
   for id, group in @fleet.groups {
+    invariant exposed == range_list(0, id).count(done => @is_exposed(done))
+
     if group.copies() >= 2 and copies[id] < 2 { exposed += 1 }
   }
 
