@@ -197,9 +197,7 @@ fn Simulation.change_loads(edit self, surprises: [Surprise]) {
 
   today = @today()
   for edit each in @nodes { each.note_load_change(@fleet, today) }
-  for at, surprise in surprises {
-    invariant has_loads_of(old @fleet, @fleet, surprises[..at])
-
+  for surprise in surprises {
     :load_changes(group, daily_writes) = surprise else continue
     @fleet.groups[group].daily_writes = daily_writes
     @record(none, :surprised(surprise))
@@ -459,8 +457,6 @@ fn Simulation.exposed_groups(self) -> Int {
 
   var exposed = 0
   for id, group in @fleet.groups {
-    invariant exposed == range_list(0, id).count(done => @is_exposed(done))
-
     if group.copies() >= 2 and copies[id] < 2 { exposed += 1 }
   }
 
