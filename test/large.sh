@@ -43,3 +43,21 @@ JSON
 "$PROGRAM" extreme.json --days 36500 --seed -9223372036854775808 --repeated 100 --late 100 \
   --max-delay 1000000 --crashes 8760 --max-downtime 1 > out
 grep -Eq '^Groups lost +1 +1$' out
+
+# The same century, with a load change and a failure on every day, and every other visit missed.
+{
+  sed '$d' extreme.json
+  awk 'BEGIN {
+    printf ", \"surprises\": ["
+    for (day = 36500; day >= 0; day--) {
+      printf "{\"day\": %d, \"group\": \"quiet\", \"writes_gb_per_day\": %d},", day, day % 2 * 1000000
+      if (day % 7300 == 3650) printf "{\"day\": %d, \"visit_missed\": true},", day
+      printf "{\"day\": %d, \"drive_fails\": \"a\"}%s", day, day ? "," : "]}"
+    }
+  }'
+} > surprising.json
+"$PROGRAM" surprising.json --days 36500 --log --late 100 --max-delay 1000000 > out
+grep -Eq '^Groups lost +2 +2$' out
+
+# Each is in the log and in the list, but for the two on the day after the run.
+[ "$(grep -Ec "(GB a day|a fails|the crew doesn't come)$" out)" = $((2 * (2 * 36500 + 5))) ]
