@@ -142,7 +142,12 @@ pub fn Simulation.run(edit self, days: Days) {
 }
 
 fn Simulation.begin_hour(edit self) {
-  claim @now % 24 == 0 or @fleet == old @fleet
+  claim if @now % 24 == 0 {
+    has_loads_of(old @fleet, @fleet, @surprises.get(@now / 24) else [])
+  } else {
+    @fleet == old @fleet
+  }
+
   claim hides_no_wear(old self, self)
   claim hides_no_loss(old self, self)
 
@@ -174,6 +179,10 @@ spec fn has_loads_of(before: Fleet, after: Fleet, surprises: [Surprise]) -> Bool
 fn Simulation.begin_day(edit self) {
   spec due = (old @surprises).get(old @now / 24) else []
   claim has_loads_of(old @fleet, @fleet, due)
+  claim if any surprise in due { surprise is :load_changes(_, _) } {
+    every each in @nodes { each.has_no_answers_before(@now / 24) }
+  }
+
   claim if due.has(:visit_missed) { fitted(@log) == fitted(old @log) }
   claim hides_no_wear(old self, self)
   claim hides_no_loss(old self, self)
@@ -482,6 +491,10 @@ fn Simulation.receive_crew(edit self) {
   // It carries out all of today's bookings, and no other.
   claim if (old self).bookings() returns bookings {
     fitted(@log) == fitted(old @log) + bookings.filter(booking => booking.visit == @today())
+  }
+
+  claim every id, each in @nodes {
+    if (old @nodes)[id].has_no_answers_before(@now / 24) { each.has_no_answers_before(@now / 24) }
   }
 
   claim hides_no_wear(old self, self)
