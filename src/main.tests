@@ -3,6 +3,8 @@ import server/scenarios { CommandResult, run_command }
 
 const even: [u8] = embed "../examples/even.json"
 const overdue: [u8] = embed "../examples/overdue.json"
+const surprising: [u8] = embed "../examples/surprises.json"
+const surprising_report: [u8] = embed "../test/expected/surprises.txt"
 const even_report: [u8] = embed "../test/expected/even.txt"
 const even_calm_report: [u8] = embed "../test/expected/even.calm.txt"
 const even_log: [u8] = embed "../test/expected/even.log.txt"
@@ -240,4 +242,11 @@ test "surprises are listed in order, with those that changed nothing" with scena
 
 test "a load change holds on a copy that's moving" with scenarios {
   expect_report("load-during-move", "--days 10 {no_faults}")
+}
+
+test "the example with surprises prints what README.md shows" with scenarios {
+  with_tool(() => {
+    scenarios.write_file("surprises.json", surprising)
+    expect run_command("surprises.json") == CommandResult { stdout: surprising_report.utf8_lossy() }
+  })
 }
