@@ -64,7 +64,7 @@
   them as if it had caught up.
 - After a load change, a node takes each report that it has as written to at the old rates until
   that day, and at the new ones from then on. A report from before the change that arrives after it
-  is ignored, as if it were lost. An entry that repeats a group's rate is a load change all the same.
+  is ignored, as if it were lost. An entry that repeats a group's rate still counts as a change.
 - Nodes aren't told of a missed visit, so they ask for their answers again as after any other.
 - In `--log`, a surprise has the same words as in the report, at 00:00, or at 23:00 for a failure.
   A drive that fails gets no line for wearing out.
