@@ -1,11 +1,7 @@
 # Notes
 
 ## Open questions
-- **Is a failure between a receipt and its discard bad luck too?** A node discards its old copy on
-  the other's receipt for a whole new one. If that receipt is late, the new copy's drive can fail
-  first, and since other nodes aren't told, the discard goes ahead. The group is then a working copy
-  short until the crew comes, or lost if that was its last. This is taken as the failure's doing and
-  not the move's, as it already is for a drive that wears out.
+None.
 
 ## Rules that must always hold
 1. Every byte written to a drive counts toward its wear, including what's written to move data.
@@ -23,6 +19,8 @@
    will be lost.
 9. Nothing foresees a surprise. A run that ends before one prints exactly what it would without it,
    log included.
+10. A margin changes when a drive is replaced, and never the day on which it's forecast to wear out.
+11. A margin of 0 is the same as none: each drive gets the last visit that's in time and has room.
 
 ## Other rules
 ### Settled by the owner
@@ -33,17 +31,21 @@
 - **The crew's visits are fixed.** It comes at a fixed interval and fits a fixed number of drives.
   The calendar brings drives forward when a visit is full, and an exchange may not add to the days
   that worn-out drives are forecast to wait.
-- **There's no safety margin.** Faults can make a move cost more than was planned, which can take
+- **The crew's margin.** Each drive gets the last visit that has room and is at least `margin_days`
+  before it wears out, and so does each place that's kept for a later drive. One that no visit can
+  give the margin is fitted at the very next. The report's dates, margins and unused days go by the
+  day that a drive really wears out, and the crew's load by the visits that give it its margin.
+- **A move's cost has no safety margin.** Faults can make it more than was planned, which can take
   away its gain. It can also wear out a drive just before its visit, and even lose a group.
 - **A node has one drive,** so copies on distinct drives are on distinct nodes too.
 - **A node that's down holds up its neighbors.** No exchange is approved without an answer from
   every drive that shares a group with either side, and an approved move waits as long as it must.
   Where every drive shares data with every other, one dead node stops all staggering.
 - **The look-ahead is approximate.** The calendar keeps places for up to ten years of later drives,
-  as if each were fitted just in time. One that's fitted sooner is due again sooner, so a busy crew
-  can still be late where an earlier calendar said it wouldn't. An approval adds up the days of
-  waiting for the drives in service alone, so such a crew can also be late more often with moves
-  than without. The report compares the two.
+  as if each were fitted just in time for its margin. One that's fitted sooner is due again sooner,
+  so a busy crew can still be late where an earlier calendar said it wouldn't. An approval adds up
+  the days of waiting for the drives in service alone, so such a crew can also be late more often
+  with moves than without. The report compares the two.
 - **Two unrelated exchanges may count on the same place at a visit.** The effect on the crew is
   judged with current reports from the drives that share data, and the latest ones known from the
   rest.
@@ -57,6 +59,8 @@
 - **A drive that fails** stops at the end of its day, after its writes, and counts as having worn
   out then, though nothing extra is written to it. Other nodes aren't told, so a failure after it
   has answered a proposal, or during a move, is bad luck.
+- **A failure between a receipt and its discard is bad luck** too. The discard goes ahead, which
+  leaves the group a working copy short until the crew comes, or lost if that was its last.
 - **A missed visit** fits nothing, and later visits keep their dates and their size.
 
 ### Decided here
@@ -72,9 +76,14 @@
   That's a failure and not a planned move, so it can leave a group short of working copies.
 - If every copy of a group wears out, it's reported as lost, and the run carries on as if it were
   restored from a backup. That stands even if a late chunk then completes a copy that was moving.
-- The crew comes at the start of a day. Each drive gets the last visit that's in time and has room,
-  with no safety margin. When a visit is full, the oldest drives are brought forward, going by how
-  many days of their node's writes they've had. The places kept for later drives aren't printed.
+- The crew comes at the start of a day. When a visit is full, the oldest drives are brought forward,
+  going by how many days of their node's writes they've had. The places kept for later drives aren't
+  printed.
+- If more drives are too near their end for the margin than the next visit can fit, rule 5 comes
+  first. They take the soonest places, in order of wearing out.
+- A node whose new drives can't keep the margin until the next visit has one place kept at each
+  visit, and no more.
+- A drive that's short of its margin isn't late, so an exchange may leave one short.
 - A replacement is the same model, and is filled at once, which wears it. An unfinished copy carries
   on from where it was, and writing that part again is extra wear from moving. The rest isn't.
 - The two replicas in an exchange have different write rates. Each drive needs room for both at
