@@ -6,6 +6,9 @@ pub data Booking { drive: DriveId, wears_out: Day, visit: Day }
 // The crew comes before a day's writes, so a visit on the day that a drive wears out is in time.
 pub fn Booking.days_late(self) -> Int { max(@visit - @wears_out, 0) }
 
+// The last day on which replacing a drive gives it the crew's margin.
+fn deadline(crew: Crew, wears_out: Day) -> Day { wears_out - crew.margin_days }
+
 spec fn is_visit_day(crew: Crew, day: Int) -> Bool {
   day >= crew.first_visit_day and (day - crew.first_visit_day) % crew.every_days == 0
 }
@@ -53,7 +56,7 @@ pub fn plan(crew: Crew, today: Day, wear_outs: [Day?], lifespans: [Int?]) -> Lis
 
   all = lives(crew, today, wear_outs, lifespans)
   var bookings = queue(crew, today, all.wear_outs)
-  fit_oldest_first(edit bookings, all.starts)
+  fit_oldest_first(crew, edit bookings, all.starts)
   prove every drive, wear_out in wear_outs {
     all.wear_outs[drive] == wear_out
       and bookings.count(booking => booking.drive == drive) == if wear_out is none { 0 } else { 1 }
@@ -104,7 +107,7 @@ const days_ahead = 3650
 data Lives { starts: List<Day>, wear_outs: List<Day?> }
 
 // The drives in service, followed by the successors that will need a visit as soon as the last of
-// them does. Each successor is taken to be fitted just in time.
+// them does. Each successor is taken to be fitted just in time for the margin.
 fn lives(crew: Crew, today: Day, wear_outs: [Day?], lifespans: [Int?]) -> Lives {
   claim wear_outs.is_prefix_of(result.wear_outs)
 
@@ -113,20 +116,22 @@ fn lives(crew: Crew, today: Day, wear_outs: [Day?], lifespans: [Int?]) -> Lives 
     result.starts[i] >= next_visit(crew, today)
   }
 
-  last_due = min(wear_outs.filter_map(day => day).max() else today, today + days_ahead)
+  last_wear_out = wear_outs.filter_map(day => day).max() else today
+  last_due = min(deadline(crew, last_wear_out), today + days_ahead)
   horizon = last_visit_by(crew, last_due) + crew.every_days
   var all = Lives { starts: List.filled(wear_outs.size, today), wear_outs: copy wear_outs }
   for drive, wear_out in wear_outs {
     (some(day), some(lifespan)) = (wear_out, lifespans[drive]) else continue
 
-    // However soon its drives wear out, a node only gets one at each visit.
-    days = max(lifespan, crew.every_days)
-    all.starts[drive] = day - days
-    var fitted = max(last_visit_by(crew, day), next_visit(crew, today))
-    while fitted + days < horizon {
+    all.starts[drive] = day - max(lifespan, crew.every_days)
+
+    // However soon its drives are due, a node only gets one at each visit.
+    days = max(lifespan, crew.every_days + crew.margin_days)
+    var fitted = max(last_visit_by(crew, deadline(crew, day)), next_visit(crew, today))
+    while deadline(crew, fitted + days) < horizon {
       all.starts.push(fitted)
       all.wear_outs.push(fitted + days)
-      fitted = last_visit_by(crew, fitted + days)
+      fitted = last_visit_by(crew, deadline(crew, fitted + days))
     }
   }
 
@@ -141,7 +146,7 @@ fn newness(booking: Booking, starts: [Day]) -> (Day, DriveId) {
 // Of the drives that could wait for a visit, gives it to the newest, and brings the others forward.
 // Replacing a drive only puts off its node's next need by the drive's age, so a busy drive that
 // was brought forward would soon be back in the same queue.
-fn fit_oldest_first(edit bookings: List<Booking>, starts: [Day]) {
+fn fit_oldest_first(crew: Crew, edit bookings: List<Booking>, starts: [Day]) {
   proved require is_in_visit_order(bookings)
 
   // The visits stay as they were, and a drive is only moved to one that's in time.
@@ -169,7 +174,7 @@ fn fit_oldest_first(edit bookings: List<Booking>, starts: [Day]) {
     visit = bookings[place].visit
     var newest = place
     for other in reverse 0..=place {
-      if bookings[other].wears_out < visit { break }
+      if deadline(crew, bookings[other].wears_out) < visit { break }
       if newness(bookings[other], starts) > newness(bookings[newest], starts) { newest = other }
     }
 
@@ -210,7 +215,7 @@ fn queue(crew: Crew, today: Day, wear_outs: [Day?]) -> List<Booking> {
   }
 
   due = by_wear_out(wear_outs)
-  visits = book_visits(crew, next_visit(crew, today), due.map(((day, _)) => day))
+  visits = book_visits(crew, next_visit(crew, today), due.map(((day, _)) => deadline(crew, day)))
   bookings = List.filled_by(due.size, i => Booking {
     drive: due[i].1,
     wears_out: due[i].0,

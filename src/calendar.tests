@@ -1,3 +1,5 @@
+import ./fleet { Days }
+
 const weekly = Crew { first_visit_day: 3, every_days: 7, drives_per_visit: 2 }
 
 fn visits(today: Day, wear_outs: [Day?]) -> List<(DriveId, Day)> {
@@ -29,8 +31,9 @@ test "the crew can keep the calendar, and no order of work has fewer late days" 
   drives_per_visit: Few,
   today: Soon,
   days: List<Soon>,
+  margin: Soon,
 ) {
-  crew = Crew { first_visit_day, every_days, drives_per_visit }
+  crew = Crew { first_visit_day, every_days, drives_per_visit, margin_days: each(0, margin) }
   wear_outs: List<Day?> = days.map(day => some(Int(day)))
   bookings = plan(crew, today, wear_outs, List.filled(days.size, some(1000)))
   expect bookings.map(booking => booking.drive).sorted() == List.filled_by(days.size, id => id)
@@ -86,4 +89,80 @@ test "a successor isn't fitted at a visit that's over" {
   lifespans: List<Int?> = [30, 1000]
   expect plan(single, 1, [5, 30], lifespans).map(booking => booking.visit) == [10, 30]
   expect plan(single, 1, [5, 40], lifespans).map(booking => booking.visit) == [10, 30]
+}
+
+fn visits_with_margin(
+  margin_days: Days,
+  wear_outs: [Day?],
+  lifespans: [Int?],
+  drives_per_visit: DrivesPerVisit = 1,
+) -> List<(DriveId, Day)> {
+  crew = Crew { ..single, drives_per_visit, margin_days }
+  plan(crew, 0, wear_outs, lifespans).map(booking => (booking.drive, booking.visit))
+}
+
+test "exactly the margin is enough, and a day less isn't" {
+  expect visits_with_margin(5, [45], [1000]) == [(0, 40)]
+  expect visits_with_margin(5, [44], [1000]) == [(0, 30)]
+}
+
+test "the oldest drive is brought forward, unless the other would lose its margin" {
+  expect visits_with_margin(5, [45, 46], [100, 1000]) == [(1, 30), (0, 40)]
+  expect visits_with_margin(5, [44, 46], [100, 1000]) == [(0, 30), (1, 40)]
+}
+
+test "drives that are too near their end take the soonest places, in order of wearing out" {
+  margin = each(50, 36_500)
+  expect visits_with_margin(margin, [42, 41, 40], [1000, 1000, 100], drives_per_visit: 2)
+    == [(2, 0), (1, 0), (0, 10)]
+}
+
+test "the places that are kept for successors have the margin" {
+  // They wear out on days 35 and 55, so they're due on days 30 and 50.
+  expect visits_with_margin(5, [15, 55, 55], [25, 1000, 1000]) == [(0, 10), (1, 20), (2, 40)]
+
+  // With a day less, each needs the very next visit.
+  expect visits_with_margin(5, [15, 55], [24, 1000]) == [(1, 0), (0, 10)]
+}
+
+test "a node whose drives never have the margin gets one place at each visit" {
+  lifespan = each(-1, 0, 20, 109)
+  expect visits_with_margin(100, [20, 90], [lifespan, 1000], drives_per_visit: 2)
+    == [(0, 0), (1, 0)]
+  expect visits_with_margin(100, [20, 150, 150], [lifespan, 1000, 1000], drives_per_visit: 2)
+    == [(0, 0), (1, 40), (2, 50)]
+}
+
+test "places are kept for ten years of visits, whatever the margin" {
+  expect visits_with_margin(500, [510, 4150], [520, 10_000]) == [(0, 10), (1, 3640)]
+  expect visits_with_margin(500, [510, 4170], [520, 10_000]) == [(0, 10), (1, 3670)]
+}
+
+// A new drive lasts until the next visit with its margin, and for `spare_days` more.
+data Sample { wears_out: Soon, spare_days: Soon }
+
+test "a margin books drives as if they all wore out that much sooner, and keeps their dates" (
+  every_days: Few,
+  drives_per_visit: Few,
+  margin_days: Soon,
+  today: Soon,
+  drives: List<Sample>,
+) {
+  plain = Crew { first_visit_day: 2, every_days, drives_per_visit }
+  sooner = plan(
+    plain,
+    today,
+    drives.map(drive => some(drive.wears_out - margin_days)),
+    drives.map(drive => some(every_days + drive.spare_days)),
+  )
+
+  bookings = plan(
+    Crew { ..plain, margin_days },
+    today,
+    drives.map(drive => some(Int(drive.wears_out))),
+    drives.map(drive => some(every_days + drive.spare_days + margin_days)),
+  )
+
+  expect bookings
+    == sooner.map(booking => Booking { ..booking, wears_out: drives[booking.drive].wears_out })
 }

@@ -33,7 +33,12 @@ pub data Group {
 pub fn Group.copies(self) -> Int { @first_holders.size }
 
 // The people who fit drives. They come at the start of a day.
-pub data Crew { first_visit_day: Days, every_days: Interval, drives_per_visit: DrivesPerVisit }
+pub data Crew {
+  first_visit_day: Days,
+  every_days: Interval,
+  drives_per_visit: DrivesPerVisit,
+  margin_days: Days = 0,  // how long before it wears out a drive should be replaced
+}
 
 pub data Fleet {
   start: time.Date,
