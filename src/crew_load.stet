@@ -20,11 +20,11 @@ pub fn percent(fleet: Fleet, layout: Layout) -> Int {
     else panic("the crew has a place, and no node needs more than one")
 }
 
-// The most visits ahead that are still in time for a new drive, and at least 1.
+// The most visits ahead that still give a new drive its margin, and at least 1.
 fn visits_per_drive(crew: Crew, lifespan: Int) -> Int {
   claim result >= 1
-  claim result == 1 or result * crew.every_days <= lifespan
-  claim (result + 1) * crew.every_days > lifespan
+  claim result == 1 or result * crew.every_days + crew.margin_days <= lifespan
+  claim (result + 1) * crew.every_days + crew.margin_days > lifespan
 
-  max(lifespan / crew.every_days, 1)
+  max((lifespan - crew.margin_days) / crew.every_days, 1)
 }

@@ -1,3 +1,4 @@
+import ./fleet { Days }
 import ./samples { fleet_of, group }
 
 fn first_percent(fleet: Fleet) -> Int {
@@ -6,9 +7,10 @@ fn first_percent(fleet: Fleet) -> Int {
 
 // The load if new drives wear out this many days after they're fitted, and the crew comes every
 // ten.
-fn percent_with(lifespans: [Int]) -> Int {
+fn percent_with(lifespans: [Int], margin_days: Days = 0) -> Int {
   var steady = fleet_of(lifespans.size, List.filled_by(lifespans.size, id => group(7, 1, [id])))
   for id, days in lifespans { steady.drives[id].endurance = 7 + days + 1 }
+  steady.crew.margin_days = margin_days
   first_percent(steady)
 }
 
@@ -17,8 +19,14 @@ test "a visit on the day that a new drive wears out is in time" {
   expect percent_with([30]) == 33
 }
 
+test "a visit has to give a new drive its margin, and exactly that is enough" {
+  expect percent_with([33], margin_days: 4) == 50
+  expect percent_with([34], margin_days: 4) == 33
+}
+
 test "a node needs no more than one drive at each visit" {
   expect percent_with([each(-1, 0, 9, 19)]) == 100
+  expect percent_with([1000], margin_days: each(981, 1000, 36_500)) == 100
 }
 
 test "the load is rounded once and exactly, and a half goes up" {

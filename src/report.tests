@@ -333,9 +333,10 @@ test "the crew's load is the drives that it would fit if it could, as a share of
   seed: u32,
   every_days: Few,
   drives_per_visit: Few,
+  margin: Soon,
 ) {
   // Once each node has had a new drive, its turns repeat exactly in any 60 visits.
-  ample = Crew { first_visit_day: 0, every_days, drives_per_visit: 8 }
+  ample = Crew { first_visit_day: 0, every_days, drives_per_visit: 8, margin_days: each(0, margin) }
   var run = Simulation.without_moves(steady_fleet(seed, ample), rough)
   run.run(70 * every_days)
   needed = replaced_since(run, 10 * every_days).size
