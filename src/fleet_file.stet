@@ -22,7 +22,13 @@ data DriveEntry {
 }
 
 data GroupEntry { name: Name, size_gb: PositiveAmount, writes_gb_per_day: Amount, on: List<Text> }
-data CrewEntry { every_days: Interval, drives_per_visit: DrivesPerVisit, first_visit_day: Days = 0 }
+
+data CrewEntry {
+  every_days: Interval,
+  drives_per_visit: DrivesPerVisit,
+  first_visit_day: Days = 0,
+  margin_days: Days = 0,
+}
 
 data SurpriseEntry {
   day: Days,
@@ -57,12 +63,12 @@ pub fn parse(source: [u8]) -> Scenario {
   var drive_ids = Map<Text, DriveId>()
   for id, drive in file.drives { drive_ids[drive.name] = id }
 
-  CrewEntry { first_visit_day, every_days, drives_per_visit } = file.crew
+  CrewEntry { first_visit_day, every_days, drives_per_visit, margin_days } = file.crew
   parsed = Fleet {
     start: file.start,
     drives: file.drives.map(entry => parse_drive(entry)),
     groups: file.groups.map(entry => parse_group(entry, drive_ids)),
-    crew: Crew { first_visit_day, every_days, drives_per_visit },
+    crew: Crew { first_visit_day, every_days, drives_per_visit, margin_days },
     // With this default, the crew comes at least once between two copies wearing out.
     separation_days: file.separation_days else every_days,
     hourly_copy: file.copy_gb_per_hour.units,

@@ -52,6 +52,17 @@ test "a number out of range or a misspelled field is refused by name" {
   expect refusal("written_tb", "writen_tb").contains("writen_tb")
 }
 
+test "the margin is a whole number of days, up to a century" {
+  days = each(0, 1, 36_500)
+  expect parse(sample.replace(": 2}", `: 2, "margin_days": ` + "{days}}")).fleet.crew.margin_days
+    == days
+}
+
+test "any other margin is refused by name" {
+  value = each("-1", "36501", "1.5", "1e30", `"14"`, "true", "null", "[14]")
+  expect refusal(": 2}", `: 2, "margin_days": ` + value + "}").contains("crew.margin_days")
+}
+
 test "a fleet needs a drive" {
   empty = `{"start": "2027-01-01", "crew": {"every_days": 1, "drives_per_visit": 1}, "drives": [], "groups": []}`
   expect parse(empty) fails InvalidFleet { message: "there are no drives" }

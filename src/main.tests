@@ -250,3 +250,39 @@ test "the example with surprises prints what README.md shows" with scenarios {
     expect run_command("surprises.json") == CommandResult { stdout: surprising_report.utf8_lossy() }
   })
 }
+
+test "each drive is booked with its margin, and the calendar's title gives it" with scenarios {
+  expect_report("margin", "--days 0")
+}
+
+test "a margin of exactly one day is enough" with scenarios {
+  expect_report("margin-exact", "--days 0")
+}
+
+test "a drive is brought forward if the visit with its margin is full" with scenarios {
+  expect_report("margin-full-visit", "--days 0")
+}
+
+test "the crew fits a drive with its margin" with scenarios {
+  expect_report("margin", "--days 45 {no_faults}", suffix: ".fitted")
+}
+
+test "a drive whose visit is missed is fitted at the very next one" with scenarios {
+  expect_report("margin-missed-visit", "--days 70 {no_faults}")
+}
+
+test "the margin counts in the places for later drives, and in the crew's load" with scenarios {
+  expect_report("margin-busy-drive", "--days 0")
+}
+
+test "a margin of 0 prints what no margin does" with scenarios {
+  expect_report("margin-zero", "--days 0")
+}
+
+test "a negative margin is refused by name" with scenarios {
+  with_tool(() => {
+    refused = run_fleet("margin-negative", "")
+    expect refused.exit_code == 2 and refused.stdout == ""
+    expect refused.stderr.contains("margin_days")
+  })
+}

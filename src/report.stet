@@ -3,7 +3,7 @@ import decimal
 import unicode
 import ./calendar { Booking }
 import ./crew_load
-import ./fleet { Day, DriveId, Fleet, GroupId, Megabytes }
+import ./fleet { Crew, Day, DriveId, Fleet, GroupId, Megabytes }
 import ./separation
 import ./simulation { Simulation }
 import ./surprise { Surprise }
@@ -153,8 +153,16 @@ fn replacements(fleet: Fleet, outcome: Outcome) -> Text {
     if not booked.has(id) { rows.push(["none", drive.name, "never"]) }
   }
 
-  pace = "{fleet.crew.drives_per_visit.with_noun("drive")} every {fleet.crew.every_days.with_noun("day")}"
-  "Replacement calendar: up to {pace}\n" + unicode.format_table(rows, [:left, :left, :left, :right])
+  calendar_title(fleet.crew) + unicode.format_table(rows, [:left, :left, :left, :right])
+}
+
+fn calendar_title(crew: Crew) -> Text {
+  var terms = "{crew.drives_per_visit.with_noun("drive")} every {crew.every_days.with_noun("day")}"
+  if crew.margin_days > 0 {
+    terms.add(", with a margin of {crew.margin_days.with_noun("day")}")
+  }
+
+  "Replacement calendar: up to {terms}\n"
 }
 
 fn booking_row(fleet: Fleet, booking: Booking) -> List<Text> {

@@ -1,7 +1,6 @@
 import random
 import time
 import ./drive { Wear }
-import ./fleet { Crew }
 import ./network { Conditions }
 import ./samples { even_fleet, short_lived_fleet }
 import ./simulation { Entry, Faults }
