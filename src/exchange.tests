@@ -157,3 +157,17 @@ test "a group can't be saved by a place that's kept for a later drive" {
   worn.drives[0] = fleet.DriveSpec { ..worn.drives[0], endurance: 4600, written: 0 }
   expect approve_at_start(worn, between(0, 2, 1, 0)) fails :loses_groups
 }
+
+test "an exchange may leave a drive short of the crew's margin, so long as it isn't late" {
+  var remote = even_fleet()  // Drive 2 would go from day 249 to day 166.
+  remote.crew = fleet.Crew {
+    first_visit_day: 166,
+    every_days: 10,
+    drives_per_visit: 1,
+    margin_days: 14,
+  }
+
+  expect approve_at_start(remote, busy_for_quiet) succeeds
+  remote.crew.first_visit_day = 167
+  expect approve_at_start(remote, busy_for_quiet) fails :overloads_crew
+}

@@ -392,3 +392,26 @@ test "the order of a day's surprises only changes how they're listed" (seed: u32
   expect log_and_report(mixed, given, 30, seed).lines().sorted()
     == log_and_report(mixed, reversed, 30, seed).lines().sorted()
 }
+
+test "the report stays true with a margin, and the crew follows its calendar" (
+  seed: u32,
+  every_days: Gap,
+  margin_days: Gap,
+  has_moves: Bool,
+) {
+  set_time_limit(120s)
+  var mixed = samples.neglected_fleet(seed, every_days)
+  mixed.crew.margin_days = margin_days
+  var run = if has_moves {
+    Simulation(mixed, rough, seed)
+  } else {
+    Simulation.without_moves(mixed, rough)
+  }
+
+  for day in 0..30 {
+    promised = check_printed_calendar(run)
+    check_coming_losses(run)
+    run.run(1)
+    expect replaced_since(run, day).map(((_, name)) => name) == promised
+  }
+}

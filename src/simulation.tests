@@ -516,14 +516,15 @@ test "the rules hold when drives are nearly full" (seed: u32, weather: Weather) 
 
 type Sample = long_lived | short_lived | cramped | slow
 
-fn surprising_run(seed: u32, sample: Sample, faults: Faults) -> Simulation {
-  mixed = match sample {
+fn surprising_run(seed: u32, sample: Sample, faults: Faults, margin_days: Days = 0) -> Simulation {
+  var mixed = match sample {
     :long_lived => samples.random_fleet(seed)
     :short_lived => short_lived_fleet(seed)
     :cramped => samples.cramped_fleet(seed)
     :slow => samples.slow_fleet(seed)
   }
 
+  mixed.crew.margin_days = margin_days
   Simulation(mixed, faults, seed, samples.random_surprises(seed, mixed, 40))
 }
 
@@ -856,4 +857,66 @@ test "nodes stagger again when a load change brings their dates together" {
   expect simulation.shortfall() == 0 and simulation.approvals().is_empty()
   simulation.run(5)
   expect simulation.shortfall() == 0 and not simulation.approvals().is_empty()
+}
+
+test "the rules hold with a margin" (
+  seed: u32,
+  sample: Sample,
+  weather: Weather,
+  margin_days: Gap,
+) {
+  set_time_limit(120s)
+  var simulation = surprising_run(seed, sample, weather.faults, each(margin_days, 36_500))
+  simulation.run_audited(40)
+}
+
+fn Simulation.fitted_and_booked(self) -> List<calendar.Booking> {
+  @log.filter_map(entry => if entry.happening is :replaced(it, _) { some(it) } else { none })
+    + @bookings()
+}
+
+test "a margin never changes the day on which a drive is forecast to wear out" (
+  seed: u32,
+  margin_days: Gap,
+  days: Gap,
+) {
+  var mixed = samples.cramped_fleet(seed)
+  forecasts = Simulation.without_moves(mixed, calm).layout().wear_outs()
+  mixed.crew.margin_days = each(margin_days, 36_500)
+  var simulation = Simulation.without_moves(mixed, calm)
+  simulation.run(days)
+
+  // A node's first booking is for the drive that it started with.
+  bookings = simulation.fitted_and_booked()
+  for id, day in forecasts {
+    expect bookings.first_where(booking => booking.drive == id)?.wears_out == day
+  }
+}
+
+test "a crew with places to spare fits each drive at the last visit that gives it the margin" (
+  seed: u32,
+  every_days: Gap,
+  margin_days: Gap,
+) {
+  set_time_limit(120s)
+  var mixed = short_lived_fleet(seed)
+  mixed.crew = Crew { first_visit_day: 0, every_days, drives_per_visit: 6, margin_days }
+  var simulation = Simulation(mixed, stormy, seed)
+  for day in 0..40 {
+    var expected = List<DriveId>()
+    for id, wear_out in simulation.layout().wear_outs() {
+      cant_wait = wear_out is some(last) and last - (day + every_days) < margin_days
+      if cant_wait and day % every_days == 0 { expected.push(id) }
+    }
+
+    simulation.run(1)
+    expect simulation.replacements().filter(it => it.0 == day).map(it => it.1).sorted() == expected
+  }
+}
+
+test "a margin of one visit saves the drive whose visit is missed" {
+  var lonely = fleet_of(1, [group(10, 4000, [0])])  // It wears out on day 24.
+  expect after_surprises(31, lonely, [(20, :visit_missed)]).loss_count() == 1
+  lonely.crew.margin_days = 10
+  expect after_surprises(31, lonely, [(each(0, 10, 20, 30), :visit_missed)]).failures() == []
 }
