@@ -22,6 +22,17 @@ grep -Eq '^Risky groups +640 +0$' out
 grep -Eq '^Late replacements +0 +0$' out
 [ "$(grep -Ec '^20[0-9-]+ +d[0-9]+ ' out)" = 240 ]
 
+# With a margin of 14 days, each of them has that many to spare.
+sed 's/"every_days"/"margin_days": 14, &/' large.json > spare.json
+"$PROGRAM" spare.json > out
+grep -Eq '^Risky groups +640 +0$' out
+[ "$(awk '/^20[0-9-]+ +d[0-9]+ / && $4 + 0 >= 14 && !/LATE/' out | wc -l)" -eq 240 ]
+
+# No drive can have the longest margin, so each of the 13 visits is full.
+sed 's/"every_days"/"margin_days": 36500, &/' large.json > hasty.json
+"$PROGRAM" hasty.json > out
+grep -Eq '^Drives replaced so far +65 +65$' out
+
 # A century of the heaviest writes and the slowest copies, on the worst network.
 cat > extreme.json <<'JSON'
 {
@@ -61,3 +72,8 @@ grep -Eq '^Groups lost +2 +2$' out
 
 # Each is in the log and in the list, but for the two on the day after the run.
 [ "$(grep -Ec "(GB a day|a fails|the crew doesn't come)$" out)" = $((2 * (2 * 36500 + 5))) ]
+
+# The same surprises with the longest margin, and a crew that comes every day.
+sed 's/"every_days": 3650/"margin_days": 36500, "every_days": 1/' surprising.json > daily.json
+"$PROGRAM" daily.json --days 3650 > out
+grep -q 'every 1 day, with a margin of 36,500 days$' out
