@@ -13,6 +13,21 @@ spec fn is_visit_day(crew: Crew, day: Int) -> Bool {
   day >= crew.first_visit_day and (day - crew.first_visit_day) % crew.every_days == 0
 }
 
+spec fn has_margin(crew: Crew, booking: Booking) -> Bool {
+  booking.wears_out - booking.visit >= crew.margin_days
+}
+
+spec fn is_too_near(crew: Crew, today: Day, booking: Booking) -> Bool {
+  booking.wears_out - next_visit(crew, today) < crew.margin_days
+}
+
+// Each visit before this booking's is filled by drives that wear out no later.
+spec fn is_fitted_soonest(crew: Crew, today: Day, bookings: [Booking], at: Int) -> Bool {
+  bookings.get(at) is some(booking)
+    and booking.visit == next_visit(crew, today) + at / crew.drives_per_visit * crew.every_days
+    and every ahead in 0..at { bookings[ahead].wears_out <= booking.wears_out }
+}
+
 pub spec fn books_no_drive_twice(bookings: [Booking]) -> Bool {
   every a in bookings {
     every b in bookings { a.drive != b.drive or a == b }
@@ -40,9 +55,16 @@ pub fn plan(crew: Crew, today: Day, wear_outs: [Day?], lifespans: [Int?]) -> Lis
   claim is_in_visit_order(result)
   claim books_no_drive_twice(result)
 
-  // A drive is late only if it's just as late in a queue of these drives and their successors.
+  // A drive is short of its margin, or late, only if it has that very visit in a queue of these
+  // drives and their successors.
   claim if queue(crew, today, lives(crew, today, wear_outs, lifespans).wear_outs) returns queued {
-    every booking in result { booking.visit <= booking.wears_out or queued.has(booking) }
+    every booking in result { has_margin(crew, booking) or queued.has(booking) }
+  }
+
+  // Drives that are too near their end for the margin take the very first places, in order of
+  // wearing out. No other drive, and no successor, is ahead of them.
+  claim every i, booking in result {
+    if is_too_near(crew, today, booking) { is_fitted_soonest(crew, today, result, i) }
   }
 
   // A drive that's late in that queue is just as late here.
@@ -56,6 +78,7 @@ pub fn plan(crew: Crew, today: Day, wear_outs: [Day?], lifespans: [Int?]) -> Lis
 
   all = lives(crew, today, wear_outs, lifespans)
   var bookings = queue(crew, today, all.wear_outs)
+  spec in_queue = bookings
   fit_oldest_first(crew, edit bookings, all.starts)
   prove every drive, wear_out in wear_outs {
     all.wear_outs[drive] == wear_out
@@ -66,7 +89,44 @@ pub fn plan(crew: Crew, today: Day, wear_outs: [Day?], lifespans: [Int?]) -> Lis
     booking.drive < all.wear_outs.size and all.wear_outs[booking.drive] == booking.wears_out
   }
 
+  prove every i, booking in bookings {
+    if is_too_near(crew, today, booking) { booking == in_queue[i] }
+  }
+
+  prove every i, booking in bookings {
+    if is_too_near(crew, today, booking) {
+      every j in 0..=i {
+        bookings[j] == in_queue[j] and bookings[j].drive < wear_outs.size
+      }
+    }
+  }
+
+  prove every i, booking in bookings {
+    if is_too_near(crew, today, booking) { is_fitted_soonest(crew, today, bookings, i) }
+  }
+
+  proof filter_keeps_front(crew, today, bookings, wear_outs.size)
   bookings.filter(booking => booking.drive < wear_outs.size)
+}
+
+// Leaving out the successors moves no drive that's too near its end, since none is ahead of it.
+proof fn filter_keeps_front(crew: Crew, today: Day, bookings: [Booking], in_service: Int) {
+  require every i, booking in bookings {
+    if is_too_near(crew, today, booking) {
+      every j in 0..i { bookings[j].drive < in_service }
+    }
+  }
+
+  spec kept = bookings.filter(booking => booking.drive < in_service)
+  claim every i, booking in kept {
+    if is_too_near(crew, today, booking) {
+      every j in 0..=i { kept[j] == bookings[j] }
+    }
+  }
+
+  if bookings.size > 0 {
+    filter_keeps_front(crew, today, bookings[..bookings.size - 1], in_service)
+  }
 }
 
 // The part of the calendar that's late. It skips `fit_oldest_first`, which is slow and moves no
@@ -111,6 +171,12 @@ data Lives { starts: List<Day>, wear_outs: List<Day?> }
 fn lives(crew: Crew, today: Day, wear_outs: [Day?], lifespans: [Int?]) -> Lives {
   claim wear_outs.is_prefix_of(result.wear_outs)
 
+  // No successor is due at the crew's next visit, so none can take it from a drive that is.
+  claim every i in wear_outs.size..result.wear_outs.size {
+    result.wear_outs[i] is some(day)
+      and day - crew.margin_days >= next_visit(crew, today) + crew.every_days
+  }
+
   // No successor is fitted before the crew next comes.
   claim every i in wear_outs.size..result.starts.size {
     result.starts[i] >= next_visit(crew, today)
@@ -149,14 +215,14 @@ fn newness(booking: Booking, starts: [Day]) -> (Day, DriveId) {
 fn fit_oldest_first(crew: Crew, edit bookings: List<Booking>, starts: [Day]) {
   proved require is_in_visit_order(bookings)
 
-  // The visits stay as they were, and a drive is only moved to one that's in time.
+  // The visits stay as they were, and a drive is only moved to one that gives it its margin.
   claim bookings.size == old bookings.size
   claim every i, booking in bookings {
     booking.visit == (old bookings)[i].visit
-      and (booking.visit <= booking.wears_out or booking == (old bookings)[i])
+      and (has_margin(crew, booking) or booking == (old bookings)[i])
   }
 
-  claim every i, was in old bookings { was.visit <= was.wears_out or bookings[i] == was }
+  claim every i, was in old bookings { has_margin(crew, was) or bookings[i] == was }
 
   // Drives only change places, and each keeps its own forecast.
   claim every drive: DriveId {
@@ -208,9 +274,9 @@ fn queue(crew: Crew, today: Day, wear_outs: [Day?]) -> List<Booking> {
     }
   }
 
-  // A drive is late only if those ahead of it are enough to fill every earlier visit.
+  // A drive is short of its margin only if those ahead of it fill every earlier visit.
   claim every i, booking in result {
-    booking.visit <= booking.wears_out
+    has_margin(crew, booking)
       or booking.visit == next_visit(crew, today) + i / crew.drives_per_visit * crew.every_days
   }
 
@@ -322,7 +388,7 @@ fn book_visits(crew: Crew, first_visit: Day, deadlines: [Day]) -> List<Day> {
     result[i - crew.drives_per_visit] + crew.every_days <= result[i]
   }
 
-  // A drive is late only if the drives ahead of it fill every earlier visit.
+  // A drive misses its deadline only if the drives ahead of it fill every earlier visit.
   claim every i, visit in result {
     visit <= deadlines[i] or visit == first_visit + i / crew.drives_per_visit * crew.every_days
   }
