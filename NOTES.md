@@ -1,7 +1,16 @@
 # Notes
 
 ## Open questions
-None.
+- **Should the margin give way when the crew can't afford it,** that is, when it takes the crew's
+  load over 100%? It doesn't now, and that has two costs. In both examples the crew fits 1 drive
+  every 30 days.
+  - *Drives can be late that would have been in time.* One node's drives last 70 days, and three
+    others wear out on day 300. With no margin the load is 55%, and none is late. With 14 days the
+    busy node takes every visit, the load is 105%, and a drive waits 20 days.
+  - *The look-ahead is often wrong,* since it assumes that each drive gets its margin. The first
+    day's calendar doesn't show that late drive. And if two nodes' drives last 100 days, a margin of
+    54 shows a third as 450 days late, though the crew reaches it in time. The list of groups that
+    will be lost follows the calendar, and so does an exchange's count of them.
 
 ## Rules that must always hold
 1. Every byte written to a drive counts toward its wear, including what's written to move data.
