@@ -286,3 +286,11 @@ test "a negative margin is refused by name" with scenarios {
     expect refused.stderr.contains("margin_days")
   })
 }
+
+test "a busy group isn't moved to nodes whose new drives can't last until a visit" with scenarios {
+  expect_report("safe-without-moves", "--days 180 {no_faults}")
+}
+
+test "an exchange may leave a new drive exactly the time between visits" with scenarios {
+  expect_report("life-of-one-visit", "--days 1 {no_faults}")
+}
