@@ -367,6 +367,17 @@ pub fn approve(
     }
   }
 
+  // No node is left with new drives that can't last from one visit to the next, unless they lasted
+  // no longer before.
+  claim if succeeds {
+    before = layout.lifespans(fleet)
+    every drive, lifespan in layout_after(fleet, layout, exchange, today).lifespans(fleet) {
+      if lifespan is some(days) and days < fleet.crew.every_days {
+        before[drive] is some(was) and was <= days
+      }
+    }
+  }
+
   // No more groups will be lost, at the planned cost or at the expected one.
   claim if succeeds {
     loss_count(fleet, layout_after(fleet, layout, exchange, today), today)

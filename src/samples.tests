@@ -137,6 +137,22 @@ pub fn backlogged_fleet(seed: u32) -> Fleet {
   mixed
 }
 
+// Each node's drives, old or new, last from one visit to the next, but some only just. The crew can
+// fit them all at once.
+pub fn barely_lasting_fleet(seed: u32) -> Fleet {
+  var rng = random.stream(seed, 1), mixed = random_fleet(seed)
+  mixed.crew = Crew { first_visit_day: 0, every_days: rng.between(10, 20), drives_per_visit: 6 }
+  for id in 0..mixed.drives.size {
+    held = mixed.first_groups(id)
+    days = mixed.crew.every_days + rng.below(30)
+    writes = days * held.sum(each => mixed.groups[each].daily_writes)
+    mixed.drives[id].endurance = mixed.total_size(held) + writes + 1
+    mixed.drives[id].written = 0
+  }
+
+  mixed
+}
+
 // Surprises of every kind for the first `days`. About one day in three has a load change.
 pub fn random_surprises(seed: u32, fleet: Fleet, days: Int) -> Surprises {
   var rng = random.stream(seed, 2), surprises: Surprises = Map()

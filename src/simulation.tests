@@ -624,6 +624,11 @@ test "with no faults, moves never wear out a drive that the crew would have reac
   expect after_days(60, mixed, calm).failures() == []
 }
 
+test "with no faults, moves never wear out a replacement that would have lasted" (seed: u32) {
+  set_time_limit(120s)
+  expect after_days(70, samples.barely_lasting_fleet(seed), calm).failures() == []
+}
+
 test "an exchange isn't approved for a gain that its real cost takes away" {
   // Drive 0 could give a small replica for a large one. It would be rid of the small one in hours,
   // but drive 2 would take the large one's writes for three weeks.
