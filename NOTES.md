@@ -30,6 +30,7 @@
    log included.
 10. A margin changes when a drive is replaced, and never the day on which it's forecast to wear out.
 11. A margin of 0 is the same as none: each drive gets the last visit that's in time and has room.
+12. No exchange shortens a new drive's life to less than the time between visits.
 
 ## Other rules
 ### Settled by the owner
@@ -44,6 +45,9 @@
   before it wears out, and so does each place that's kept for a later drive. One that no visit can
   give the margin is fitted at the very next. The report's dates, margins and unused days go by the
   day that a drive really wears out, and the crew's load by the visits that give it its margin.
+- **A node is short-lived** if a new drive in it, once filled, would wear out fewer than `every_days`
+  days after it's fitted, at its forecast writes. The margin plays no part. No exchange is offered or
+  approved that leaves either node short-lived with a shorter life than before, whatever it gains.
 - **A move's cost has no safety margin.** Faults can make it more than was planned, which can take
   away its gain. It can also wear out a drive just before its visit, and even lose a group.
 - **A node has one drive,** so copies on distinct drives are on distinct nodes too.

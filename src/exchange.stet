@@ -26,6 +26,7 @@ pub table Refusal | reason: Str {
   no_gain         | "it wouldn't improve the separation"
   endangers_group | "it would make a safe group risky"
   overloads_crew  | "worn-out drives would wait longer for the crew"
+  short_lived     | "a new drive wouldn't last from one visit to the next"
   loses_groups    | "more groups would be lost"
 }
 
@@ -249,6 +250,25 @@ fn check_gain(
   shortfall_after
 }
 
+// Up to the time between visits, a new drive in this node lasts as long as it did.
+spec fn keeps_its_life(fleet: Fleet, drive: Int, before: Gauge, after: Gauge) -> Bool {
+  specs = fleet.drives.get(drive) else return true
+  every days in 1..=fleet.crew.every_days {
+    if before.new_drive_lasts(specs, days) { after.new_drive_lasts(specs, days) }
+  }
+}
+
+// Whether the node is left short-lived, and with a shorter life than it had.
+fn cuts_life_short(fleet: Fleet, drive: DriveId, before: Gauge, after: Gauge) -> Bool {
+  claim result == not keeps_its_life(fleet, drive, before, after)
+
+  days = after.lifespan(fleet.drives[drive]) else return false
+  if not fleet.crew.is_too_seldom_for(days) { return false }
+  was = before.lifespan(fleet.drives[drive]) else return true
+  prove not after.new_drive_lasts(fleet.drives[drive], days + 1)
+  days < was
+}
+
 // How many groups will be lost. The crew comes at the start of a day, so any visit today is over.
 fn loss_count(fleet: Fleet, layout: Layout, today: Day) -> Int {
   claim if calendar.plan(
@@ -370,11 +390,9 @@ pub fn approve(
   // No node is left with new drives that can't last from one visit to the next, unless they lasted
   // no longer before.
   claim if succeeds {
-    before = layout.lifespans(fleet)
-    every drive, lifespan in layout_after(fleet, layout, exchange, today).lifespans(fleet) {
-      if lifespan is some(days) and days < fleet.crew.every_days {
-        before[drive] is some(was) and was <= days
-      }
+    future = layout_after(fleet, layout, exchange, today)
+    every drive, gauge in layout.gauges {
+      keeps_its_life(fleet, drive, gauge, future.gauges[drive])
     }
   }
 
@@ -440,6 +458,13 @@ pub fn approve(
     was_in_time = layout.gauges[side.drive].left_on(next_visit) > 0
     if was_in_time and after.gauges[side.drive].left_on(next_visit) <= 0 {
       fail Refusal.overloads_crew
+    }
+  }
+
+  // The other rules only look after the drives in service.
+  for drive in [exchange.proposer.drive, exchange.partner.drive] {
+    if cuts_life_short(fleet, drive, layout.gauges[drive], after.gauges[drive]) {
+      fail Refusal.short_lived
     }
   }
 

@@ -171,3 +171,29 @@ test "an exchange may leave a drive short of the crew's margin, so long as it is
   remote.crew.first_visit_day = 167
   expect approve_at_start(remote, busy_for_quiet) fails :overloads_crew
 }
+
+test "an exchange is refused if it leaves either node's new drives short of the next visit" {
+  // A new drive in node 2 would be filled with 200 MB and take 600 a day, so it lasts 166 days.
+  trade = each(busy_for_quiet, between(2, 3, 0, 0))
+  var remote = even_fleet()
+  remote.crew = fleet.Crew {
+    first_visit_day: 1,
+    every_days: 166,
+    drives_per_visit: 4,
+    margin_days: each(0, 14),
+  }
+
+  expect approve_at_start(remote, trade) succeeds
+  remote.crew.every_days = 167
+  expect approve_at_start(remote, trade) fails :short_lived
+}
+
+test "a node that's short-lived already may keep the life that it has, but not lose a day of it" {
+  // A new drive in node 2 lasts 9 days with the quiet replica, and with a busier one up to 111 MB.
+  var brief = fleet_of(3, [group(10, 111, [0, 1]), group(10, 100, [2])])
+  brief.crew = fleet.Crew { first_visit_day: 1, every_days: 20, drives_per_visit: 3 }
+  brief.drives[2].endurance = 1010
+  expect approve_at_start(brief, between(0, 0, 2, 1)) succeeds
+  brief.groups[0].daily_writes = 112
+  expect approve_at_start(brief, between(0, 0, 2, 1)) fails :short_lived
+}

@@ -40,6 +40,9 @@ pub data Crew {
   margin_days: Days = 0,  // how long before it wears out a drive should be replaced
 }
 
+// Whether a new drive that lasts for `lifespan` days wears out before the crew is back.
+pub fn Crew.is_too_seldom_for(self, lifespan: Int) -> Bool { lifespan < @every_days }
+
 pub data Fleet {
   start: time.Date,
   drives: List<DriveSpec>,

@@ -1,5 +1,5 @@
 // When each drive will wear out, if its writes go on as they are.
-import ./fleet { Day, DriveId, Fleet, GroupId, Megabytes }
+import ./fleet { Day, DriveId, DriveSpec, Fleet, GroupId, Megabytes }
 
 // A drive as it stands before the writes of `day`. `left` is the endurance that it has left.
 pub data Gauge { day: Day, left: Megabytes, daily_writes: Megabytes, room: Megabytes }
@@ -19,6 +19,25 @@ pub fn Gauge.wear_out(self) -> Day? {
 
 // The endurance that's left at the start of `day`, which may be long after the gauge was read.
 pub fn Gauge.left_on(self, day: Day) -> Megabytes { @left - (day - @day) * @daily_writes }
+
+// A new drive in this node, once it's filled, still works `days` days after it's fitted.
+pub spec fn Gauge.new_drive_lasts(self, specs: DriveSpec, days: Int) -> Bool {
+  filled = specs.capacity - @room
+  filled < specs.endurance and filled + days * @daily_writes < specs.endurance
+}
+
+// The days from the fitting of a new drive in this node to its wearing out.
+pub fn Gauge.lifespan(self, specs: DriveSpec) -> Int? {
+  claim if result is some(last) { last >= 0 }
+  claim every days: Int {
+    if days >= 1 {
+      @new_drive_lasts(specs, days) == (days <= (result else days))
+    }
+  }
+
+  filled = specs.capacity - @room
+  Gauge { ..self, day: 0, left: specs.endurance - filled }.wear_out()
+}
 
 // What a node knows of a drive before the writes of `day`. It has no write rate, since that always
 // comes from the fleet.
@@ -115,7 +134,6 @@ pub fn Layout.wear_outs(self) -> List<Day?> {
   @gauges.map(gauge => gauge.wear_out())
 }
 
-// For each node, the days from the fitting of a new drive to its wearing out.
 pub fn Layout.lifespans(self, fleet: Fleet) -> List<Int?> {
   // The data that a new drive is filled with counts toward its wear, as its days of writes do.
   claim every id, gauge in @gauges {
@@ -128,8 +146,5 @@ pub fn Layout.lifespans(self, fleet: Fleet) -> List<Int?> {
     }
   }
 
-  List.filled_by(@gauges.size, id => {
-    filled = fleet.drives[id].capacity - @gauges[id].room
-    Gauge { ..@gauges[id], day: 0, left: fleet.drives[id].endurance - filled }.wear_out()
-  })
+  List.filled_by(@gauges.size, id => @gauges[id].lifespan(fleet.drives[id]))
 }

@@ -297,9 +297,23 @@ fn plain_doubled_writes(world: Simulation, id: GroupId, copied: Int, next_chunk:
   }
 }
 
+// The days that a new drive would last in each node, up to the time between visits.
+fn plain_lives(world: Simulation, homes: [List<DriveId>]) -> List<Int> {
+  every_days = world.fleet.crew.every_days
+  List.filled_by(world.nodes.size, id => {
+    var left = world.fleet.drives[id].endurance
+    for index, data in world.fleet.groups {
+      if homes[index].has(id) { left -= data.size }
+    }
+
+    min(plain_wear_out(0, left, plain_daily_writes(world, homes, id)) else every_days, every_days)
+  })
+}
+
 fn Auditor.check_approval(edit self, world: Simulation, approval: exchange.Approval) {
   var planned = world.nodes.map(each => each.drive.left()), expected = copy planned
   before = plain_shortfalls(world, @homes, planned)
+  lives_before = plain_lives(world, @homes)
 
   a = approval.exchange.proposer
   b = approval.exchange.partner
@@ -316,6 +330,7 @@ fn Auditor.check_approval(edit self, world: Simulation, approval: exchange.Appro
   }
 
   @approvals += 1
+  for id, days_after in plain_lives(world, @homes) { expect days_after >= lives_before[id] }
   if @had_bad_luck(world, approval) { return }
 
   for left in [planned, expected] {
