@@ -294,3 +294,7 @@ test "a busy group isn't moved to nodes whose new drives can't last until a visi
 test "an exchange may leave a new drive exactly the time between visits" with scenarios {
   expect_report("life-of-one-visit", "--days 1 {no_faults}")
 }
+
+test "nodes whose new drives can't last until the next visit are listed" with scenarios {
+  expect_report("short-lived-nodes", "--days 0")
+}
