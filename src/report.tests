@@ -415,3 +415,41 @@ test "the report stays true with a margin, and the crew follows its calendar" (
     expect replaced_since(run, day).map(((_, name)) => name) == promised
   }
 }
+
+// How many days a new drive lasts in this node, if it wears out within `days` of being fitted.
+fn life_of_new_drive(run: Simulation, id: DriveId, days: Int) -> Int? {
+  held = run.nodes[id].drive.replicas.map(replica => replica.group)
+  var trial = drive.Drive(run.fleet, run.fleet.drives[id], held).replacement()
+  for day in 0..days {
+    for group in held { trial.write(run.fleet.groups[group].daily_writes, false) }
+    if trial.is_worn_out() { return day }
+  }
+
+  none
+}
+
+test "every node whose new drive would wear out before the next visit is listed, and no other" (
+  seed: u32,
+  every_days: Gap,
+  margin_days: Soon,
+) {
+  set_time_limit(120s)
+  var mixed = samples.neglected_fleet(seed, every_days)
+  mixed.crew.margin_days = margin_days
+  var run = Simulation(mixed, rough, seed, samples.random_surprises(seed, mixed, 40))
+  for _ in 0..10 {
+    if run.nodes.all(each => each.move() is none) {
+      var expected = List<List<Text>>()
+      for days in 0..every_days {
+        for id, specs in mixed.drives {
+          if life_of_new_drive(run, id, every_days) != days { continue }
+          expected.push([specs.name, "{days}", if days == 1 { "day" } else { "days" }])
+        }
+      }
+
+      expect printed_rows(run, "Short-lived nodes:") == expected
+    }
+
+    run.run(4)
+  }
+}
