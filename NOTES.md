@@ -31,6 +31,7 @@
 10. A margin changes when a drive is replaced, and never the day on which it's forecast to wear out.
 11. A margin of 0 is the same as none: each drive gets the last visit that's in time and has room.
 12. No exchange shortens a new drive's life to less than the time between visits.
+13. Every short-lived node is listed, and no other.
 
 ## Other rules
 ### Settled by the owner
@@ -120,5 +121,6 @@
   report's forecasts also charge the doubled writes that are to come if it isn't held up.
 - A crew's load that's exactly halfway between two whole percents is rounded up.
 - A group with one copy is always risky. A drive that nothing writes to never wears out.
+- A node whose data alone would use up a new drive is short-lived, at 0 days, even if it's idle.
 - A drive with no endurance left, or with more data than fits, is refused in the fleet file.
 - A date after the year 9999 is printed as a day's number.

@@ -148,3 +148,33 @@ pub fn Layout.lifespans(self, fleet: Fleet) -> List<Int?> {
 
   List.filled_by(@gauges.size, id => @gauges[id].lifespan(fleet.drives[id]))
 }
+
+// The nodes whose new drives wear out before the crew is back, with the days that they last:
+// shortest first, and then in the file's order.
+pub fn Layout.short_lived(self, fleet: Fleet) -> List<(Int, DriveId)> {
+  require @gauges.size == fleet.drives.size
+
+  // A node is listed once if a new drive in it doesn't last for the time between visits.
+  claim every id, gauge in @gauges {
+    lasts = gauge.new_drive_lasts(fleet.drives[id], fleet.crew.every_days)
+    result.count(each => each.1 == id) == if lasts { 0 } else { 1 }
+  }
+
+  // A new drive wears out on just the day that's given.
+  claim every (days, id) in result {
+    id < @gauges.size
+      and (days == 0 or @gauges[id].new_drive_lasts(fleet.drives[id], days))
+      and not @gauges[id].new_drive_lasts(fleet.drives[id], days + 1)
+  }
+
+  claim result.is_sorted()
+
+  var found = List<(Int, DriveId)>()
+  for id, gauge in @gauges {
+    days = gauge.lifespan(fleet.drives[id]) else continue
+    if fleet.crew.is_too_seldom_for(days) { found.push((days, id)) }
+  }
+
+  found.sort()
+  found
+}

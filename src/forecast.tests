@@ -37,3 +37,10 @@ test "a new drive's life is what's left once it has been filled" {
   even.drives[1].endurance = 100_301
   expect Layout.new(even, first_readings(even)).lifespans(even)[..2] == [249, 250]
 }
+
+test "an idle node is short-lived only if filling a new drive would use it up" {
+  var idle = samples.fleet_of(2, [samples.group(10, 0, [0, 1])])
+  idle.drives[0].endurance = 11
+  idle.drives[1].endurance = 10
+  expect Layout.new(idle, first_readings(idle)).short_lived(idle) == [(0, 1)]
+}

@@ -17,6 +17,7 @@ data Outcome {
   risky: List<GroupId>,
   lost: List<(Day, GroupId)>,
   will_be_lost: List<(Day, GroupId)>,
+  short_lived: List<(Int, DriveId)>,
   exposed_days: Int,
   load_percent: Int,
 }
@@ -32,6 +33,7 @@ fn Outcome.new(run: Simulation) -> Outcome {
   // The coming losses are those of the calendar that's printed.
   claim result.will_be_lost
     == survival.coming_losses(run.layout().holders, result.booked, run.today())
+  claim result.short_lived == run.layout().short_lived(run.fleet)
 
   layout = run.layout()
   wear_outs = layout.wear_outs()
@@ -42,6 +44,7 @@ fn Outcome.new(run: Simulation) -> Outcome {
     risky: separation.risky_groups(layout.holders, wear_outs, run.fleet.separation_days),
     lost: [],
     will_be_lost: survival.coming_losses(layout.holders, booked, run.today()),
+    short_lived: layout.short_lived(run.fleet),
     exposed_days: run.exposed_days,
     load_percent: crew_load.percent(run.fleet, layout),
   }
@@ -68,12 +71,12 @@ pub fn text(run: Simulation, without_moves: Simulation) -> Text {
     sections.push(losses(run.fleet, title, outcome.will_be_lost))
   }
 
-  sections.extend([
-    replacements(run.fleet, outcome),
-    risks(run, outcome),
-    extra_wear(run),
-    faults(run),
-  ])
+  sections.push(replacements(run.fleet, outcome))
+  if not outcome.short_lived.is_empty() {
+    sections.push(short_lived_nodes(run.fleet, outcome.short_lived))
+  }
+
+  sections.extend([risks(run, outcome), extra_wear(run), faults(run)])
   sections.join("\n")
 }
 
@@ -178,6 +181,13 @@ fn booking_row(fleet: Fleet, booking: Booking) -> List<Text> {
     date(fleet, booking.wears_out),
     margin,
   ]
+}
+
+fn short_lived_nodes(fleet: Fleet, lives: [(Int, DriveId)]) -> Text {
+  var rows: List<List<Text>> = [["Drive", "Lasts"]]
+  for (days, id) in lives { rows.push([fleet.drives[id].name, days.with_noun("day")]) }
+  "Short-lived nodes: a new drive wears out before the next visit\n"
+    + unicode.format_table(rows, [:left, :right])
 }
 
 fn risks(run: Simulation, outcome: Outcome) -> Text {
