@@ -298,3 +298,16 @@ test "an exchange may leave a new drive exactly the time between visits" with sc
 test "nodes whose new drives can't last until the next visit are listed" with scenarios {
   expect_report("short-lived-nodes", "--days 0")
 }
+
+test "a drive that will wear out during its move has that date, and keeps its group"
+    with scenarios {
+  expect_report("overtaken-move", "--days 2 {no_faults}")
+}
+
+test "a group that's half copied is listed on the morning of its loss" with scenarios {
+  expect_report("overtaken-move", "--days 10 {no_faults}", suffix: ".last-morning")
+}
+
+test "a drive isn't late if the crew comes before it wears out during its move" with scenarios {
+  expect_report("overtaken-move-weekly", "--days 2 {no_faults}")
+}
