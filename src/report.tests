@@ -297,6 +297,29 @@ test "if nothing moves, a day's losses are just those that the morning's report 
   expect foretold == logged_losses(run).sorted()
 }
 
+test "a move that nothing holds up hides no loss from the morning's report" (seed: u32) {
+  set_time_limit(120s)
+  mixed = samples.aging_slow_fleet(seed)
+  perfect = Conditions { lost: 0, repeated: 0, late: 0, max_delay: 1 }
+  calm = Faults { network: perfect, crashes_per_year: 0, max_downtime: 1 }
+  var run = Simulation(mixed, calm, seed, samples.sudden_rush(seed, mixed))
+  run.run(2)
+  for day in 2..14 {
+    warnings = printed_rows(run, "Groups that will be lost:")
+    movers = run.nodes.filter(each => each.move() is not none).map(each => each.id)
+    known = logged_losses(run).size
+    run.run(1)
+
+    // A drive that stops before the day's last hour holds up its partner.
+    is_held_up = run.log.any(entry => {
+      entry.happening is :wore_out and movers.has(drive_of(entry)) and entry.hour < day * 24 + 23
+    })
+
+    if is_held_up { return }
+    for loss in logged_losses(run)[known..] { expect warnings.has(loss) }
+  }
+}
+
 test "a group that's lost twice is listed twice, and counted once" {
   var doomed = samples.fleet_of(1, [samples.group(10, 30_000, [0])])
   doomed.crew.first_visit_day = 10

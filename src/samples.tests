@@ -82,6 +82,31 @@ pub fn slow_fleet(seed: u32) -> Fleet {
   mixed
 }
 
+// A slow fleet whose drives have about a month left. The crew first comes on day 15.
+pub fn aging_slow_fleet(seed: u32) -> Fleet {
+  var rng = random.stream(seed, 3), mixed = slow_fleet(seed)
+  mixed.crew = Crew { first_visit_day: 15, every_days: 10, drives_per_visit: 6 }
+  for id in 0..mixed.drives.size {
+    daily_writes = mixed.first_groups(id).sum(held => mixed.groups[held].daily_writes)
+    mixed.drives[id].written = 100_000 - rng.between(1, 500) - rng.between(20, 40) * daily_writes
+  }
+
+  mixed
+}
+
+// From day 1 each group takes up to twenty times its writes, which can overtake a slow move.
+pub fn sudden_rush(seed: u32, fleet: Fleet) -> Surprises {
+  var rng = random.stream(seed, 2)
+  Map.of_pairs([
+    (
+      1,
+      List.filled_by(fleet.groups.size, id => {
+        Surprise.load_changes(id, rng.below(21) * fleet.groups[id].daily_writes)
+      }),
+    ),
+  ])
+}
+
 // The drives last a few weeks, copies take days, and the crew comes often but can't always keep up.
 pub fn short_lived_fleet(seed: u32) -> Fleet {
   var mixed = random_fleet(seed)

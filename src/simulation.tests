@@ -387,29 +387,57 @@ fn copied_so_far(holder: Node, id: GroupId) -> Int {
   holder.drive.replicas.first_where(replica => replica.group == id)?.filled else 0
 }
 
-// The calendar and the risky groups are made from this forecast, so it has to match the drives.
-fn Auditor.check_forecast(self, world: Simulation) {
-  expected = world.nodes.map(each => {
-    var left = each.drive.left()
-    for index, data in world.fleet.groups {
-      if @homes[index].has(each.id) { left -= data.size - copied_so_far(each, index) }
-    }
+// Follows a drive an hour at a time, as if nothing held up its move. Returns the day on which it
+// wears out, and the copy that it's still sending then, if any.
+fn Auditor.follow(self, world: Simulation, id: DriveId) -> (Day?, Copying?) {
+  groups = world.fleet.groups
+  sending = @copying.first_where(it => it.from == id)
+  to_copy = @copying.map(it => groups[it.group].size - copied_so_far(world.nodes[it.to], it.group))
+  var to_send = @copying.find_where(it => it.from == id).map(at => to_copy[at]) else 0
+  var to_get = @copying.find_where(it => it.to == id).map(at => to_copy[at]) else 0
+  if world.machines[id].worn_out_on is some(day) { return (day, sending) }
 
-    for leaving in @copying.filter(it => it.from == each.id) {
-      copied = copied_so_far(world.nodes[leaving.to], leaving.group)
-      left -= plain_doubled_writes(world, leaving.group, copied, next_chunk: world.now)
+  rate = plain_daily_writes(world, @homes, id)
+  var left = world.nodes[id].drive.left(), hour = world.now
+  while to_send > 0 or to_get > 0 {
+    chunk = min(to_get, world.fleet.hourly_copy)
+    to_get -= chunk
+    left -= chunk
+    if left > 0 { to_send = max(to_send - world.fleet.hourly_copy, 0) }
+    if hour % 24 == 23 {
+      left -= rate
+      if to_send > 0 and sending is some(it) { left -= groups[it.group].daily_writes }
     }
 
     if left <= 0 {
-      return some(world.machines[each.id].worn_out_on else world.today())
+      return (hour / 24, if to_send > 0 { sending } else { none })
     }
 
-    plain_wear_out(world.today(), left, plain_daily_writes(world, @homes, each.id))
-  })
+    hour += 1
+  }
 
+  (plain_wear_out(hour / 24, left, rate), none)
+}
+
+// The calendar and the risky groups are made from this forecast, so it has to match the drives.
+fn Auditor.check_forecast(self, world: Simulation) {
   layout = world.layout()
-  expect layout.wear_outs() == expected
-  expect layout.holders == @homes.map(drives => drives.sorted())
+  var holders = copy @homes
+  for id, gauge in layout.gauges {
+    (wears_out, unfinished) = @follow(world, id)
+    expect gauge.wear_out() == wears_out
+    if unfinished is some(it) {
+      holders[it.group].retain(drive => drive != it.to)
+      holders[it.group].push(id)
+    }
+  }
+
+  expect layout.holders == holders.map(drives => drives.sorted())
+
+  // New drives are forecast with every move finished.
+  every_days = world.fleet.crew.every_days
+  expect layout.lifespans(world.fleet).map(days => min(days else every_days, every_days))
+    == plain_lives(world, @homes)
 }
 
 // For each drive, the endurance that's left plus the data that's on it. Storing a byte without
@@ -492,7 +520,6 @@ fn Simulation.run_audited(edit self, days: Days) -> ignorable Int {
     expect @exposed_days == exposed_days
   }
 
-  expect @layout().holders == auditor.homes.map(drives => drives.sorted())
   auditor.approvals
 }
 
@@ -686,6 +713,73 @@ test "with no faults, a move ends as its approval and every forecast on the way 
   expect simulation.shortfall() == approval.shortfall_after
   expect simulation.risky_groups().all(id => was_risky.has(id))
   for dates in forecasts { expect dates == simulation.layout().wear_outs() }
+}
+
+fn rushed_run(seed: u32, faults: Faults) -> Simulation {
+  mixed = samples.aging_slow_fleet(seed)
+  Simulation(mixed, faults, seed, samples.sudden_rush(seed, mixed))
+}
+
+test "the rules hold when a load change overtakes a move" (seed: u32, weather: Weather) {
+  set_time_limit(120s)
+  var simulation = rushed_run(seed, weather.faults)
+  simulation.run_audited(12)
+}
+
+// Really runs the rest of a node's move, while its partner gets a new drive every hour. Returns the
+// day on which the node's drive wears out, and whether that cuts off the copy that it's sending.
+fn finish_move(take run: Simulation, id: DriveId, move: node.Move) -> (Day?, Bool) {
+  run.fleet.crew.first_visit_day = 36_500
+  while run.nodes[id].move() == move {
+    run.nodes[move.partner].fit_new_drive()
+    run.machines[move.partner].worn_out_on = none
+    was_copied = run.nodes[move.partner].has_stored(move.ticket)
+    run.begin_hour()
+    while run.deliver_one() {}
+    if run.machines[id].worn_out_on is some(day) { return (day, not was_copied) }
+
+    run.end_hour()
+    if run.machines[id].worn_out_on is some(day) {
+      return (day, not run.nodes[move.partner].has_stored(move.ticket))
+    }
+  }
+
+  held = run.nodes[id].drive
+  whole = held.replicas.filter(replica => replica.is_whole())
+  rate = whole.sum(replica => run.fleet.groups[replica.group].daily_writes)
+  (plain_wear_out(run.today(), held.left(), rate), false)
+}
+
+// Returns how many of the forecasts were for a drive that wears out before its group is copied.
+fn expect_true_forecasts(seed: u32) -> ignorable Int {
+  var run = rushed_run(seed, calm), cut_off = 0
+  run.run_hours(25)
+  for _ in 0..4 {
+    layout = run.layout()
+    for each in run.nodes {
+      move = each.move() else continue
+      (wears_out, is_cut_off) = finish_move(run, each.id, move)
+      expect layout.gauges[each.id].wear_out() == wears_out
+      expect layout.holders[move.gives].has(each.id) == is_cut_off
+      expect layout.holders[move.gives].has(move.partner) != is_cut_off
+      if is_cut_off { cut_off += 1 }
+    }
+
+    run.run_hours(31)
+  }
+
+  cut_off
+}
+
+test "a move that nothing holds up gives each drive its real date, and each group its real drives" (
+  seed: u32,
+) {
+  set_time_limit(120s)
+  expect_true_forecasts(seed)
+}
+
+test "some of those moves are cut off" {
+  expect List.filled_by(100, seed => expect_true_forecasts(u32(seed))).count(cut => cut > 0) >= 10
 }
 
 test "the crew allows for the writes that a replica takes until it has left" {
