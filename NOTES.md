@@ -32,6 +32,7 @@
 11. A margin of 0 is the same as none: each drive gets the last visit that's in time and has room.
 12. No exchange shortens a new drive's life to less than the time between visits.
 13. Every short-lived node is listed, and no other.
+14. A move that nothing holds up gives no drive a wrong date, and hides no coming loss.
 
 ## Other rules
 ### Settled by the owner
@@ -65,7 +66,11 @@
   rest.
 - **Refilling a whole spare copy isn't extra wear,** when a drive is replaced in the middle of a
   move.
-- **Forecasts take a stalled move as finished,** so the copy that's leaving doesn't count as one of
+- **During a move,** the report gives each drive the day on which it will really wear out if nothing
+  holds the move up. If a drive wears out, or already has, before the group that's leaving it is
+  wholly copied, that group counts as still on it, and not on the new drive, among the risky groups
+  and those that will be lost. The new drive is still charged for it.
+- **Any other stalled move is taken as finished,** so the copy that's leaving doesn't count as one of
   its group's, even for the list of groups that will be lost.
 - **A load change** holds from the start of its day, before the crew comes. Every node learns it
   without a message, and an answer from before it doesn't count after it. An approved move is never
@@ -91,8 +96,8 @@
 - If every copy of a group wears out, it's reported as lost, and the run carries on as if it were
   restored from a backup. That stands even if a late chunk then completes a copy that was moving.
 - The crew comes at the start of a day. When a visit is full, the oldest drives are brought forward,
-  going by how many days of their node's writes they've had. The places kept for later drives aren't
-  printed.
+  going by how many days of their node's writes they've had. One whose node will be idle after its
+  move counts as the oldest. The places kept for later drives aren't printed.
 - If more drives are too near their end for the margin than the next visit can fit, rule 5 comes
   first. They take the soonest places, in order of wearing out.
 - A node whose new drives can't keep the margin until the next visit has one place kept at each
@@ -117,8 +122,11 @@
 - A proposal is given up after 48 hours, and answers from before a crew's visit don't count after it.
 - A crash loses a node's proposal and the last chunk of an unfinished copy, which is written and
   counted again. A node's own records survive, and aren't kept on the drive that wears.
-- Forecasts take a move that's under way as finished, with the rest of its copying charged. The
-  report's forecasts also charge the doubled writes that are to come if it isn't held up.
+- A node's own reports take its move as finished, with the rest of its copying charged.
+- New drives are forecast with every move finished, for the short-lived nodes, the crew's load and
+  the places kept for later drives.
+- If a chunk wears a drive out in the very hour of the last one that it's to send, its group counts
+  as not wholly copied, though the two may come in either order.
 - A crew's load that's exactly halfway between two whole percents is rounded up.
 - A group with one copy is always risky. A drive that nothing writes to never wears out.
 - A node whose data alone would use up a new drive is short-lived, at 0 days, even if it's idle.

@@ -187,7 +187,13 @@ fn lives(crew: Crew, today: Day, wear_outs: [Day?], lifespans: [Int?]) -> Lives 
   horizon = last_visit_by(crew, last_due) + crew.every_days
   var all = Lives { starts: List.filled(wear_outs.size, today), wear_outs: copy wear_outs }
   for drive, wear_out in wear_outs {
-    (some(day), some(lifespan)) = (wear_out, lifespans[drive]) else continue
+    day = wear_out else continue
+
+    // A node that will be idle needs no more drives, so nothing is better to bring forward.
+    lifespan = lifespans[drive] else {
+      all.starts[drive] = Int.min_value()
+      continue
+    }
 
     all.starts[drive] = day - max(lifespan, crew.every_days)
 

@@ -166,3 +166,7 @@ test "a margin books drives as if they all wore out that much sooner, and keeps 
   expect bookings
     == sooner.map(booking => Booking { ..booking, wears_out: drives[booking.drive].wears_out })
 }
+
+test "a node that needs no more drives is the one that's brought forward" {
+  expect plan(single, 0, [25, 25], [1000, none]).map(booking => booking.drive) == [1, 0]
+}

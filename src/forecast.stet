@@ -17,6 +17,12 @@ pub fn Gauge.wear_out(self) -> Day? {
   @day + (@left - 1) / @daily_writes
 }
 
+// Sets the day on which the drive wears out, where its daily writes alone don't give it.
+pub fn Gauge.use_up_on(edit self, day: Day) {
+  @day = day
+  @left = 0
+}
+
 // The endurance that's left at the start of `day`, which may be long after the gauge was read.
 pub fn Gauge.left_on(self, day: Day) -> Megabytes { @left - (day - @day) * @daily_writes }
 

@@ -4,12 +4,14 @@
 import random { Rng }
 import ./calendar
 import ./drive { Replica, Wear }
+import ./exchange { moved }
 import ./fleet { Day, Days, DriveId, Fleet, GroupId, Hour, Megabytes }
-import ./forecast { Layout, Reading }
-import ./messages { Envelope }
+import ./forecast { Layout }
+import ./messages { Envelope, Ticket }
 import ./network { Conditions, Hours, Network }
-import ./node { Node, Outbox }
+import ./node { Move, Node, Outbox }
 import ./surprise { Surprise, Surprises }
+import ./transit { Transit }
 
 const hours_per_year = 365 * 24
 
@@ -535,35 +537,65 @@ pub fn Simulation.wear_of(self, id: DriveId) -> List<Wear> {
   wear + [@nodes[id].drive.wear]
 }
 
-// The writes that the old copy of a group will take before `receiver` has the rest of the new one,
-// if it gets a chunk in this hour and each one after.
-fn Simulation.writes_until_copied(self, id: GroupId, receiver: Node) -> Megabytes {
-  group = @fleet.groups[id]
-  copied = receiver.drive.replicas.first_where(replica => replica.group == id)?.filled else 0
-  last_chunk = @now + (group.size - copied - 1) / @fleet.hourly_copy
-  (node.day_of(last_chunk) - @today()) * group.daily_writes
-}
-
-// The true state of the fleet, with every approved move taken as finished and paid for.
-pub fn Simulation.layout(self) -> Layout {
-  var readings = @nodes.map(each => each.reading(@today()))
+// Each node's half of an approved move, even if it hasn't heard of the approval.
+fn Simulation.moves(self) -> List<(DriveId, Move)> {
+  var halves = List<(DriveId, Move)>()
   for mover in @nodes {
     move = mover.move() else continue
+    halves.push((mover.id, move))
     partner = @nodes[move.partner]
-    if partner.has_stored(move.ticket) { continue }
-    readings[mover.id].left -= @writes_until_copied(move.gives, partner)
-    if partner.move() is not none { continue }
+    if partner.move() is none and not partner.has_stored(move.ticket) {
+      halves.push(
+        (partner.id, Move { ..move, partner: mover.id, gives: move.gets, gets: move.gives })
+      )
+    }
+  }
 
-    // The partner hasn't heard of the approval, so its reading leaves the move out.
-    groups = readings[partner.id].groups.map(id => if id == move.gets { move.gives } else { id })
-    left =
-      partner.drive.left() - @fleet.groups[move.gives].size - @writes_until_copied(move.gets, mover)
-    readings[partner.id] = Reading { day: @today(), left, groups }
+  halves
+}
+
+fn Simulation.still_to_copy(self, group: GroupId, to: DriveId, ticket: Ticket) -> Megabytes {
+  if @nodes[to].has_stored(ticket) { return 0 }
+  copied = @nodes[to].drive.replicas.first_where(replica => replica.group == group)?.filled else 0
+  @fleet.groups[group].size - copied
+}
+
+// `daily_writes` is what the node's drive will take after the move.
+fn Simulation.transit(self, id: DriveId, move: Move, daily_writes: Megabytes) -> Transit {
+  Transit {
+    today: @today(),
+    hour: @now % 24,
+    left: @nodes[id].drive.left(),
+    daily_writes,
+    leaving_writes: @fleet.groups[move.gives].daily_writes,
+    to_send: @still_to_copy(move.gives, move.partner, move.ticket),
+    to_receive: @still_to_copy(move.gets, id, move.ticket),
+    hourly_copy: @fleet.hourly_copy,
+  }
+}
+
+// The true state of the fleet, if nothing holds up the approved moves. Each is taken as finished,
+// except that a group stays on a drive that wears out before the group is copied.
+pub fn Simulation.layout(self) -> Layout {
+  moves = @moves()
+  var readings = @nodes.map(each => each.reading(@today()))
+  for (id, move) in moves {
+    readings[id].groups.retain(group => group != move.gives)
+    readings[id].groups.push_unique(move.gets)
+  }
+
+  var layout = Layout(@fleet, readings)
+  for (id, move) in moves {
+    transit = @transit(id, move, layout.gauges[id].daily_writes)
+    if transit.wear_out() is some(day) { layout.gauges[id].use_up_on(day) }
+    if transit.is_cut_off() {
+      layout.holders[move.gives] = moved(layout.holders[move.gives], move.partner, id).sorted()
+    }
   }
 
   for id, machine in @machines {
-    if machine.worn_out_on is some(day) { readings[id].day = day }
+    if machine.worn_out_on is some(day) { layout.gauges[id].use_up_on(day) }
   }
 
-  Layout(@fleet, readings)
+  layout
 }
