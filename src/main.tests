@@ -311,3 +311,22 @@ test "a group that's half copied is listed on the morning of its loss" with scen
 test "a drive isn't late if the crew comes before it wears out during its move" with scenarios {
   expect_report("overtaken-move-weekly", "--days 2 {no_faults}")
 }
+
+test "a drive that fails while nothing is at risk starts no exchange" with scenarios {
+  expect_report("unrelated-failure", "--days 1 {no_faults}")
+}
+
+test "a failed drive doesn't stop an exchange that doesn't need it" with scenarios {
+  name = each("unrelated-failure", "unrelated-witness")
+  with_tool(() => {
+    // The load changes on day 1, so this is a week after it.
+    printed = run_fleet(name, "--days 8 --log {no_faults}").stdout
+    expect printed.contains("has a whole copy of orders")
+    expect printed.contains("has a whole copy of videos")
+
+    for options in [no_faults] + List.filled_by(20, i => "--seed {i + 1}") {
+      expect run_fleet(name, "--days 30 {options}").stdout
+        .contains("Groups lost                            1           0\n")
+    }
+  })
+}

@@ -1,0 +1,22 @@
+{
+  "start": "2027-01-01",
+  "crew": {"every_days": 90, "drives_per_visit": 6, "first_visit_day": 90},
+  "separation_days": 30,
+  "drives": [
+    {"name": "a", "endurance_tb": 600, "written_tb": 590, "capacity_gb": 1000},
+    {"name": "b", "endurance_tb": 600, "written_tb": 590, "capacity_gb": 1000},
+    {"name": "c", "endurance_tb": 600, "capacity_gb": 1000},
+    {"name": "d", "endurance_tb": 600, "capacity_gb": 1000},
+    {"name": "e", "endurance_tb": 600, "capacity_gb": 1000},
+    {"name": "f", "endurance_tb": 600, "capacity_gb": 1000}
+  ],
+  "groups": [
+    {"name": "orders", "size_gb": 10, "writes_gb_per_day": 0, "on": ["a", "b"]},
+    {"name": "photos", "size_gb": 10, "writes_gb_per_day": 0, "on": ["c", "d"]},
+    {"name": "videos", "size_gb": 10, "writes_gb_per_day": 0, "on": ["e", "f"]}
+  ],
+  "surprises": [
+    {"day": 0, "drive_fails": "c"},
+    {"day": 1, "group": "orders", "writes_gb_per_day": 500}
+  ]
+}
