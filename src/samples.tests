@@ -178,6 +178,20 @@ pub fn barely_lasting_fleet(seed: u32) -> Fleet {
   mixed
 }
 
+// Group i is idle, and is on the ith pair of `ids`. The crew first comes on day 90. Group 0's
+// drives would last for 20 days at 500 MB a day, and the others for years.
+pub fn idle_pairs(ids: [DriveId]) -> Fleet {
+  groups = List.filled_by(ids.size / 2, i => group(10, 0, [ids[2 * i], ids[2 * i + 1]]))
+  var paired = fleet_of(ids.size, groups)
+  paired.crew = Crew { first_visit_day: 90, every_days: 90, drives_per_visit: 100 }
+  for at, id in ids {
+    paired.drives[id].endurance = 1_000_000
+    paired.drives[id].written = if at < 2 { 990_000 } else { at / 2 * 10_000 }
+  }
+
+  paired
+}
+
 // Surprises of every kind for the first `days`. About one day in three has a load change.
 pub fn random_surprises(seed: u32, fleet: Fleet, days: Int) -> Surprises {
   var rng = random.stream(seed, 2), surprises: Surprises = Map()

@@ -954,6 +954,59 @@ test "a move waits for a drive that fails, and ends once the crew has come" {
   expect simulation.exposed_days == 2 * 9 and simulation.failures() == []
 }
 
+fn Simulation.has_moved(self, id: GroupId) -> Bool {
+  @log.any(entry => entry.happening == :acted(:stored(id)))
+}
+
+test "failed drives, however many, don't hold up an exchange that needs none of them" (seed: u32) {
+  var rng = random.new(seed)
+  var ids: List<DriveId> = List.filled_by(2 * rng.between(3, 8), id => id)
+  rng.shuffle(edit ids)
+  paired = samples.idle_pairs(ids)
+
+  // Group 1's drives are sound. Each later group has lost one or both, and may be at risk itself.
+  changed_on = rng.between(1, 5)
+  var dated: List<(Day, Surprise)> = [(changed_on, :load_changes(0, 500))]
+  for id in 2..paired.groups.size {
+    dated.push((changed_on, :load_changes(id, rng.below(2) * 10)))
+    for drive in rng.sample(paired.groups[id].first_holders, rng.between(1, 2)) {
+      dated.push((rng.below(changed_on), :drive_fails(drive)))
+    }
+  }
+
+  expect after_surprises(changed_on + 7, paired, dated).has_moved(0)
+}
+
+test "a drive that's stuck in a move with a failed one doesn't hold up other exchanges" {
+  // Drive 2 starts to exchange group 1 with drive 4 on day 0, and one of them fails that night.
+  var paired = samples.idle_pairs([0, 1, 2, 3, 4, 5, 6, 7])
+  paired.groups[1].daily_writes = 10
+  for id, size in [50, 30, 30, 40] { paired.groups[id].size = size }  // Nodes prefer small groups.
+  paired.hourly_copy = 1
+  failed: DriveId = each(2, 4)
+  var simulation =
+    after_surprises(1, paired, [(0, :drive_fails(failed)), (1, :load_changes(0, 500))])
+  expect simulation.nodes[2].move()?.partner == 4
+  simulation.run(7)
+  expect simulation.has_moved(0)
+}
+
+test "a drive that was silent takes part again once it's back" {
+  var paired = samples.idle_pairs([0, 1, 2, 3])
+  paired.crew = Crew { first_visit_day: 10, every_days: 90, drives_per_visit: 1 }
+  failed: DriveId = each(2, 3)
+  var simulation =
+    after_surprises(10, paired, [(0, :drive_fails(failed)), (1, :load_changes(0, 500))])
+  expect not simulation.has_moved(0)
+  simulation.run(2)
+  expect simulation.has_moved(0)
+}
+
+test "a network that loses most messages doesn't make every drive seem dead" (seed: u32) {
+  lossy = Faults { ..calm, network: Conditions { ..calm.network, lost: 70 } }
+  expect after_days(90, even_fleet(), lossy, seed).shortfall() == 0
+}
+
 test "the crew sees a load change on the morning of its visit" {
   lonely = fleet_of(1, [group(10, 100, [0])])
   simulation = after_surprises(11, lonely, [(10, :load_changes(0, 20_000))])
