@@ -55,7 +55,8 @@
 - **A node has one drive,** so copies on distinct drives are on distinct nodes too.
 - **A node that's down holds up its neighbors.** No exchange is approved without an answer from
   every drive that shares a group with either side, and an approved move waits as long as it must.
-  Where every drive shares data with every other, one dead node stops all staggering.
+  Where every drive shares data with every other, one dead node stops all staggering. But a silent
+  drive blocks only the exchanges that need its answer, and takes part again once it's back.
 - **The look-ahead is approximate.** The calendar keeps places for up to ten years of later drives,
   as if each were fitted just in time for its margin. One that's fitted sooner is due again sooner,
   so a busy crew can still be late where an earlier calendar said it wouldn't. An approval adds up
@@ -120,6 +121,10 @@
 - A node waits 30 days before it offers a replica that has just arrived, though a partner may ask
   for it sooner.
 - A proposal is given up after 48 hours, and answers from before a crew's visit don't count after it.
+- When an offer comes to nothing, each side takes the drives that it has had no new report from for
+  48 hours as silent, until they next report. It offers no exchange that needs an answer from a
+  silent drive, or from one that's bound to it by a promise or a move. Any copy that it can't account
+  for is taken to be on a silent drive, if there is one.
 - A crash loses a node's proposal and the last chunk of an unfinished copy, which is written and
   counted again. A node's own records survive, and aren't kept on the drive that wears.
 - A node's own reports take its move as finished, with the rest of its copying charged.

@@ -10,7 +10,12 @@ pub data Ticket { opened: Hour, proposer: DriveId }
 pub Ticket is Ordered
 
 // A node's account of itself. Of two from one node, the one with the higher serial is newer.
-pub data Report { serial: Int, reading: Reading, engaged_in: Ticket? }
+pub data Report {
+  serial: Int,
+  reading: Reading,
+  engaged_in: Ticket?,
+  bound_to: DriveId?,  // the other side of a promise or a move, which this node can't end alone
+}
 
 pub type Message =
   | report(Frozen<Report>)

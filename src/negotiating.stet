@@ -19,10 +19,55 @@ fn Node.settled_groups(self, today: Day) -> List<GroupId> {
   })
 }
 
+// Missed reports alone may just be a bad network, which asking every hour gets through. So they
+// only count once an offer has come to nothing, and then until the drive's next report.
+fn Node.is_silent(self, other: DriveId) -> Bool {
+  other != @id and @gave_up_at - @contacts[other].heard_at >= patience_hours
+}
+
+// Whether a drive won't say that it's free until a silent one is back.
+fn Node.is_held_up(self, other: DriveId) -> Bool {
+  @is_silent(other) or (@contacts[other].bound_to is some(third) and @is_silent(third))
+}
+
+// The drives that this node could exchange with, without waiting for a silent one. An offer that
+// would wait isn't harmless, since it ties up both sides, and so their neighbors too.
+fn Node.possible_partners(self, fleet: Fleet) -> List<DriveId> {
+  var others: List<DriveId> = List.filled_by(@readings.size, id => id)
+  others.retain(id => id != @id)
+  if not others.any(other => @is_silent(other)) { return others }
+
+  // A copy that isn't known of may be on a silent drive too.
+  var is_stuck = List.filled(fleet.groups.size, false)
+  var unknown = fleet.groups.map(group => group.copies())
+  for holder, reading in @readings {
+    is_held_up = @is_held_up(holder)
+    for group in reading.groups {
+      unknown[group] -= 1
+      if is_held_up { is_stuck[group] = true }
+    }
+  }
+
+  is_clear = @readings.map(reading => {
+    reading.groups.all(group => not is_stuck[group] and unknown[group] <= 0)
+  })
+
+  if is_clear[@id] { others.filter(other => is_clear[other]) } else { [] }
+}
+
 fn Node.propose(edit self, fleet: Fleet, now: Hour, edit out: Outbox) {
   movable = @settled_groups(day_of(now))
-  suggested =
-    planner.suggest(fleet, @readings, @id, movable, day_of(now), now % 24, edit @rng) else return
+  partners = @possible_partners(fleet)
+  suggested = planner.suggest(
+    fleet,
+    @readings,
+    @id,
+    movable,
+    partners,
+    day_of(now),
+    now % 24,
+    edit @rng,
+  ) else return
   ticket = Ticket { opened: now, proposer: @id }
   @role = :proposing(Proposal { ticket, exchange: suggested, answered: Set() })
   out.events.push(:proposed(suggested))
@@ -30,7 +75,7 @@ fn Node.propose(edit self, fleet: Fleet, now: Hour, edit out: Outbox) {
 
 fn Node.press_proposal(edit self, proposal: Proposal, now: Hour, edit out: Outbox) {
   if now - proposal.ticket.opened >= patience_hours {
-    return @withdraw(proposal, :timed_out, edit out)
+    return @withdraw(proposal, :timed_out, now, edit out)
   }
 
   partner = proposal.exchange.partner.drive
@@ -60,7 +105,9 @@ fn Node.take_answer(
 
   // The younger of two proposals gives way and the older keeps asking, so they can't deadlock.
   engaged_in = report.engaged_in
-  if engaged_in is some(other) and other < ticket { return @withdraw(earlier, :gave_way, edit out) }
+  if engaged_in is some(other) and other < ticket {
+    return @withdraw(earlier, :gave_way, now, edit out)
+  }
 
   is_partner = from == earlier.exchange.partner.drive
   is_ready = if is_partner { engaged_in == ticket } else { engaged_in is none }
@@ -99,7 +146,7 @@ fn Node.decide(edit self, fleet: Fleet, proposal: Proposal, now: Hour, edit out:
   // A missing copy has moved to a drive that wasn't surveyed, since its report hasn't come yet.
   affected = @affected_groups(proposal)
   if affected.any(group => layout.holders[group].size != fleet.groups[group].copies()) {
-    return @withdraw(proposal, :lost_track, edit out)
+    return @withdraw(proposal, :lost_track, now, edit out)
   }
 
   approval = exchange.approve(
@@ -109,7 +156,7 @@ fn Node.decide(edit self, fleet: Fleet, proposal: Proposal, now: Hour, edit out:
     day_of(now),
     now % 24,
   ) catch refusal {
-    return @withdraw(proposal, :refused(refusal), edit out)
+    return @withdraw(proposal, :refused(refusal), now, edit out)
   }
 
   @begin_move(fleet, proposal.ticket, approval)
@@ -117,8 +164,13 @@ fn Node.decide(edit self, fleet: Fleet, proposal: Proposal, now: Hour, edit out:
   out.events.push(:approved(approval))
 }
 
-fn Node.withdraw(edit self, proposal: Proposal, reason: Withdrawal, edit out: Outbox) {
-  @role = :free
+fn Node.withdraw(edit self, proposal: Proposal, reason: Withdrawal, now: Hour, edit out: Outbox) {
+  @give_up(now)
   @send(proposal.exchange.partner.drive, :closed(proposal.ticket), edit out)
   out.events.push(:withdrew(reason))
+}
+
+fn Node.give_up(edit self, now: Hour) {
+  @role = :free
+  @gave_up_at = now
 }

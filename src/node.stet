@@ -26,6 +26,9 @@ pub data Move {
   gets: GroupId,
 }
 
+// What came with the latest report from a node, and when it came.
+data Contact { serial: Int = 0, bound_to: DriveId? = none, heard_at: Hour = 0 }
+
 // What a node did, for whoever is watching. No rule depends on these.
 pub type Event =
   | proposed(Exchange)
@@ -43,11 +46,12 @@ pub type Node {
   pub readonly id: DriveId,
   pub readonly drive: Drive,
   role: Role,
-  readings: List<Reading>,      // the latest from each node, however old
-  serials: List<Int>,           // the serial of each one's report
+  readings: List<Reading>,  // the latest from each node, however old
+  contacts: List<Contact>,
   stored: Set<Ticket>,          // the exchanges whose copy this node has completed
   arrivals: Map<GroupId, Day>,  // when each replica last moved here
   loads_changed_on: Day = 0,
+  gave_up_at: Hour = 0,  // when a proposal or a promise last came to nothing
   rng: Rng,
 }
   // Only the crew gives a node a fresh drive.
@@ -67,7 +71,7 @@ pub fn Node.new(fleet: Fleet, id: DriveId, readings: [Reading], take rng: Rng) -
     drive: Drive(fleet, fleet.drives[id], readings[id].groups),
     role: :free,
     readings: copy readings,
-    serials: List.filled(readings.size, 0),
+    contacts: List.filled(readings.size, Contact {}),
     stored: Set(),
     arrivals: Map(),
     rng,
@@ -82,6 +86,14 @@ pub fn Node.engaged_in(self) -> Ticket? {
     :proposing(proposal) => proposal.ticket
     :promised(ticket) => ticket
     :moving(move) => move.ticket
+  }
+}
+
+fn Node.bound_to(self) -> DriveId? {
+  match @role {
+    :free | :proposing(_) => none
+    :promised(ticket) => ticket.proposer
+    :moving(move) => move.partner
   }
 }
 
@@ -166,7 +178,7 @@ pub fn Node.receive(
   }
 
   match message {
-    :report(report) => @note_report(from, report)
+    :report(report) => @note_report(from, report, now)
     :offer(ticket) => {
       // A late repeat of an offer mustn't start a finished exchange again.
       if @role is :free and not @stored.has(ticket) { @role = :promised(ticket) }
@@ -174,14 +186,14 @@ pub fn Node.receive(
     }
     :survey(ticket) => @answer(ticket, now, edit out)
     :answer(ticket, report) => {
-      @note_report(from, report)
+      @note_report(from, report, now)
       @take_answer(fleet, from, ticket, report, now, edit out)
     }
     :inquire(ticket) => if @progress(ticket) is some(reply) { @send(from, reply, edit out) }
     :approved(ticket, approval) => if @role == :promised(ticket) {
       @begin_move(fleet, ticket, approval)
     }
-    :closed(ticket) => if @role == :promised(ticket) { @role = :free }
+    :closed(ticket) => if @role == :promised(ticket) { @give_up(now) }
     :fetch(ticket, offset) => @serve_chunk(fleet, ticket, offset, edit out)
     :chunk(ticket, offset, amount) => @take_chunk(ticket, offset, amount, now, edit out)
     :stored(ticket) => @take_receipt(ticket, now, edit out)
@@ -237,9 +249,14 @@ fn Node.send(self, to: DriveId, take message: Message, edit out: Outbox) {
 }
 
 fn Node.next_report(edit self, now: Hour) -> Frozen<Report> {
-  @serials[@id] += 1
+  @contacts[@id].serial += 1
   @readings[@id] = @reading(day_of(now))
-  Frozen.of(Report { serial: @serials[@id], reading: @readings[@id], engaged_in: @engaged_in() })
+  Frozen.of(Report {
+    serial: @contacts[@id].serial,
+    reading: @readings[@id],
+    engaged_in: @engaged_in(),
+    bound_to: @bound_to(),
+  })
 }
 
 fn Node.broadcast_report(edit self, now: Hour, edit out: Outbox) {
@@ -252,9 +269,9 @@ fn Node.broadcast_report(edit self, now: Hour, edit out: Outbox) {
 fn Node.is_from_old_load(self, report: Report) -> Bool { report.reading.day < @loads_changed_on }
 
 // A report that was overtaken on the way, by another or by a load change, is ignored.
-fn Node.note_report(edit self, from: DriveId, report: Report) {
-  if report.serial <= @serials[from] or @is_from_old_load(report) { return }
-  @serials[from] = report.serial
+fn Node.note_report(edit self, from: DriveId, report: Report, now: Hour) {
+  if report.serial <= @contacts[from].serial or @is_from_old_load(report) { return }
+  @contacts[from] = Contact { serial: report.serial, bound_to: report.bound_to, heard_at: now }
   @readings[from] = report.reading
 }
 

@@ -69,7 +69,7 @@ test "an overtaken report doesn't replace a newer one" {
   older = bench.nodes[1].next_report(0)
   bench.nodes[1].drive.write(500, false)
   newer = bench.nodes[1].next_report(0)
-  for report in [newer, older] { bench.nodes[0].note_report(1, report) }
+  for report in [newer, older] { bench.nodes[0].note_report(1, report, 0) }
   expect bench.nodes[0].readings[1].left == 99_500
 }
 
@@ -328,7 +328,7 @@ test "a report from before a load change isn't charged at the new rate" {
   var bench = Bench(even_fleet())
   late = bench.nodes[2].next_report(0)
   bench.change_load(100, 1, 900)
-  bench.nodes[0].note_report(2, late)
+  bench.nodes[0].note_report(2, late, 100 * 24)
   expect bench.forecast_of(0)[2] == 159
 }
 

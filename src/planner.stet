@@ -9,13 +9,14 @@ import ./separation { group_shortfall, shortfall_around }
 const candidates_per_turn = 400
 const approvals_per_turn = 32
 
-// The best exchange found for one of the drive's `movable` replicas, of those that would be
-// approved if these readings were current.
+// The best exchange found for one of the drive's `movable` replicas with one of `partners`, of
+// those that would be approved if these readings were current.
 pub fn suggest(
   fleet: Fleet,
   readings: [Reading],
   drive: DriveId,
   movable: [GroupId],
+  partners: [DriveId],
   today: Day,
   hour: HourOfDay,
   edit rng: Rng,
@@ -30,7 +31,7 @@ pub fn suggest(
 
   is_safe = safe_groups(fleet, layout, wear_outs)
   var useful = List<(Int, Exchange)>()
-  for candidate in candidates(readings, drive, movable, edit rng) {
+  for candidate in candidates(readings, drive, movable, partners, edit rng) {
     if candidate.obstacle(fleet, layout) is not none { continue }
     gain = gain_of(fleet, readings, layout, wear_outs, is_safe, candidate, today) else continue
     if gain > 0 { useful.push((gain, candidate)) }
@@ -45,17 +46,17 @@ pub fn suggest(
   none
 }
 
-// Every pairing of one of `own` with a replica elsewhere, or a sample if there are many.
+// Every pairing of one of `own` with a partner's replica, or a sample if there are many.
 fn candidates(
   readings: [Reading],
   drive: DriveId,
   own: [GroupId],
+  partners: [DriveId],
   edit rng: Rng,
 ) -> List<Exchange> {
   var others = List<Side>()
-  for other, reading in readings {
-    if other == drive { continue }
-    for group in reading.groups { others.push(Side { drive: other, gives: group }) }
+  for other in partners {
+    for group in readings[other].groups { others.push(Side { drive: other, gives: group }) }
   }
 
   count = own.size * others.size

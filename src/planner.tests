@@ -1,9 +1,22 @@
 import ./forecast { first_readings }
 import ./samples { even_fleet, fleet_of, group, random_fleet }
 
+fn all_but(drive: DriveId, fleet: Fleet) -> List<DriveId> {
+  List.filled_by(fleet.drives.size - 1, id => if id < drive { id } else { id + 1 })
+}
+
 fn suggestion(fleet: Fleet, drive: DriveId) -> Exchange? {
   var rng = random.new(1)
-  suggest(fleet, first_readings(fleet), drive, fleet.first_groups(drive), 0, 0, edit rng)
+  suggest(
+    fleet,
+    first_readings(fleet),
+    drive,
+    fleet.first_groups(drive),
+    all_but(drive, fleet),
+    0,
+    0,
+    edit rng,
+  )
 }
 
 // Four exchanges would clear the shortfall at the same cost, and the first one found is chosen.
@@ -30,7 +43,7 @@ test "the quick estimate of a gain agrees with the whole fleet's shortfall" (see
   layout = Layout(mixed, readings)
   is_safe = safe_groups(mixed, layout, layout.wear_outs())
   var rng = random.new(seed)
-  for candidate in candidates(readings, 0, readings[0].groups, edit rng) {
+  for candidate in candidates(readings, 0, readings[0].groups, all_but(0, mixed), edit rng) {
     if candidate.obstacle(mixed, layout) is not none { continue }
     after = exchange.layout_after(mixed, layout, candidate, 5)
     gain = gain_of(mixed, readings, layout, layout.wear_outs(), is_safe, candidate, 5)

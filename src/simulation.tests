@@ -577,10 +577,10 @@ test "the rules hold through surprises" (seed: u32, sample: Sample, weather: Wea
 }
 
 test "a loss stays logged if a chunk that was on its way then completes a copy" {
-  var simulation = surprising_run(3_258_929_493, :cramped, stormy)
+  var simulation = surprising_run(1971, :cramped, stormy)
   simulation.run_audited(40)
-  expect simulation.log.has(Entry { hour: 911, drive: 0, happening: :lost(3) })
-  expect simulation.log.has(Entry { hour: 950, drive: 1, happening: :acted(:stored(3)) })
+  expect simulation.log.has(Entry { hour: 143, drive: 0, happening: :lost(1) })
+  expect simulation.log.has(Entry { hour: 149, drive: 3, happening: :acted(:stored(1)) })
 }
 
 test "the audited runs do make exchanges after surprises" {
@@ -958,7 +958,7 @@ fn Simulation.has_moved(self, id: GroupId) -> Bool {
   @log.any(entry => entry.happening == :acted(:stored(id)))
 }
 
-test "failed drives, however many, don't hold up an exchange that needs none of them" (seed: u32) {
+fn expect_move_despite_failures(seed: u32) {
   var rng = random.new(seed)
   var ids: List<DriveId> = List.filled_by(2 * rng.between(3, 8), id => id)
   rng.shuffle(edit ids)
@@ -975,6 +975,14 @@ test "failed drives, however many, don't hold up an exchange that needs none of 
   }
 
   expect after_surprises(changed_on + 7, paired, dated).has_moved(0)
+}
+
+test "failed drives, however many, don't hold up an exchange that needs none of them" (seed: u32) {
+  expect_move_despite_failures(seed)
+}
+
+test "a dead drive's neighbor learns that it's silent from offers that it only accepted" {
+  expect_move_despite_failures(16_648)
 }
 
 test "a drive that's stuck in a move with a failed one doesn't hold up other exchanges" {
