@@ -330,3 +330,7 @@ test "a failed drive doesn't stop an exchange that doesn't need it" with scenari
     }
   })
 }
+
+test "many exchanges that would be refused don't hide one that saves a group" with scenarios {
+  expect_report("many-idle-groups", "--days 30 {no_faults}")
+}
