@@ -1,5 +1,7 @@
+import ./exchange { Side }
 import ./network { Conditions }
 import ./samples { even_fleet }
+import ./separation
 import ./simulation { Faults, Simulation }
 
 // Nodes whose messages wait in `out.sent` until a test delivers them.
@@ -386,4 +388,64 @@ test "with no messages and many crashes, every node's forecast follows the loads
       expect Layout(run.fleet, each.readings).wear_outs() == run.layout().wear_outs()
     }
   }
+}
+
+// Gives the node its daily turn to search, again and again, with nothing changing in between.
+fn offer_within(turns: Int, take fleet: Fleet, id: DriveId) -> Exchange? {
+  var bench = Bench(fleet)
+  for _ in 0..turns {
+    bench.tick(id, id % 24)
+    if bench.out.events is [:proposed(offered)] { return offered }
+  }
+
+  none
+}
+
+type Decoys = Int where 0 <= it <= 600
+
+test "refused exchanges, however many and whatever the reason, don't hide a good one" (
+  seed: u32,
+  flaw: samples.Flaw,
+  count: Decoys,
+) {
+  set_time_limit(120s)
+  var rng = random.new(seed), ids: List<DriveId> = [0, 1, 2, 3, 4, 5, 6, 7]
+  rng.shuffle(edit ids)
+
+  // A small fleet finds it at once, and a large one at 32 exchanges a day or better.
+  turns = if count <= 60 { 1 } else { (2 * count + 6).ceil_div(32) }
+  expect offer_within(turns, samples.decoy_fleet(ids, flaw, count), ids[0])?.partner.gives == 2
+}
+
+test "a node that's at risk makes an offer exactly when some exchange would be approved" (
+  seed: u32,
+) {
+  set_time_limit(120s)
+  var rng = random.stream(seed, 1), mixed = samples.backlogged_fleet(seed)
+  ids: List<DriveId> = List.filled_by(mixed.drives.size, id => id)
+  mixed.groups.grow_by(rng.below(60), samples.group(1, 0, rng.sample(ids, 2)))
+  layout = Layout(mixed, forecast.first_readings(mixed))
+  wear_outs = layout.wear_outs()
+  is_at_risk = mixed.first_groups(0).any(id => {
+    separation.group_shortfall(layout.holders[id], wear_outs, mixed.separation_days) > 0
+  })
+
+  var is_possible = false
+  for gives in mixed.first_groups(0) {
+    for drive in ids[1..] {
+      for gets in mixed.first_groups(drive) {
+        trade = Exchange {
+          proposer: Side { drive: 0, gives },
+          partner: Side { drive, gives: gets },
+        }
+
+        _ = exchange.approve(mixed, layout, trade, 0, 0) catch _ { continue }
+        is_possible = true
+      }
+    }
+  }
+
+  // No node has more than 8,000 exchanges to choose from.
+  turns = if is_possible { 250 } else { 1 }
+  expect (offer_within(turns, mixed, 0) is not none) == (is_at_risk and is_possible)
 }

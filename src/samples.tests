@@ -192,6 +192,46 @@ pub fn idle_pairs(ids: [DriveId]) -> Fleet {
   paired
 }
 
+// Why a pair of drives can't take a busy group, though that would clear its risk.
+pub type Flaw = worn | short_lived | behind_in_queue
+
+// Group 0 is busy, and only group 2's drives can take it. Those of group 1 have the flaw, and also
+// have `count` more idle groups, which are smaller and so seem better to exchange.
+pub fn decoy_fleet(ids: [DriveId], flaw: Flaw, count: Size) -> Fleet {
+  var paired = idle_pairs(ids)
+  paired.groups[0].daily_writes = 500
+  for id in ids[6..] { paired.drives[id].capacity = 10 }
+  paired.groups.grow_by(count, group(1, 0, [ids[2], ids[3]]))
+  for id in ids[2..4] {
+    (endurance, left) = match flaw {
+      :worn => (1_000_000, 30_000)
+      :short_lived => (40_000, 40_000)
+      :behind_in_queue => (1_000_000, 46_000)
+    }
+
+    paired.drives[id] = DriveSpec {
+      ..paired.drives[id],
+      endurance,
+      written: endurance - left,
+      capacity: 10_000,
+    }
+  }
+
+  match flaw {
+    :worn => {}
+    :short_lived => paired.crew.first_visit_day = 1
+    :behind_in_queue => {
+      // Another drive needs the one place on day 90, so the partner would wait until day 180.
+      paired.crew.drives_per_visit = 1
+      for id in ids[..2] { paired.drives[id].written = 800_000 }
+      paired.groups[3].daily_writes = 500
+      paired.drives[ids[6]].written = 955_000
+    }
+  }
+
+  paired
+}
+
 // Surprises of every kind for the first `days`. About one day in three has a load change.
 pub fn random_surprises(seed: u32, fleet: Fleet, days: Int) -> Surprises {
   var rng = random.stream(seed, 2), surprises: Surprises = Map()
