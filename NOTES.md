@@ -50,6 +50,8 @@
 - **A node is short-lived** if a new drive in it, once filled, would wear out fewer than `every_days`
   days after it's fitted, at its forecast writes. The margin plays no part. No exchange is offered or
   approved that leaves either node short-lived with a shorter life than before, whatever it gains.
+- **Exchanges that would be refused never hide one that would be approved,** however many there are,
+  though a large fleet may take more days to find it.
 - **A move's cost has no safety margin.** Faults can make it more than was planned, which can take
   away its gain. It can also wear out a drive just before its visit, and even lose a group.
 - **A node has one drive,** so copies on distinct drives are on distinct nodes too.
@@ -118,6 +120,9 @@
   the node's reports give from tomorrow, with its places for later drives. Only the number matters,
   so an exchange may lose one group to save another. It's the last condition to be checked, so the
   log gives it as the reason only if every other one is met.
+- Each day a node weighs up to 400 exchanges, and fully judges at least the best 32, or all of them if
+  the fleet has no more than 80 drives and groups together. If none would be approved, it tries as
+  many again, going through all its exchanges in order from where it last stopped.
 - A node waits 30 days before it offers a replica that has just arrived, though a partner may ask
   for it sooner.
 - A proposal is given up after 48 hours, and answers from before a crew's visit don't count after it.

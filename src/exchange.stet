@@ -250,6 +250,16 @@ fn check_gain(
   shortfall_after
 }
 
+fn wears_out_in_move(fleet: Fleet, exchange: Exchange, after: Gauge, today: Day) -> Bool {
+  after.wear_out() is some(day) and day < today + days_to_copy(fleet, exchange)
+}
+
+// The crew comes at the start of a day, so any visit today is over.
+fn misses_next_visit(fleet: Fleet, before: Gauge, after: Gauge, today: Day) -> Bool {
+  next_visit = calendar.next_visit(fleet.crew, today + 1)
+  before.left_on(next_visit) > 0 and after.left_on(next_visit) <= 0
+}
+
 // Up to the time between visits, a new drive in this node lasts as long as it did.
 spec fn keeps_its_life(fleet: Fleet, drive: Int, before: Gauge, after: Gauge) -> Bool {
   specs = fleet.drives.get(drive) else return true
@@ -269,8 +279,20 @@ fn cuts_life_short(fleet: Fleet, drive: DriveId, before: Gauge, after: Gauge) ->
   days < was
 }
 
+// Whether `approve` would refuse for what the exchange does to one of its own two drives. That's
+// far quicker to tell than what it does to the fleet.
+pub fn Exchange.harms_either_drive(self, fleet: Fleet, layout: Layout, today: Day) -> Bool {
+  (proposer, partner) = gauges_after(fleet, layout, self, today)
+  [(@proposer.drive, proposer), (@partner.drive, partner)].any(((drive, after)) => {
+    before = layout.gauges[drive]
+    wears_out_in_move(fleet, self, after, today)
+      or misses_next_visit(fleet, before, after, today)
+      or cuts_life_short(fleet, drive, before, after)
+  })
+}
+
 // How many groups will be lost. The crew comes at the start of a day, so any visit today is over.
-fn loss_count(fleet: Fleet, layout: Layout, today: Day) -> Int {
+pub fn loss_count(fleet: Fleet, layout: Layout, today: Day) -> Int {
   claim if calendar.plan(
     fleet.crew,
     today + 1,
@@ -425,11 +447,8 @@ pub fn approve(
   if exchange.obstacle(fleet, layout) is some(refusal) { fail refusal }
 
   after = layout_after(fleet, layout, exchange, today)
-  move_ends = today + days_to_copy(fleet, exchange)
   for side in [exchange.proposer, exchange.partner] {
-    if after.gauges[side.drive].wear_out() is some(day) and day < move_ends {
-      fail Refusal.too_worn
-    }
+    if wears_out_in_move(fleet, exchange, after.gauges[side.drive], today) { fail Refusal.too_worn }
   }
 
   wanted = fleet.separation_days
@@ -453,10 +472,8 @@ pub fn approve(
   if late_after > late_before { fail Refusal.overloads_crew }
 
   // That total rests on stale reports too, so it can't excuse a delay that's certain.
-  next_visit = calendar.next_visit(fleet.crew, today + 1)
   for side in [exchange.proposer, exchange.partner] {
-    was_in_time = layout.gauges[side.drive].left_on(next_visit) > 0
-    if was_in_time and after.gauges[side.drive].left_on(next_visit) <= 0 {
+    if misses_next_visit(fleet, layout.gauges[side.drive], after.gauges[side.drive], today) {
       fail Refusal.overloads_crew
     }
   }

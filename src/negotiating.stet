@@ -66,7 +66,7 @@ fn Node.propose(edit self, fleet: Fleet, now: Hour, edit out: Outbox) {
     partners,
     day_of(now),
     now % 24,
-    edit @rng,
+    edit @search,
   ) else return
   ticket = Ticket { opened: now, proposer: @id }
   @role = :proposing(Proposal { ticket, exchange: suggested, answered: Set() })

@@ -7,7 +7,7 @@ import ./exchange { Approval, Exchange }
 import ./fleet { Day, DriveId, Fleet, GroupId, Hour, Megabytes }
 import ./forecast { Layout, Reading }
 import ./messages { Envelope, Message, Report, Ticket }
-import ./planner
+import ./planner { Search }
 
 part negotiating, moving
 
@@ -52,7 +52,7 @@ pub type Node {
   arrivals: Map<GroupId, Day>,  // when each replica last moved here
   loads_changed_on: Day = 0,
   gave_up_at: Hour = 0,  // when a proposal or a promise last came to nothing
-  rng: Rng,
+  search: Search,
 }
   // Only the crew gives a node a fresh drive.
   claim every pub method except [fit_new_drive] { drive.counts_its_writes(old @drive, @drive) }
@@ -74,7 +74,7 @@ pub fn Node.new(fleet: Fleet, id: DriveId, readings: [Reading], take rng: Rng) -
     contacts: List.filled(readings.size, Contact {}),
     stored: Set(),
     arrivals: Map(),
-    rng,
+    search: Search { rng },
   }
 }
 

@@ -5,12 +5,20 @@ import ./fleet { Day, DriveId, Fleet, GroupId, HourOfDay, Interval }
 import ./forecast { Layout, Reading }
 import ./separation { group_shortfall, shortfall_around }
 
-// These bound the work of one turn. In a large fleet, later turns sample other exchanges.
+// These bound the work of one turn. In a large fleet, later turns try other exchanges.
 const candidates_per_turn = 400
-const approvals_per_turn = 32
 
-// The best exchange found for one of the drive's `movable` replicas with one of `partners`, of
-// those that would be approved if these readings were current.
+// An approval takes time in step with the fleet's size, so a small fleet can judge every candidate.
+fn approvals_per_turn(fleet: Fleet) -> Int {
+  max(32, 32_000 / (fleet.drives.size + fleet.groups.size))
+}
+
+// What a node's search carries over from one turn to the next. `swept` is how far it has got in
+// going through its exchanges in order.
+pub data Search { rng: Rng, swept: Size = 0 }
+
+// An exchange of one of the drive's `movable` replicas with one of `partners`, that would be
+// approved if these readings were current. It's the best of those that were tried.
 pub fn suggest(
   fleet: Fleet,
   readings: [Reading],
@@ -19,7 +27,7 @@ pub fn suggest(
   partners: [DriveId],
   today: Day,
   hour: HourOfDay,
-  edit rng: Rng,
+  edit search: Search,
 ) -> Exchange? {
   layout = Layout(fleet, readings)
   wear_outs = layout.wear_outs()
@@ -30,43 +38,104 @@ pub fn suggest(
   if not is_at_risk { return none }
 
   is_safe = safe_groups(fleet, layout, wear_outs)
-  var useful = List<(Int, Exchange)>()
-  for candidate in candidates(readings, drive, movable, partners, edit rng) {
-    if candidate.obstacle(fleet, layout) is not none { continue }
-    gain = gain_of(fleet, readings, layout, wear_outs, is_safe, candidate, today) else continue
-    if gain > 0 { useful.push((gain, candidate)) }
+  pairings = Pairings(readings, drive, movable, partners)
+  judge = Judge { fleet, readings, layout, wear_outs, is_safe, today, hour }
+  useful = pairings.sample(edit search.rng).filter_map(candidate => judge.rate(candidate))
+  if judge.best_of(useful) is some(found) { return found }
+
+  has_tried_all =
+    pairings.count() <= candidates_per_turn and useful.size <= approvals_per_turn(fleet)
+  if has_tried_all { return none }
+
+  // The most promising may be refused every day, and a sample may keep missing the one that
+  // wouldn't be. So the search also goes through them all in order, judging each that it passes.
+  var next = List<(Int, Exchange)>()
+  for _ in 0..min(pairings.count(), candidates_per_turn) {
+    if next.size == approvals_per_turn(fleet) { break }
+    at = search.swept % pairings.count()
+    search.swept = at + 1
+    if judge.rate(pairings.get(at)) is some(rated) { next.push(rated) }
   }
 
-  useful.sort_by(((gain, candidate)) => (-gain, upheaval(fleet, candidate)))
-  for (_, candidate) in useful.first_items(approvals_per_turn) {
-    _ = exchange.approve(fleet, layout, candidate, today, hour) catch _ { continue }
-    return candidate
-  }
-
-  none
+  judge.best_of(next)
 }
 
-// Every pairing of one of `own` with a partner's replica, or a sample if there are many.
-fn candidates(
+// Every pairing of one of a drive's `own` replicas with one of the `others`.
+data Pairings { drive: DriveId, own: [GroupId], others: List<Side> }
+
+fn Pairings.new(
   readings: [Reading],
   drive: DriveId,
   own: [GroupId],
   partners: [DriveId],
-  edit rng: Rng,
-) -> List<Exchange> {
+) -> Pairings {
   var others = List<Side>()
   for other in partners {
     for group in readings[other].groups { others.push(Side { drive: other, gives: group }) }
   }
 
-  count = own.size * others.size
+  Pairings { drive, own, others }
+}
+
+fn Pairings.count(self) -> Int { @own.size * @others.size }
+
+fn Pairings.get(self, at: Int) -> Exchange {
+  Exchange {
+    proposer: Side { drive: @drive, gives: @own[at % @own.size] },
+    partner: @others[at / @own.size],
+  }
+}
+
+// All of them, or a random few if there are many.
+fn Pairings.sample(self, edit rng: Rng) -> List<Exchange> {
+  count = @count()
   List.filled_by(min(count, candidates_per_turn), i => {
-    pick = if count > candidates_per_turn { rng.below(count) } else { i }
-    Exchange {
-      proposer: Side { drive, gives: own[pick % own.size] },
-      partner: others[pick / own.size],
-    }
+    @get(if count > candidates_per_turn { rng.below(count) } else { i })
   })
+}
+
+// What one turn's candidates are judged by.
+data Judge {
+  fleet: read Fleet,
+  readings: [Reading],
+  layout: read Layout,
+  wear_outs: [Day?],
+  is_safe: [Bool],
+  today: Day,
+  hour: HourOfDay,
+}
+
+// The candidate with its gain, or none if it's quick to tell that it would be refused.
+fn Judge.rate(self, candidate: Exchange) -> (Int, Exchange)? {
+  if candidate.obstacle(@fleet, @layout) is not none { return none }
+  if candidate.harms_either_drive(@fleet, @layout, @today) { return none }
+  gain = try @gain_of(candidate)
+  if gain > 0 { (gain, candidate) } else { none }
+}
+
+// The candidate with the most gain that would be approved, of as many as one turn can judge.
+fn Judge.best_of(self, rated: [(Int, Exchange)]) -> Exchange? {
+  ranked = rated.sorted_by(((gain, candidate)) => (-gain, upheaval(@fleet, candidate)))
+  var losses_now: Int? = none
+  for (_, candidate) in ranked.first_items(approvals_per_turn(@fleet)) {
+    // Once one would lose a group, the rest often would. One calendar can tell, and not three.
+    if losses_now is some(was) {
+      after = exchange.layout_after(@fleet, @layout, candidate, @today)
+      if exchange.loss_count(@fleet, after, @today) > was { continue }
+    }
+
+    _ = exchange.approve(@fleet, @layout, candidate, @today, @hour) catch refusal {
+      if refusal is :loses_groups {
+        losses_now = losses_now else exchange.loss_count(@fleet, @layout, @today)
+      }
+
+      continue
+    }
+
+    return candidate
+  }
+
+  none
 }
 
 fn safe_groups(fleet: Fleet, layout: Layout, wear_outs: [Day?]) -> List<Bool> {
@@ -75,30 +144,23 @@ fn safe_groups(fleet: Fleet, layout: Layout, wear_outs: [Day?]) -> List<Bool> {
 
 // How far the shortfall would drop, or none if a safe group would become risky. Only the groups on
 // the two drives can change.
-fn gain_of(
-  fleet: Fleet,
-  readings: [Reading],
-  layout: Layout,
-  wear_outs: [Day?],
-  is_safe: [Bool],
-  candidate: Exchange,
-  today: Day,
-) -> Int? {
+fn Judge.gain_of(self, candidate: Exchange) -> Int? {
   Exchange { proposer, partner } = candidate
-  (proposer_gauge, partner_gauge) = exchange.gauges_after(fleet, layout, candidate, today)
-  var later = copy wear_outs
+  (proposer_gauge, partner_gauge) = exchange.gauges_after(@fleet, @layout, candidate, @today)
+  var later = copy @wear_outs
   later[proposer.drive] = proposer_gauge.wear_out()
   later[partner.drive] = partner_gauge.wear_out()
 
-  var affected = copy readings[proposer.drive].groups
-  for group in readings[partner.drive].groups {
-    if not layout.holders[group].has(proposer.drive) { affected.push(group) }
+  var affected = copy @readings[proposer.drive].groups
+  for group in @readings[partner.drive].groups {
+    if not @layout.holders[group].has(proposer.drive) { affected.push(group) }
   }
 
   var gain = 0
   for group in affected {
-    (before, after) = shortfalls(layout, candidate, group, wear_outs, later, fleet.separation_days)
-    if is_safe[group] and after > 0 { return none }
+    (before, after) =
+      shortfalls(@layout, candidate, group, @wear_outs, later, @fleet.separation_days)
+    if @is_safe[group] and after > 0 { return none }
     gain += before - after
   }
 

@@ -6,7 +6,7 @@ fn all_but(drive: DriveId, fleet: Fleet) -> List<DriveId> {
 }
 
 fn suggestion(fleet: Fleet, drive: DriveId) -> Exchange? {
-  var rng = random.new(1)
+  var search = Search { rng: random.new(1) }
   suggest(
     fleet,
     first_readings(fleet),
@@ -15,7 +15,7 @@ fn suggestion(fleet: Fleet, drive: DriveId) -> Exchange? {
     all_but(drive, fleet),
     0,
     0,
-    edit rng,
+    edit search,
   )
 }
 
@@ -41,12 +41,14 @@ test "the quick estimate of a gain agrees with the whole fleet's shortfall" (see
   mixed = random_fleet(seed)
   readings = first_readings(mixed)
   layout = Layout(mixed, readings)
-  is_safe = safe_groups(mixed, layout, layout.wear_outs())
+  wear_outs = layout.wear_outs()
+  is_safe = safe_groups(mixed, layout, wear_outs)
+  judge = Judge { fleet: mixed, readings, layout, wear_outs, is_safe, today: 5, hour: 0 }
   var rng = random.new(seed)
-  for candidate in candidates(readings, 0, readings[0].groups, all_but(0, mixed), edit rng) {
+  for candidate in Pairings(readings, 0, readings[0].groups, all_but(0, mixed)).sample(edit rng) {
     if candidate.obstacle(mixed, layout) is not none { continue }
     after = exchange.layout_after(mixed, layout, candidate, 5)
-    gain = gain_of(mixed, readings, layout, layout.wear_outs(), is_safe, candidate, 5)
+    gain = judge.gain_of(candidate)
     was_risky = separation.risky_groups(layout.holders, layout.wear_outs(), 60)
     if separation.risky_groups(after.holders, after.wear_outs(), 60).all(id => was_risky.has(id)) {
       expect gain == separation.shortfall(layout, 60) - separation.shortfall(after, 60)

@@ -33,6 +33,20 @@ sed 's/"every_days"/"margin_days": 36500, &/' large.json > hasty.json
 "$PROGRAM" hasty.json > out
 grep -Eq '^Drives replaced so far +65 +65$' out
 
+# A busy group has one good exchange, behind 6,000 that would be refused.
+awk 'BEGIN {
+  printf "{\"start\": \"2027-01-01\", \"crew\": {\"every_days\": 90, \"first_visit_day\": 90, \"drives_per_visit\": 6}, \"drives\": ["
+  split("590 590 570 570 0 0", written)
+  for (i = 1; i <= 6; i++)
+    printf "%s{\"name\": \"d%d\", \"endurance_tb\": 600, \"written_tb\": %d, \"capacity_gb\": 4000}", (i > 1) ? "," : "", i, written[i]
+  printf "], \"groups\": [{\"name\": \"busy\", \"size_gb\": 10, \"writes_gb_per_day\": 500, \"on\": [\"d1\", \"d2\"]},"
+  for (i = 0; i < 3000; i++)
+    printf "{\"name\": \"idle-%d\", \"size_gb\": 1, \"writes_gb_per_day\": 0, \"on\": [\"d3\", \"d4\"]},", i
+  print "{\"name\": \"good\", \"size_gb\": 10, \"writes_gb_per_day\": 0, \"on\": [\"d5\", \"d6\"]}]}"
+}' > crowded.json
+"$PROGRAM" crowded.json --days 30 --lost 0 --repeated 0 --late 0 --crashes 0 > out
+grep -Eq '^Groups lost +1 +0$' out
+
 # A century of the heaviest writes and the slowest copies, on the worst network.
 cat > extreme.json <<'JSON'
 {
