@@ -96,7 +96,7 @@ pub fn moved(holders: [DriveId], from: DriveId, to: DriveId) -> List<DriveId> {
 }
 
 // The drive has paid for the copy that arrives, and for the writes to the one that's leaving on
-// each of `days`. From today it has the new replica's load.
+// each of `days`. From today it has the new replica's load and size.
 spec fn is_charged(
   before: Gauge,
   after: Gauge,
@@ -110,6 +110,7 @@ spec fn is_charged(
     and after.left <= left_today - arriving.size
     and after.left == left_today - arriving.size - days * leaving.daily_writes
     and after.daily_writes == before.daily_writes - leaving.daily_writes + arriving.daily_writes
+    and after.room == before.room + leaving.size - arriving.size
 }
 
 // Where the exchange puts the copy of `group` that's now on `drive`.
