@@ -1,16 +1,15 @@
 # Notes
 
 ## Open questions
-- **Should the margin give way when the crew can't afford it,** that is, when it takes the crew's
-  load over 100%? It doesn't now, and that has two costs. In both examples the crew fits 1 drive
-  every 30 days.
-  - *Drives can be late that would have been in time.* One node's drives last 70 days, and three
-    others wear out on day 300. With no margin the load is 55%, and none is late. With 14 days the
-    busy node takes every visit, the load is 105%, and a drive waits 20 days.
-  - *The look-ahead is often wrong,* since it assumes that each drive gets its margin. The first
-    day's calendar doesn't show that late drive. And if two nodes' drives last 100 days, a margin of
-    54 shows a third as 450 days late, though the crew reaches it in time. The list of groups that
-    will be lost follows the calendar, and so does an exchange's count of them.
+- **Should a node pass over a drive that's in a long, healthy move?** It only passes over those that
+  are silent, or bound to one that is. So it can offer the same exchange every day while a 25-day
+  move goes on, and lose a group that another partner would have saved.
+- **Should a drive that's bound to a silent one hold up its own neighbors?** It does, until that one
+  is back. A move can't be called off, and a promise may have been approved unheard, so the drive
+  can't give the answer that rule 2 needs.
+- **Should a group still count on its old drive if the crew will replace that in time?** It does, if
+  the drive would wear out before the group is copied. The move then ends after all, so a later loss
+  on the new drive is only listed from the day of that replacement.
 
 ## Rules that must always hold
 1. Every byte written to a drive counts toward its wear, including what's written to move data.
@@ -47,9 +46,12 @@
   before it wears out, and so does each place that's kept for a later drive. One that no visit can
   give the margin is fitted at the very next. The report's dates, margins and unused days go by the
   day that a drive really wears out, and the crew's load by the visits that give it its margin.
-- **A node is short-lived** if a new drive in it, once filled, would wear out fewer than `every_days`
-  days after it's fitted, at its forecast writes. The margin plays no part. No exchange is offered or
-  approved that leaves either node short-lived with a shorter life than before, whatever it gains.
+- **The margin stays as the operator set it,** even when it takes the crew's load over 100%. Drives
+  can then be late that would have been in time, and the look-ahead is often wrong.
+- **A node is short-lived** if a new drive in it, once filled, would wear out fewer than
+  `every_days` days after it's fitted, at its forecast writes. The margin plays no part. No exchange
+  is offered or approved that leaves either node short-lived with a shorter life than before,
+  whatever it gains.
 - **Exchanges that would be refused never hide one that would be approved,** however many there are,
   though a large fleet may take more days to find it.
 - **A move's cost has no safety margin.** Faults can make it more than was planned, which can take
@@ -73,8 +75,8 @@
   holds the move up. If a drive wears out, or already has, before the group that's leaving it is
   wholly copied, that group counts as still on it, and not on the new drive, among the risky groups
   and those that will be lost. The new drive is still charged for it.
-- **Any other stalled move is taken as finished,** so the copy that's leaving doesn't count as one of
-  its group's, even for the list of groups that will be lost.
+- **Any other stalled move is taken as finished,** so the copy that's leaving doesn't count as one
+  of its group's, even for the list of groups that will be lost.
 - **A load change** holds from the start of its day, before the crew comes. Every node learns it
   without a message, and an answer from before it doesn't count after it. An approved move is never
   called off.
@@ -120,16 +122,16 @@
   the node's reports give from tomorrow, with its places for later drives. Only the number matters,
   so an exchange may lose one group to save another. It's the last condition to be checked, so the
   log gives it as the reason only if every other one is met.
-- Each day a node weighs up to 400 exchanges, and fully judges at least the best 32, or all of them if
-  the fleet has no more than 80 drives and groups together. If none would be approved, it tries as
-  many again, going through all its exchanges in order from where it last stopped.
+- Each day a node weighs up to 400 exchanges, and fully judges at least the best 32, or all of them
+  if the fleet has no more than 80 drives and groups together. If none would be approved, it tries
+  as many again, going through all its exchanges in order from where it last stopped.
 - A node waits 30 days before it offers a replica that has just arrived, though a partner may ask
   for it sooner.
 - A proposal is given up after 48 hours, and answers from before a crew's visit don't count after it.
 - When an offer comes to nothing, each side takes the drives that it has had no new report from for
   48 hours as silent, until they next report. It offers no exchange that needs an answer from a
-  silent drive, or from one that's bound to it by a promise or a move. Any copy that it can't account
-  for is taken to be on a silent drive, if there is one.
+  silent drive, or from one that's bound to it by a promise or a move. Any copy that it can't
+  account for is taken to be on a silent drive, if there is one.
 - A crash loses a node's proposal and the last chunk of an unfinished copy, which is written and
   counted again. A node's own records survive, and aren't kept on the drive that wears.
 - A node's own reports take its move as finished, with the rest of its copying charged.
