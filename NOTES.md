@@ -1,16 +1,5 @@
 # Notes
 
-## Open questions
-- **Should a node pass over a drive that's in a long, healthy move?** It only passes over those that
-  are silent, or bound to one that is. So it can offer the same exchange every day while a 25-day
-  move goes on, and lose a group that another partner would have saved.
-- **Should a drive that's bound to a silent one hold up its own neighbors?** It does, until that one
-  is back. A move can't be called off, and a promise may have been approved unheard, so the drive
-  can't give the answer that rule 2 needs.
-- **Should a group still count on its old drive if the crew will replace that in time?** It does, if
-  the drive would wear out before the group is copied. The move then ends after all, so a later loss
-  on the new drive is only listed from the day of that replacement.
-
 ## Rules that must always hold
 1. Every byte written to a drive counts toward its wear, including what's written to move data.
    Clients' writes count at the rate in force on their day.
@@ -31,7 +20,9 @@
 11. A margin of 0 is the same as none: each drive gets the last visit that's in time and has room.
 12. No exchange shortens a new drive's life to less than the time between visits.
 13. Every short-lived node is listed, and no other.
-14. A move that nothing holds up gives no drive a wrong date, and hides no coming loss.
+14. A move that nothing holds up gives no drive a wrong date, and hides no coming loss, with one
+    exception. A group that's cut off counts on its old drive even if the crew will come in time, so
+    a later loss on its new drive may be listed only from that replacement on.
 
 ## Other rules
 ### Settled by the owner
