@@ -1,69 +1,52 @@
 // These tests run the real main on a simulated machine.
 import server/scenarios { CommandResult, run_command }
 
-const even: [u8] = embed "../examples/even.json"
-const overdue: [u8] = embed "../examples/overdue.json"
-const surprising: [u8] = embed "../examples/surprises.json"
-const surprising_report: [u8] = embed "../test/expected/surprises.txt"
-const even_report: [u8] = embed "../test/expected/even.txt"
-const even_calm_report: [u8] = embed "../test/expected/even.calm.txt"
-const even_log: [u8] = embed "../test/expected/even.log.txt"
-const overdue_report: [u8] = embed "../test/expected/overdue.txt"
 const fleets = embed "../test/fleets/"
+const examples = embed "../examples/"
 const reports = embed "../test/expected/"
 
 const no_faults = "--lost 0 --repeated 0 --late 0 --crashes 0"
 
-fn with_tool(scene: fn()) {
-  scenarios.run(
-    main,
-    autostart: false,
-    files: [("even.json", even), ("overdue.json", overdue), ("empty.json", "\{}")],
-    scene,
-  )
+fn with_tool(scene: fn()) { scenarios.run(main, autostart: false, scene) }
+
+fn find_file(folder: [(Str, [u8])], name: Str) -> Text? {
+  (_, contents) = try folder.first_where(((file, _)) => file == name)
+  contents.utf8_lossy()
 }
 
-// Runs the command on one of the fleets in test/fleets.
-fn run_fleet(name: Str, options: Str) -> CommandResult {
-  (_, source) = fleets.first_where(((file, _)) => file == "{name}.json") else panic("it's there")
-  scenarios.write_file("fleet.json", source)
+fn fleet_source(name: Str) -> Text {
+  find_file(examples, "{name}.json") else find_file(fleets, "{name}.json") else panic("it's there")
+}
+
+fn expected(name: Str) -> Text { find_file(reports, "{name}.txt") else panic("it's there") }
+
+// Runs the command on one of the fleets in examples or test/fleets.
+fn run_fleet(name: Str, options: Str = "") -> CommandResult {
+  scenarios.write_file("fleet.json", fleet_source(name))
   run_command("fleet.json {options}")
 }
 
 // The fleet's report is the one with its name in test/expected.
-fn expect_report(name: Str, options: Str, suffix: Str = "") {
-  (_, wanted) =
-    reports.first_where(((file, _)) => file == "{name}{suffix}.txt") else panic("it's there")
+fn expect_report(name: Str, options: Str = "", suffix: Str = "") {
   with_tool(() => {
-    expect run_fleet(name, options) == CommandResult { stdout: wanted.utf8_lossy() }
+    expect run_fleet(name, options) == CommandResult { stdout: expected(name + suffix) }
   })
 }
 
-test "an evenly worn fleet is staggered" with scenarios {
-  with_tool(() => {
-    expect run_command("even.json") == CommandResult { stdout: even_report.utf8_lossy() }
-  })
-}
+test "an evenly worn fleet is staggered" with scenarios { expect_report("even") }
 
 test "an evenly worn fleet is staggered with no faults too" with scenarios {
-  with_tool(() => {
-    expect run_command("even.json --days 90 {no_faults}")
-      == CommandResult { stdout: even_calm_report.utf8_lossy() }
-  })
+  expect_report("even", "--days 90 {no_faults}", suffix: ".calm")
 }
 
 test "lost groups, late drives, single copies and idle drives are reported" with scenarios {
-  with_tool(() => {
-    expect run_command("overdue.json --days 30")
-      == CommandResult { stdout: overdue_report.utf8_lossy() }
-  })
+  expect_report("overdue", "--days 30")
 }
 
 test "the log comes before the same report" with scenarios {
   with_tool(() => {
-    expect run_command("even.json --log").stdout
-      == even_log.utf8_lossy() + "\n" + even_report.utf8_lossy()
-    expect run_command("overdue.json --days 30 --log").stdout.starts_with("""
+    expect run_fleet("even", "--log").stdout == expected("even.log") + "\n" + expected("even")
+    expect run_fleet("overdue", "--days 30 --log").stdout.starts_with("""
       2027-02-10 23:00  old-1  wears out
       2027-02-13 23:00  old-2  wears out
       2027-02-13 23:00  old-2  had the last working copy of ledger
@@ -75,7 +58,7 @@ test "the log comes before the same report" with scenarios {
 test "with no days to run, the report is the forecast as things stand" with scenarios {
   with_tool(() => {
     // Each drive has 450,000 GB left and takes 370 a day, so it wears out on day 1,216.
-    printed = run_command("even.json --days 0").stdout
+    printed = run_fleet("even", "--days 0").stdout
     expect printed.contains(
       "orders-1     0 days  ssd-1 2030-06-01, ssd-2 2030-06-01, ssd-3 2030-06-01"
     )
@@ -87,14 +70,15 @@ test "a missing or invalid fleet, or an option out of range, ends with code 2" w
   with_tool(() => {
     expect run_command("x")
       == CommandResult { exit_code: 2, stderr: "stagger: \"x\": no such file or folder\n" }
+    scenarios.write_file("empty.json", "\{}")
     expect run_command("empty.json")
       == CommandResult { exit_code: 2, stderr: "stagger: \"start\": is needed\n" }
-    expect run_command("even.json --lost 101").exit_code == 2
+    expect run_fleet("even", "--lost 101").exit_code == 2
   })
 }
 
 test "each option reaches the simulation, and no two are mixed up" with scenarios {
-  parsed = fleet_file.parse(even).fleet
+  parsed = fleet_file.parse(fleet_source("even")).fleet
   network = Conditions { lost: 11, repeated: 23, late: 37, max_delay: 5 }
   faults = Faults { network, crashes_per_year: 150, max_downtime: 7 }
   var run = Simulation(parsed, faults, 42), without_moves = Simulation.without_moves(parsed, faults)
@@ -103,14 +87,14 @@ test "each option reaches the simulation, and no two are mixed up" with scenario
 
   with_tool(() => {
     options = "--days 20 --seed 42 --lost 11 --repeated 23 --late 37 --max-delay 5 --crashes 150 --max-downtime 7"
-    expect run_command("even.json --log {options}")
+    expect run_fleet("even", "--log {options}")
       == CommandResult { stdout: timeline.text(run) + "\n" + report.text(run, without_moves) }
   })
 }
 
 // The numbers of messages that were sent, lost, repeated and late, from the report's last line.
 fn traffic(options: Str) -> List<Int> {
-  lines = run_command("overdue.json --days 5 --crashes 0 {options}").stdout.lines()
+  lines = run_fleet("overdue", "--days 5 --crashes 0 {options}").stdout.lines()
   lines[lines.size - 1].words().filter_map(word => word.to_int())
 }
 
@@ -126,7 +110,7 @@ test "a fault at 100 percent strikes every message, and at 0 none" with scenario
 
 // The hours of the first day in which this happened to the drive old-1.
 fn hours_when(happening: Str, options: Str) -> List<Text> {
-  run_command("overdue.json --days 1 --log {options}").stdout.lines().filter_map(line => {
+  run_fleet("overdue", "--days 1 --log {options}").stdout.lines().filter_map(line => {
     if line.words().list() is [_, hour, "old-1", word] and word == happening {
       some("{hour}")
     } else {
@@ -245,10 +229,7 @@ test "a load change holds on a copy that's moving" with scenarios {
 }
 
 test "the example with surprises prints what README.md shows" with scenarios {
-  with_tool(() => {
-    scenarios.write_file("surprises.json", surprising)
-    expect run_command("surprises.json") == CommandResult { stdout: surprising_report.utf8_lossy() }
-  })
+  expect_report("surprises")
 }
 
 test "each drive is booked with its margin, and the calendar's title gives it" with scenarios {
@@ -281,7 +262,7 @@ test "a margin of 0 prints what no margin does" with scenarios {
 
 test "a negative margin is refused by name" with scenarios {
   with_tool(() => {
-    refused = run_fleet("margin-negative", "")
+    refused = run_fleet("margin-negative")
     expect refused.exit_code == 2 and refused.stdout == ""
     expect refused.stderr.contains("margin_days")
   })
