@@ -77,6 +77,13 @@ test "a missing or invalid fleet, or an option out of range, ends with code 2" w
   })
 }
 
+test "a group with two copies on one drive is refused by name" with scenarios {
+  with_tool(() => {
+    expect run_fleet("doubled-copy")
+      == CommandResult { exit_code: 2, stderr: "stagger: group orders has two copies on a\n" }
+  })
+}
+
 test "each option reaches the simulation, and no two are mixed up" with scenarios {
   parsed = fleet_file.parse(fleet_source("even")).fleet
   network = Conditions { lost: 11, repeated: 23, late: 37, max_delay: 5 }
@@ -133,6 +140,10 @@ test "a group whose copies all wear out before the crew comes is listed" with sc
 
 test "coming losses are in order, and leave out what's lost or just in time" with scenarios {
   expect_report("several-losses", "--days 12 {no_faults}")
+}
+
+test "a group that's lost twice is in the log and the list both times" with scenarios {
+  expect_report("lost-twice", "--days 35 --log {no_faults}")
 }
 
 test "a crew that can't keep up is shown as overloaded before any drive is late" with scenarios {
@@ -244,6 +255,10 @@ test "a drive is brought forward if the visit with its margin is full" with scen
   expect_report("margin-full-visit", "--days 0")
 }
 
+test "the margin doesn't change which drives are the oldest" with scenarios {
+  expect_report("margin-and-age", "--days 0")
+}
+
 test "the crew fits a drive with its margin" with scenarios {
   expect_report("margin", "--days 45 {no_faults}", suffix: ".fitted")
 }
@@ -280,6 +295,14 @@ test "nodes whose new drives can't last until the next visit are listed" with sc
   expect_report("short-lived-nodes", "--days 0")
 }
 
+test "the short-lived nodes are those of the run with moves" with scenarios {
+  expect_report("short-lived-after-move", "--days 1 {no_faults}")
+}
+
+test "an idle node can be short-lived, and a date after 9999 is a day's number" with scenarios {
+  expect_report("barely-written", "--days 0")
+}
+
 test "a drive that will wear out during its move has that date, and keeps its group"
     with scenarios {
   expect_report("overtaken-move", "--days 2 {no_faults}")
@@ -295,6 +318,10 @@ test "a drive isn't late if the crew comes before it wears out during its move" 
 
 test "a drive that fails while nothing is at risk starts no exchange" with scenarios {
   expect_report("unrelated-failure", "--days 1 {no_faults}")
+}
+
+test "a group is saved by the drives that share nothing with a failed one" with scenarios {
+  expect_report("unrelated-failure", "--days 30 {no_faults}", suffix: ".saved")
 }
 
 test "a failed drive doesn't stop an exchange that doesn't need it" with scenarios {
