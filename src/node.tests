@@ -417,6 +417,15 @@ test "refused exchanges, however many and whatever the reason, don't hide a good
   expect offer_within(turns, samples.decoy_fleet(ids, flaw, count), ids[0])?.partner.gives == 2
 }
 
+test "the search in order skips none of a node's replicas, wherever the busy one is listed" {
+  // Each exchange of the busy group is next to one of an idle group, which can gain nothing.
+  ids: List<DriveId> = [0, 1, 2, 3, 4, 5, 6, 7]
+  var crowded = samples.decoy_fleet(ids, :behind_in_queue, 300)
+  crowded.groups.insert(each(0, 1), samples.group(1, 0, [0, 1]))
+  offered = offer_within(20, crowded, 0) else panic("there's a good exchange")
+  expect crowded.groups[offered.partner.gives].first_holders == [4, 5]
+}
+
 test "a node that's at risk makes an offer exactly when some exchange would be approved" (
   seed: u32,
 ) {
