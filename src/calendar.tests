@@ -1,4 +1,5 @@
 import ./fleet { Days }
+import ./samples { Few, Soon }
 
 const weekly = Crew { first_visit_day: 3, every_days: 7, drives_per_visit: 2 }
 
@@ -21,9 +22,6 @@ test "drives are late when there aren't enough visits left" {
   expect visits(4, [12, 12, 12, 2]) == [(3, 10), (0, 10), (1, 17), (2, 17)]
   expect days_late(weekly, 4, [12, 12, 12, 2]) == 8 + 5 + 5
 }
-
-type Soon = Int where 0 <= it <= 40
-type Few = Int where 1 <= it <= 4
 
 test "the crew can keep the calendar, and no order of work has fewer late days" (
   first_visit_day: Soon,

@@ -1,5 +1,4 @@
 import ./exchange { Side }
-import ./network { Conditions }
 import ./samples { even_fleet }
 import ./separation
 import ./simulation { Faults, Simulation }
@@ -379,9 +378,8 @@ test "with no messages and many crashes, every node's forecast follows the loads
   var loads = samples.random_surprises(seed, mixed, 40)
   for _, edit today in loads { today.retain(surprise => surprise is :load_changes(_, _)) }
 
-  network = Conditions { lost: 100, repeated: 0, late: 0, max_delay: 1 }
-  var run =
-    Simulation(mixed, Faults { network, crashes_per_year: 100, max_downtime: 200 }, seed, loads)
+  faults = Faults { ..samples.lossy(100), crashes_per_year: 100, max_downtime: 200 }
+  var run = Simulation(mixed, faults, seed, loads)
   for _ in 0..40 {
     run.run(1)
     for each in run.nodes {

@@ -1,9 +1,8 @@
 import random
 import time
 import ./drive { Wear }
-import ./network { Conditions }
-import ./samples { even_fleet, short_lived_fleet }
-import ./simulation { Entry, Faults }
+import ./samples { Few, Gap, Soon, calm, even_fleet, rough, short_lived_fleet }
+import ./simulation { Entry }
 import ./surprise { Surprises }
 import ./timeline
 
@@ -17,8 +16,7 @@ test gigabytes {
 test "the extra wear is what the drives were charged, even in the middle of a move" {
   var slow = even_fleet()
   slow.hourly_copy = 1
-  perfect = Conditions { lost: 0, repeated: 0, late: 0, max_delay: 1 }
-  var run = Simulation(slow, Faults { network: perfect, crashes_per_year: 0, max_downtime: 1 }, 1)
+  var run = Simulation(slow, calm, 1)
   run.run(2)
 
   // Each side has copied for 47 hours, and its new replica has taken two days' writes.
@@ -39,8 +37,7 @@ test "the worst groups are listed first, with their copies in order of wearing o
     samples.group(1, 0, [3]),
   ])
   mixed.drives[2].written = 3000
-  perfect = Conditions { lost: 0, repeated: 0, late: 0, max_delay: 1 }
-  run = Simulation(mixed, Faults { network: perfect, crashes_per_year: 0, max_downtime: 1 }, 1)
+  run = Simulation(mixed, calm, 1)
   expect risks(run, Outcome(run)) == """
     Risky groups: copies that wear out less than 10 days apart
     Group   Closest  Copies
@@ -49,12 +46,6 @@ test "the worst groups are listed first, with their copies in order of wearing o
     group    3 days  d2 2027-04-07, d1 2027-04-10
 
     """
-}
-
-const rough = Faults {
-  network: Conditions { lost: 10, repeated: 10, late: 10, max_delay: 12 },
-  crashes_per_year: 60,
-  max_downtime: 6,
 }
 
 // The words of each row in the section of the report that has this title, without its headings.
@@ -168,10 +159,6 @@ fn replaced_since(run: Simulation, day: Day) -> List<(Day, Text)> {
     .filter(entry => entry.hour >= day * 24 and entry.happening is :replaced(_, _))
     .map(entry => (entry.hour / 24, run.fleet.drives[drive_of(entry)].name))
 }
-
-type Few = Int where 1 <= it <= 3
-type Soon = Int where 0 <= it <= 30
-type Gap = Int where 1 <= it <= 30
 
 test "each morning's printed calendar has every drive once, and the crew follows it" (
   seed: u32,
@@ -300,8 +287,6 @@ test "if nothing moves, a day's losses are just those that the morning's report 
 test "a move that nothing holds up hides no loss from the morning's report" (seed: u32) {
   set_time_limit(120s)
   mixed = samples.aging_slow_fleet(seed)
-  perfect = Conditions { lost: 0, repeated: 0, late: 0, max_delay: 1 }
-  calm = Faults { network: perfect, crashes_per_year: 0, max_downtime: 1 }
   var run = Simulation(mixed, calm, seed, samples.sudden_rush(seed, mixed))
   run.run(2)
   for day in 2..14 {

@@ -1,8 +1,38 @@
-// Small fleets for the other tests.
+// The fleets, faults and ranges that the other tests share.
 import random
 import time
 import ./fleet { Crew, Day, DriveId, DriveSpec, Fleet, Group, Interval }
+import ./network { Conditions }
+import ./simulation { Faults }
 import ./surprise { Surprise, Surprises }
+
+// Ranges for generated inputs.
+pub type Few = Int where 1 <= it <= 4
+pub type Soon = Int where 0 <= it <= 40
+pub type Gap = Int where 1 <= it <= 30
+
+pub const calm = Faults {
+  network: Conditions { lost: 0, repeated: 0, late: 0, max_delay: 1 },
+  crashes_per_year: 0,
+  max_downtime: 1,
+}
+
+pub const rough = Faults {
+  network: Conditions { lost: 10, repeated: 10, late: 10, max_delay: 12 },
+  crashes_per_year: 60,
+  max_downtime: 6,
+}
+
+pub const stormy = Faults {
+  network: Conditions { lost: 30, repeated: 30, late: 50, max_delay: 72 },
+  crashes_per_year: 60,
+  max_downtime: 24,
+}
+
+// The only fault is that this share of the messages is lost.
+pub fn lossy(lost: network.Percent) -> Faults {
+  Faults { ..calm, network: Conditions { ..calm.network, lost } }
+}
 
 pub fn group(size: Int, daily_writes: Int, take on: List<DriveId>) -> Group {
   Group { name: "group", size, daily_writes, first_holders: on }

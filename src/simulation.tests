@@ -1,20 +1,8 @@
 import ./fleet { Crew, DriveSpec }
 import ./observer { Observer }
-import ./samples { even_fleet, fleet_of, group, short_lived_fleet }
+import ./samples { Gap, calm, lossy, stormy, even_fleet, fleet_of, group, short_lived_fleet }
 import ./separation
 import ./exchange
-
-const calm = Faults {
-  network: Conditions { lost: 0, repeated: 0, late: 0, max_delay: 1 },
-  crashes_per_year: 0,
-  max_downtime: 1,
-}
-
-const stormy = Faults {
-  network: Conditions { lost: 30, repeated: 30, late: 50, max_delay: 72 },
-  crashes_per_year: 60,
-  max_downtime: 24,
-}
 
 fn after_days(days: Days, take fleet: Fleet, faults: Faults, seed: Int = 1) -> Simulation {
   var simulation = Simulation(fleet, faults, seed)
@@ -38,8 +26,7 @@ test "an even fleet is staggered through crashes and a bad network" (seed: u32) 
 }
 
 test "nothing moves if no message gets through" {
-  cut_off = Faults { ..calm, network: Conditions { ..calm.network, lost: 100 } }
-  simulation = after_days(30, even_fleet(), cut_off)
+  simulation = after_days(30, even_fleet(), lossy(100))
   expect simulation.shortfall() == 400
   expect simulation.nodes.all(each => each.drive.wear == drive.Wear { workload: 30 * 400 })
 }
@@ -650,8 +637,6 @@ test "an exchange on the day of a visit doesn't count on the crew, who have alre
   expect after_days(201, remote, calm).failures() == []
 }
 
-type Gap = Int where 1 <= it <= 30
-
 // Each drive lasts until the first visit, and a new one for longer than any gap. The crew can fit
 // them all at once, so none would wear out if nothing moved.
 test "with no faults, moves never wear out a drive that the crew would have reached in time" (
@@ -1011,8 +996,7 @@ test "a drive that was silent takes part again once it's back" {
 }
 
 test "a network that loses most messages doesn't make every drive seem dead" (seed: u32) {
-  lossy = Faults { ..calm, network: Conditions { ..calm.network, lost: 70 } }
-  expect after_days(90, even_fleet(), lossy, seed).shortfall() == 0
+  expect after_days(90, even_fleet(), lossy(70), seed).shortfall() == 0
 }
 
 test "the crew sees a load change on the morning of its visit" {
