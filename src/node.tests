@@ -373,7 +373,7 @@ test "an approved move goes on after a load change, even if the partner hasn't h
 }
 
 test "with no messages and many crashes, every node's forecast follows the loads" (seed: u32) {
-  var mixed = samples.short_lived_fleet(seed)
+  var mixed = samples.fast_wearing_fleet(seed)
   mixed.crew.first_visit_day = 100
   var loads = samples.random_surprises(seed, mixed, 40)
   for _, edit today in loads { today.retain(surprise => surprise is :load_changes(_, _)) }

@@ -1,7 +1,7 @@
 import random
 import time
 import ./drive { Wear }
-import ./samples { Few, Gap, Soon, calm, even_fleet, rough, short_lived_fleet }
+import ./samples { Few, Gap, Soon, calm, even_fleet, rough, fast_wearing_fleet }
 import ./simulation { Entry }
 import ./surprise { Surprises }
 import ./timeline
@@ -83,7 +83,7 @@ fn wear_words(copied: Megabytes, doubled: Megabytes, endurance: Megabytes) -> Li
 }
 
 fn expect_all_moving_wear(seed: u32) -> ignorable Simulation {
-  var run = Simulation(short_lived_fleet(seed), rough, seed)
+  var run = Simulation(fast_wearing_fleet(seed), rough, seed)
   totals = watch_moving_wear(edit run, 70)
 
   var expected = List<List<Text>>()
@@ -166,7 +166,7 @@ test "each morning's printed calendar has every drive once, and the crew follows
   drives_per_visit: Few,
 ) {
   set_time_limit(120s)
-  var mixed = short_lived_fleet(seed)
+  var mixed = fast_wearing_fleet(seed)
   mixed.crew = Crew { ..mixed.crew, first_visit_day, drives_per_visit }
   var run = Simulation(mixed, rough, seed)
   for day in 0..40 {
@@ -210,7 +210,7 @@ test "every risky group and every loss is printed, and no other" (
   first_visit_day: Soon,
 ) {
   set_time_limit(120s)
-  var mixed = short_lived_fleet(seed)
+  var mixed = fast_wearing_fleet(seed)
   mixed.crew = Crew { first_visit_day, every_days: 6, drives_per_visit: 1 }
   mixed.groups.push(samples.group(1, 0, [0]))
   var run = Simulation(mixed, rough, seed)
@@ -385,7 +385,7 @@ fn log_and_report(fleet: Fleet, surprises: Surprises, days: Soon, seed: u32) -> 
 
 test "nothing foresees a surprise" (seed: u32, days: Soon) {
   set_time_limit(120s)
-  mixed = samples.short_lived_fleet(seed)
+  mixed = samples.fast_wearing_fleet(seed)
   all = samples.random_surprises(seed, mixed, 60)
   expect log_and_report(mixed, all, days, seed)
     == log_and_report(mixed, all.filter((day, _) => day < days), days, seed)
@@ -393,7 +393,7 @@ test "nothing foresees a surprise" (seed: u32, days: Soon) {
 
 test "the order of a day's surprises only changes how they're listed" (seed: u32) {
   set_time_limit(120s)
-  mixed = samples.short_lived_fleet(seed)
+  mixed = samples.fast_wearing_fleet(seed)
   given = samples.random_surprises(seed, mixed, 30)
   var reversed = copy given
   for _, edit today in reversed { today.reverse() }

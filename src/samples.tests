@@ -88,16 +88,18 @@ pub fn random_fleet(seed: u32) -> Fleet {
   mixed
 }
 
-// Each drive has about a month left, and a new one lasts for at least 50 days.
-pub fn aging_fleet(seed: u32) -> Fleet {
-  var rng = random.stream(seed, 1), mixed = random_fleet(seed)
-  for id in 0..mixed.drives.size {
-    daily_writes = mixed.first_groups(id).sum(held => mixed.groups[held].daily_writes)
-    mixed.drives[id].written = 100_000 - rng.between(1, 500) - rng.between(20, 40) * daily_writes
+// Wears each drive down until it has about a month left.
+fn aged(take fleet: Fleet, take rng: random.Rng) -> Fleet {
+  for id in 0..fleet.drives.size {
+    daily_writes = fleet.first_groups(id).sum(held => fleet.groups[held].daily_writes)
+    fleet.drives[id].written = 100_000 - rng.between(1, 500) - rng.between(20, 40) * daily_writes
   }
 
-  mixed
+  fleet
 }
+
+// Each drive has about a month left, and a new one lasts for at least 50 days.
+pub fn aging_fleet(seed: u32) -> Fleet { aged(random_fleet(seed), random.stream(seed, 1)) }
 
 // All groups are busy, and a copy takes anything from an hour to ten days.
 pub fn slow_fleet(seed: u32) -> Fleet {
@@ -114,14 +116,8 @@ pub fn slow_fleet(seed: u32) -> Fleet {
 
 // A slow fleet whose drives have about a month left. The crew first comes on day 15.
 pub fn aging_slow_fleet(seed: u32) -> Fleet {
-  var rng = random.stream(seed, 3), mixed = slow_fleet(seed)
-  mixed.crew = Crew { first_visit_day: 15, every_days: 10, drives_per_visit: 6 }
-  for id in 0..mixed.drives.size {
-    daily_writes = mixed.first_groups(id).sum(held => mixed.groups[held].daily_writes)
-    mixed.drives[id].written = 100_000 - rng.between(1, 500) - rng.between(20, 40) * daily_writes
-  }
-
-  mixed
+  crew = Crew { first_visit_day: 15, every_days: 10, drives_per_visit: 6 }
+  Fleet { ..aged(slow_fleet(seed), random.stream(seed, 3)), crew }
 }
 
 // From day 1 each group takes up to twenty times its writes, which can overtake a slow move.
@@ -138,7 +134,7 @@ pub fn sudden_rush(seed: u32, fleet: Fleet) -> Surprises {
 }
 
 // The drives last a few weeks, copies take days, and the crew comes often but can't always keep up.
-pub fn short_lived_fleet(seed: u32) -> Fleet {
+pub fn fast_wearing_fleet(seed: u32) -> Fleet {
   var mixed = random_fleet(seed)
   mixed.crew.every_days = 1 + Int(seed % 5)
   mixed.separation_days = 10
@@ -147,9 +143,9 @@ pub fn short_lived_fleet(seed: u32) -> Fleet {
   mixed
 }
 
-// Short-lived drives with little room to spare, and groups that have from one copy to four.
+// Fast-wearing drives with little room to spare, and groups that have from one copy to four.
 pub fn cramped_fleet(seed: u32) -> Fleet {
-  var rng = random.stream(seed, 1), mixed = short_lived_fleet(seed)
+  var rng = random.stream(seed, 1), mixed = fast_wearing_fleet(seed)
   ids: List<DriveId> = List.filled_by(mixed.drives.size, id => id)
   for edit each in mixed.groups {
     each.first_holders = rng.sample(ids, rng.between(1, min(4, ids.size)))

@@ -1,6 +1,6 @@
 import ./fleet { Crew, DriveSpec }
 import ./observer { Observer }
-import ./samples { Gap, calm, lossy, stormy, even_fleet, fleet_of, group, short_lived_fleet }
+import ./samples { Gap, calm, lossy, stormy, even_fleet, fleet_of, group, fast_wearing_fleet }
 import ./separation
 import ./exchange
 
@@ -533,7 +533,7 @@ test "the rules hold after every message, in any fleet and any weather" (
 
 test "the rules hold while drives wear out and are replaced" (seed: u32, weather: Weather) {
   set_time_limit(120s)
-  var simulation = Simulation(short_lived_fleet(seed), weather.faults, seed)
+  var simulation = Simulation(fast_wearing_fleet(seed), weather.faults, seed)
   simulation.run_audited(40)
 }
 
@@ -543,12 +543,12 @@ test "the rules hold when drives are nearly full" (seed: u32, weather: Weather) 
   simulation.run_audited(40)
 }
 
-type Sample = long_lived | short_lived | cramped | slow
+type Sample = long_lasting | fast_wearing | cramped | slow
 
 fn surprising_run(seed: u32, sample: Sample, faults: Faults, margin_days: Days = 0) -> Simulation {
   var mixed = match sample {
-    :long_lived => samples.random_fleet(seed)
-    :short_lived => short_lived_fleet(seed)
+    :long_lasting => samples.random_fleet(seed)
+    :fast_wearing => fast_wearing_fleet(seed)
     :cramped => samples.cramped_fleet(seed)
     :slow => samples.slow_fleet(seed)
   }
@@ -574,7 +574,7 @@ test "the audited runs do make exchanges after surprises" {
   weather = each(Weather.all)
   var approvals = 0
   for seed in 0..10 {
-    var simulation = surprising_run(u32(seed), :short_lived, weather.faults)
+    var simulation = surprising_run(u32(seed), :fast_wearing, weather.faults)
     simulation.run_audited(40)
     first = simulation.log.find_where(entry => entry.happening is :surprised(:load_changes(_, _)))
       else continue
@@ -585,9 +585,9 @@ test "the audited runs do make exchanges after surprises" {
 }
 
 test "an audited run is the same run as the command's" {
-  var audited = Simulation(short_lived_fleet(1), stormy, 1)
+  var audited = Simulation(fast_wearing_fleet(1), stormy, 1)
   audited.run_audited(40)
-  plain = after_days(40, short_lived_fleet(1), stormy, 1)
+  plain = after_days(40, fast_wearing_fleet(1), stormy, 1)
   expect audited.log == plain.log and audited.layout() == plain.layout()
 }
 
@@ -596,7 +596,12 @@ test "the audited runs do make exchanges" {
   is_cramped = each(false, true)
   var approvals = 0
   for seed in 0..10 {
-    mixed = if is_cramped { samples.cramped_fleet(u32(seed)) } else { short_lived_fleet(u32(seed)) }
+    mixed = if is_cramped {
+      samples.cramped_fleet(u32(seed))
+    } else {
+      fast_wearing_fleet(u32(seed))
+    }
+
     var simulation = Simulation(mixed, weather.faults, seed)
     approvals += simulation.run_audited(40)
   }
@@ -1058,7 +1063,7 @@ test "a crew with places to spare fits each drive at the last visit that gives i
   margin_days: Gap,
 ) {
   set_time_limit(120s)
-  var mixed = short_lived_fleet(seed)
+  var mixed = fast_wearing_fleet(seed)
   mixed.crew = Crew { first_visit_day: 0, every_days, drives_per_visit: 6, margin_days }
   var simulation = Simulation(mixed, stormy, seed)
   for day in 0..40 {
