@@ -1,19 +1,14 @@
 import ./fleet { Crew, DriveSpec }
 import ./observer { Observer }
+import ./runs {
+  after_days, approvals_in, failures_in, has_moved, losses_in, replacements_in, shortfall_of,
+}
 import ./samples { Gap, calm, lossy, stormy, even_fleet, fleet_of, group, fast_wearing_fleet }
 import ./separation
 import ./exchange
 
-fn after_days(days: Days, take fleet: Fleet, faults: Faults, seed: Int = 1) -> Simulation {
-  var simulation = Simulation(fleet, faults, seed)
-  simulation.run(days)
-  simulation
-}
-
-fn Simulation.shortfall(self) -> Int { separation.shortfall(@layout(), @fleet.separation_days) }
-
 test "one exchange staggers an even fleet, and then the nodes leave it alone" {
-  simulation = after_days(30, even_fleet(), calm)
+  simulation = after_days(30, even_fleet())
   expect simulation.layout().wear_outs() == [166, 249, 498, 249]
   expect simulation.log.count(entry => entry.happening is :acted(:proposed(_))) == 2
   expect simulation.log.count(entry => entry.happening is :acted(:approved(_))) == 1
@@ -22,12 +17,12 @@ test "one exchange staggers an even fleet, and then the nodes leave it alone" {
 test "an even fleet is staggered through crashes and a bad network" (seed: u32) {
   simulation = after_days(90, even_fleet(), stormy, seed)
   expect simulation.log.any(entry => entry.happening is :crashed)
-  expect simulation.shortfall() == 0
+  expect shortfall_of(simulation) == 0
 }
 
 test "nothing moves if no message gets through" {
   simulation = after_days(30, even_fleet(), lossy(100))
-  expect simulation.shortfall() == 400
+  expect shortfall_of(simulation) == 400
   expect simulation.nodes.all(each => each.drive.wear == drive.Wear { workload: 30 * 400 })
 }
 
@@ -91,29 +86,23 @@ test "a drive wears out on the day that was forecast, and takes no more writes" 
   var lonely = fleet_of(1, [group(10, 30_000, [0])])
   lonely.crew.first_visit_day = 100
   expect Simulation(lonely, calm, 1).layout().wear_outs() == [3]
-  simulation = after_days(9, lonely, calm)
+  simulation = after_days(9, lonely)
   expect simulation.log[0] == Entry { hour: 3 * 24 + 23, drive: 0, happening: :wore_out }
   expect simulation.layout().wear_outs() == [3]
   expect simulation.nodes[0].drive.wear.total() == 4 * 30_000
 }
 
-fn Simulation.replacements(self) -> List<(Day, DriveId)> {
-  @log.filter_map(entry => {
-    if entry.happening is :replaced(_, _) { some((entry.hour / 24, try entry.drive)) } else { none }
-  })
-}
-
 test "the crew keeps the calendar, so no drive wears out" {
   mirror = fleet_of(2, [group(10, 4000, [0, 1])])  // Both would wear out on day 24.
-  simulation = after_days(25, mirror, calm)
-  expect simulation.replacements() == [(10, 0), (20, 1)]
+  simulation = after_days(25, mirror)
+  expect replacements_in(simulation) == [(10, 0), (20, 1)]
   expect not simulation.log.any(entry => entry.happening is :wore_out)
   expect simulation.wear_of(0)
     == [Wear { workload: 10 * 4000 }, Wear { workload: 15 * 4000, rebuilt: 10 }]
 }
 
 test "a node's wear has every drive that it has had" {
-  simulation = after_days(65, fleet_of(1, [group(10, 4000, [0])]), calm)
+  simulation = after_days(65, fleet_of(1, [group(10, 4000, [0])]))
   expect simulation.wear_of(0) == [
     Wear { workload: 20 * 4000 },
     Wear { workload: 20 * 4000, rebuilt: 10 },
@@ -126,10 +115,10 @@ test "a group is lost if all its drives wear out before the crew comes" {
   var mirror = fleet_of(3, [group(10, 4000, [0, 1]), group(10, 0, [0, 1, 2])])
   mirror.crew.first_visit_day = 30
   mirror.drives[2].capacity = 10
-  simulation = after_days(41, mirror, calm)
+  simulation = after_days(41, mirror)
   expect simulation.log.filter(entry => entry.happening is :lost(_))
     == [Entry { hour: 24 * 24 + 23, drive: 1, happening: :lost(0) }]
-  expect simulation.replacements() == [(30, 0), (40, 1)]
+  expect replacements_in(simulation) == [(30, 0), (40, 1)]
   expect simulation.is_running(0) and simulation.is_running(1)
 }
 
@@ -139,17 +128,13 @@ fn Simulation.wear_down(edit self, id: DriveId, left: Int) {
   @notice_wear(id)
 }
 
-fn Simulation.failures(self) -> List<Entry> {
-  @log.filter(entry => entry.happening is :wore_out | :lost(_))
-}
-
 // In these tests node 0 sends group 2 to node 2, in five chunks of 40 MB from hour 1.
 test "a chunk that wears a drive out stops its node in that hour" {
   var simulation = Simulation(even_fleet(), calm, 1)
   simulation.run_hours(2)
   simulation.wear_down(2, left: 40)
   simulation.run_hours(10)
-  expect simulation.failures() == [Entry { hour: 2, drive: 2, happening: :wore_out }]
+  expect failures_in(simulation) == [Entry { hour: 2, drive: 2, happening: :wore_out }]
   expect simulation.nodes[2].drive.wear.copied == 80
   expect simulation.nodes[0].drive.has_whole(2)
 }
@@ -173,7 +158,7 @@ test "a group's loss isn't logged again when a drive with part of a copy wears o
   var simulation = Simulation(even_fleet(), calm, 1)
   simulation.run_hours(2)
   for id in 0..3 { simulation.wear_down(id, left: 0) }
-  expect simulation.failures().map(entry => entry.happening)
+  expect failures_in(simulation).map(entry => entry.happening)
     == [:wore_out, :wore_out, :lost(0), :lost(2), :wore_out]
 }
 
@@ -192,7 +177,7 @@ test "a replacement that's used up by being filled is logged as worn out" {
   flimsy.drives[0].endurance = 10
   var simulation = Simulation(flimsy, calm, 1)
   simulation.run_audited(1)
-  expect simulation.failures() == [
+  expect failures_in(simulation) == [
     Entry { hour: 0, drive: 0, happening: :wore_out },
     Entry { hour: 0, drive: 0, happening: :lost(0) },
   ]
@@ -470,10 +455,10 @@ fn Simulation.begin_hour_audited(edit self) {
     if surprise is :load_changes(id, rate) { expected.groups[id].daily_writes = rate }
   }
 
-  fitted_before = @replacements().size
+  fitted_before = replacements_in(self).size
   @begin_hour()
   expect @fleet == expected
-  if morning.has(:visit_missed) { expect @replacements().size == fitted_before }
+  if morning.has(:visit_missed) { expect replacements_in(self).size == fitted_before }
 }
 
 // Runs as `run` does, with an audit after every message. Returns the number of approvals.
@@ -617,7 +602,7 @@ test "the forecast takes an approved move as finished, even before the partner h
   unheard = simulation.layout()
   while simulation.deliver_one() {}
   expect simulation.nodes[2].move() is not none
-  expect simulation.layout() == unheard and simulation.shortfall() == 0
+  expect simulation.layout() == unheard and shortfall_of(simulation) == 0
 }
 
 // The forecast takes a move as finished, so no other test would see one that's stuck.
@@ -639,7 +624,7 @@ test "an exchange on the day of a visit doesn't count on the crew, who have alre
   // Any exchange brings a drive forward from day 249 to day 166, and the next visit is on day 200.
   var remote = even_fleet()
   remote.crew = Crew { first_visit_day: 0, every_days: 200, drives_per_visit: 4 }
-  expect after_days(201, remote, calm).failures() == []
+  expect failures_in(after_days(201, remote)) == []
 }
 
 // Each drive lasts until the first visit, and a new one for longer than any gap. The crew can fit
@@ -653,12 +638,12 @@ test "with no faults, moves never wear out a drive that the crew would have reac
   var mixed = samples.aging_fleet(seed)
   mixed.crew = Crew { first_visit_day: Int(seed % 3), every_days, drives_per_visit: 6 }
   mixed.hourly_copy = if is_slow { 1 } else { 120 }
-  expect after_days(60, mixed, calm).failures() == []
+  expect failures_in(after_days(60, mixed)) == []
 }
 
 test "with no faults, moves never wear out a replacement that would have lasted" (seed: u32) {
   set_time_limit(120s)
-  expect after_days(70, samples.barely_lasting_fleet(seed), calm).failures() == []
+  expect failures_in(after_days(70, samples.barely_lasting_fleet(seed))) == []
 }
 
 test "an exchange isn't approved for a gain that its real cost takes away" {
@@ -673,13 +658,9 @@ test "an exchange isn't approved for a gain that its real cost takes away" {
   uneven.separation_days = 28
   uneven.hourly_copy = 2
   var simulation = Simulation(uneven, calm, 1)
-  before = simulation.shortfall()
+  before = shortfall_of(simulation)
   simulation.run(21)
-  expect simulation.shortfall() <= before
-}
-
-fn Simulation.approvals(self) -> List<exchange.Approval> {
-  @log.filter_map(entry => if entry.happening is :acted(:approved(it)) { some(it) } else { none })
+  expect shortfall_of(simulation) <= before
 }
 
 fn Simulation.risky_groups(self) -> List<GroupId> {
@@ -691,16 +672,16 @@ test "with no faults, a move ends as its approval and every forecast on the way 
   set_time_limit(120s)
   var simulation = Simulation(samples.slow_fleet(seed), calm, seed)
   was_risky = simulation.risky_groups()
-  while simulation.approvals().is_empty() and simulation.today() < 3 { simulation.run_hours(1) }
+  while approvals_in(simulation).is_empty() and simulation.today() < 3 { simulation.run_hours(1) }
   var forecasts = List<List<Day?>>()
   while simulation.nodes.any(each => each.move() is not none) {
-    if simulation.approvals().size > 1 { return }
+    if approvals_in(simulation).size > 1 { return }
     forecasts.push(simulation.layout().wear_outs())
     simulation.run_hours(1)
   }
 
-  [approval] = simulation.approvals() else return
-  expect simulation.shortfall() == approval.shortfall_after
+  [approval] = approvals_in(simulation) else return
+  expect shortfall_of(simulation) == approval.shortfall_after
   expect simulation.risky_groups().all(id => was_risky.has(id))
   for dates in forecasts { expect dates == simulation.layout().wear_outs() }
 }
@@ -780,8 +761,8 @@ test "the crew allows for the writes that a replica takes until it has left" {
   slow.crew = Crew { first_visit_day: 2, every_days: 28, drives_per_visit: 4 }
   slow.separation_days = 28
   slow.hourly_copy = 2
-  simulation = after_days(31, slow, calm)
-  expect simulation.approvals().size == 1 and simulation.failures() == []
+  simulation = after_days(31, slow)
+  expect approvals_in(simulation).size == 1 and failures_in(simulation) == []
 }
 
 test "replacing a drive in the middle of a move doesn't wear out its partner" {
@@ -795,8 +776,8 @@ test "replacing a drive in the middle of a move doesn't wear out its partner" {
   slow.crew = Crew { first_visit_day: 3, every_days: 14, drives_per_visit: 4 }
   slow.separation_days = 14
   slow.hourly_copy = 5
-  simulation = after_days(18, slow, calm)
-  expect simulation.replacements().has((3, 2)) and simulation.failures() == []
+  simulation = after_days(18, slow)
+  expect replacements_in(simulation).has((3, 2)) and failures_in(simulation) == []
 }
 
 test "a stale report of a queue for the crew doesn't excuse wearing out a drive" {
@@ -816,14 +797,14 @@ test "a stale report of a queue for the crew doesn't excuse wearing out a drive"
   queued.crew.every_days = 14
   queued.separation_days = 14
   queued.hourly_copy = 200
-  expect after_days(15, queued, calm).failures() == []
+  expect failures_in(after_days(15, queued)) == []
 }
 
 test "the crew doesn't spend its visits on one busy drive while a dozen others come due" {
   // There are 21 visits by day 200, for twelve old drives and four of the busy ones.
-  simulation = after_days(201, samples.one_busy_drive(50, List.filled(12, 200)), calm)
-  expect simulation.failures() == []
-  expect simulation.replacements().count(((_, id)) => id == 0) == 4
+  simulation = after_days(201, samples.one_busy_drive(50, List.filled(12, 200)))
+  expect failures_in(simulation) == []
+  expect replacements_in(simulation).count(((_, id)) => id == 0) == 4
 }
 
 // Whether a crew would be in time if it fitted the busy drive at the last moment, and gave every
@@ -861,26 +842,24 @@ test "no drive wears out if there's a plain way for the crew to keep up" (seed: 
     Simulation.without_moves(Fleet { ..samples.one_busy_drive(lifespan, wear_outs), crew }, calm)
   promised = simulation.bookings().map(booking => (booking.visit, booking.drive))
   simulation.run(101)
-  expect simulation.failures() == []
+  expect failures_in(simulation) == []
 
   // The first day's calendar was kept, too.
-  for booking in promised { expect simulation.replacements().has(booking) }
+  for booking in promised { expect replacements_in(simulation).has(booking) }
 }
-
-fn Simulation.loss_count(self) -> Int { @log.count(entry => entry.happening is :lost(_)) }
 
 // Runs the fleet with its first exchange alone. Returns false if there's no such run.
 fn expect_no_more_losses(seed: u32) -> ignorable Bool {
   var moved = Simulation(samples.backlogged_fleet(seed), calm, seed)
-  while moved.approvals().is_empty() and moved.today() < 1 { moved.run_hours(1) }
+  while approvals_in(moved).is_empty() and moved.today() < 1 { moved.run_hours(1) }
   while moved.nodes.any(each => each.move() is not none) { moved.run_hours(1) }
-  if moved.approvals().size != 1 { return false }
+  if approvals_in(moved).size != 1 { return false }
 
   moved.are_nodes_active = false
   var unmoved = Simulation.without_moves(moved.fleet, calm)
   moved.run(200)
   unmoved.run(200)
-  expect moved.loss_count() <= unmoved.loss_count()
+  expect losses_in(moved) <= losses_in(unmoved)
   true
 }
 
@@ -892,18 +871,10 @@ test "a backlogged fleet still makes the exchanges that cost it no data" {
   expect List.filled_by(200, seed => expect_no_more_losses(u32(seed))).count(ran => ran) >= 40
 }
 
-fn after_surprises(days: Days, take fleet: Fleet, dated: [(Day, Surprise)]) -> Simulation {
-  var surprises: Surprises = Map()
-  for (day, surprise) in dated { surprises.get_or_insert(day, []).push(surprise) }
-  var simulation = Simulation(fleet, calm, 1, surprises)
-  simulation.run(days)
-  simulation
-}
-
 test "after a missed visit, the later ones keep their dates and their size" {
   mirror = fleet_of(2, [group(10, 4000, [0, 1])])  // The crew would fit them on days 10 and 20.
-  simulation = after_surprises(31, mirror, [(10, :visit_missed)])
-  expect simulation.replacements() == [(20, 0), (30, 1)]
+  simulation = after_days(31, mirror, surprises: [(10, :visit_missed)])
+  expect replacements_in(simulation) == [(20, 0), (30, 1)]
   expect simulation.log[0]
     == Entry { hour: 10 * 24, drive: none, happening: :surprised(:visit_missed) }
 }
@@ -911,14 +882,15 @@ test "after a missed visit, the later ones keep their dates and their size" {
 test "a drive fails after its day's writes, takes no more, and keeps that date" {
   var lonely = fleet_of(1, [group(10, each(0, 100), [0])])
   lonely.crew.first_visit_day = 100
-  simulation = after_surprises(9, lonely, [(3, :drive_fails(0)), (5, :drive_fails(0))])
+  simulation = after_days(9, lonely, surprises: [(3, :drive_fails(0)), (5, :drive_fails(0))])
   expect simulation.nodes[0].drive.wear == Wear { workload: 4 * lonely.groups[0].daily_writes }
   expect simulation.layout().wear_outs() == [3]
-  expect simulation.failures() == [Entry { hour: 3 * 24 + 23, drive: 0, happening: :lost(0) }]
+  expect failures_in(simulation) == [Entry { hour: 3 * 24 + 23, drive: 0, happening: :lost(0) }]
 }
 
 test "a drive that wears out on the day that it would fail is lost only once" {
-  simulation = after_surprises(1, fleet_of(1, [group(10, 100_000, [0])]), [(0, :drive_fails(0))])
+  simulation =
+    after_days(1, fleet_of(1, [group(10, 100_000, [0])]), surprises: [(0, :drive_fails(0))])
   expect simulation.log.map(entry => entry.happening) == [
     :replaced(calendar.Booking { drive: 0, wears_out: 0, visit: 0 }, Wear {}),
     :wore_out,
@@ -929,23 +901,19 @@ test "a drive that wears out on the day that it would fail is lost only once" {
 
 test "the other nodes aren't told that a drive has failed" {
   mirror = fleet_of(2, [group(10, 100, [0, 1])])
-  simulation = after_surprises(2, mirror, [(0, :drive_fails(1))])
+  simulation = after_days(2, mirror, surprises: [(0, :drive_fails(1))])
   expect simulation.network.traffic.sent == 3  // Node 1 misses its second report.
 }
 
 test "a move waits for a drive that fails, and ends once the crew has come" {
   var slow = even_fleet()
   slow.hourly_copy = 2  // Nodes 0 and 2 take four days over their exchange.
-  var simulation = after_surprises(10, slow, [(1, :drive_fails(each(0, 2)))])
+  var simulation = after_days(10, slow, surprises: [(1, :drive_fails(each(0, 2)))])
   expect simulation.nodes[0].drive.has_whole(2) and simulation.nodes[2].drive.has_whole(1)
   expect simulation.exposed_days == 2 * 9
   simulation.run(3)
   expect simulation.nodes[2].drive.has_whole(2) and simulation.nodes[0].drive.has_whole(1)
-  expect simulation.exposed_days == 2 * 9 and simulation.failures() == []
-}
-
-fn Simulation.has_moved(self, id: GroupId) -> Bool {
-  @log.any(entry => entry.happening == :acted(:stored(id)))
+  expect simulation.exposed_days == 2 * 9 and failures_in(simulation) == []
 }
 
 fn expect_move_despite_failures(seed: u32) {
@@ -964,7 +932,7 @@ fn expect_move_despite_failures(seed: u32) {
     }
   }
 
-  expect after_surprises(changed_on + 7, paired, dated).has_moved(0)
+  expect has_moved(after_days(changed_on + 7, paired, surprises: dated), 0)
 }
 
 test "failed drives, however many, don't hold up an exchange that needs none of them" (seed: u32) {
@@ -983,10 +951,10 @@ test "a drive that's stuck in a move with a failed one doesn't hold up other exc
   paired.hourly_copy = 1
   failed: DriveId = each(2, 4)
   var simulation =
-    after_surprises(1, paired, [(0, :drive_fails(failed)), (1, :load_changes(0, 500))])
+    after_days(1, paired, surprises: [(0, :drive_fails(failed)), (1, :load_changes(0, 500))])
   expect simulation.nodes[2].move()?.partner == 4
   simulation.run(7)
-  expect simulation.has_moved(0)
+  expect has_moved(simulation, 0)
 }
 
 test "a drive that was silent takes part again once it's back" {
@@ -994,19 +962,19 @@ test "a drive that was silent takes part again once it's back" {
   paired.crew = Crew { first_visit_day: 10, every_days: 90, drives_per_visit: 1 }
   failed: DriveId = each(2, 3)
   var simulation =
-    after_surprises(10, paired, [(0, :drive_fails(failed)), (1, :load_changes(0, 500))])
-  expect not simulation.has_moved(0)
+    after_days(10, paired, surprises: [(0, :drive_fails(failed)), (1, :load_changes(0, 500))])
+  expect not has_moved(simulation, 0)
   simulation.run(2)
-  expect simulation.has_moved(0)
+  expect has_moved(simulation, 0)
 }
 
 test "a network that loses most messages doesn't make every drive seem dead" (seed: u32) {
-  expect after_days(90, even_fleet(), lossy(70), seed).shortfall() == 0
+  expect shortfall_of(after_days(90, even_fleet(), lossy(70), seed)) == 0
 }
 
 test "the crew sees a load change on the morning of its visit" {
   lonely = fleet_of(1, [group(10, 100, [0])])
-  simulation = after_surprises(11, lonely, [(10, :load_changes(0, 20_000))])
+  simulation = after_days(11, lonely, surprises: [(10, :load_changes(0, 20_000))])
   expect simulation.wear_of(0)
     == [Wear { workload: 10 * 100 }, Wear { workload: 20_000, rebuilt: 10 }]
 }
@@ -1017,10 +985,10 @@ test "nodes stagger again when a load change brings their dates together" {
   apart.groups[1].first_holders = [1, 3]
   apart.groups[1].daily_writes = 200
   for id in [2, 3] { apart.drives[id].written = 20_000 }
-  var simulation = after_surprises(5, apart, [(5, :load_changes(1, 302))])
-  expect simulation.shortfall() == 0 and simulation.approvals().is_empty()
+  var simulation = after_days(5, apart, surprises: [(5, :load_changes(1, 302))])
+  expect shortfall_of(simulation) == 0 and approvals_in(simulation).is_empty()
   simulation.run(5)
-  expect simulation.shortfall() == 0 and not simulation.approvals().is_empty()
+  expect shortfall_of(simulation) == 0 and not approvals_in(simulation).is_empty()
 }
 
 test "the rules hold with a margin" (
@@ -1074,13 +1042,15 @@ test "a crew with places to spare fits each drive at the last visit that gives i
     }
 
     simulation.run(1)
-    expect simulation.replacements().filter(it => it.0 == day).map(it => it.1).sorted() == expected
+    expect replacements_in(simulation).filter(it => it.0 == day).map(it => it.1).sorted()
+      == expected
   }
 }
 
 test "a margin of one visit saves the drive whose visit is missed" {
   var lonely = fleet_of(1, [group(10, 4000, [0])])  // It wears out on day 24.
-  expect after_surprises(31, lonely, [(20, :visit_missed)]).loss_count() == 1
+  expect losses_in(after_days(31, lonely, surprises: [(20, :visit_missed)])) == 1
   lonely.crew.margin_days = 10
-  expect after_surprises(31, lonely, [(each(0, 10, 20, 30), :visit_missed)]).failures() == []
+  expect failures_in(after_days(31, lonely, surprises: [(each(0, 10, 20, 30), :visit_missed)]))
+    == []
 }
