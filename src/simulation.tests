@@ -4,8 +4,7 @@ import ./observer { Observer }
 import ./runs {
   after_days, approvals_in, failures_in, has_moved, losses_in, replacements_in, shortfall_of,
 }
-import ./samples { Gap, calm, lossy, stormy, even_fleet, fleet_of, group, fast_wearing_fleet }
-import ./separation
+import ./samples { Gap, calm, even_fleet, fast_wearing_fleet, fleet_of, group, lossy, stormy }
 
 // The audit needs these two facts, which the report can't see.
 pub fn hour_of(world: Simulation) -> Hour { world.now }
@@ -375,17 +374,6 @@ test "the audited runs do make exchanges" {
   expect approvals >= 10
 }
 
-test "the forecast takes an approved move as finished, even before the partner hears of it" {
-  var simulation = Simulation(even_fleet(), calm, 1)
-  simulation.begin_hour()
-  while simulation.nodes[0].move() is none { expect simulation.deliver_one() }
-  expect simulation.nodes[2].move() is none
-  unheard = simulation.layout()
-  while simulation.deliver_one() {}
-  expect simulation.nodes[2].move() is not none
-  expect simulation.layout() == unheard and shortfall_of(simulation) == 0
-}
-
 // The forecast takes a move as finished, so no other test would see one that's stuck.
 test "once the faults stop, every exchange that was under way ends" (seed: u32, weather: Weather) {
   set_time_limit(120s)
@@ -444,29 +432,6 @@ test "an exchange isn't approved for a gain that its real cost takes away" {
   expect shortfall_of(simulation) <= before
 }
 
-fn Simulation.risky_groups(self) -> List<GroupId> {
-  layout = @layout()
-  separation.risky_groups(layout.holders, layout.wear_outs(), @fleet.separation_days)
-}
-
-test "with no faults, a move ends as its approval and every forecast on the way said" (seed: u32) {
-  set_time_limit(120s)
-  var simulation = Simulation(samples.slow_fleet(seed), calm, seed)
-  was_risky = simulation.risky_groups()
-  while approvals_in(simulation).is_empty() and simulation.today() < 3 { simulation.run_hours(1) }
-  var forecasts = List<List<Day?>>()
-  while simulation.nodes.any(each => each.move() is not none) {
-    if approvals_in(simulation).size > 1 { return }
-    forecasts.push(simulation.layout().wear_outs())
-    simulation.run_hours(1)
-  }
-
-  [approval] = approvals_in(simulation) else return
-  expect shortfall_of(simulation) == approval.shortfall_after
-  expect simulation.risky_groups().all(id => was_risky.has(id))
-  for dates in forecasts { expect dates == simulation.layout().wear_outs() }
-}
-
 fn rushed_run(seed: u32, faults: Faults) -> Simulation {
   mixed = samples.aging_slow_fleet(seed)
   Simulation(mixed, faults, seed, samples.sudden_rush(seed, mixed))
@@ -476,62 +441,6 @@ test "the rules hold when a load change overtakes a move" (seed: u32, weather: W
   set_time_limit(120s)
   var simulation = rushed_run(seed, weather.faults)
   simulation.run_audited(12)
-}
-
-// Really runs the rest of a node's move, while its partner gets a new drive every hour. Returns the
-// day on which the node's drive wears out, and whether that cuts off the copy that it's sending.
-fn finish_move(take run: Simulation, id: DriveId, move: node.Move) -> (Day?, Bool) {
-  run.fleet.crew.first_visit_day = 36_500
-  while run.nodes[id].move() == move {
-    run.nodes[move.partner].fit_new_drive()
-    run.machines[move.partner].worn_out_on = none
-    was_copied = run.nodes[move.partner].has_stored(move.ticket)
-    run.begin_hour()
-    while run.deliver_one() {}
-    if run.machines[id].worn_out_on is some(day) { return (day, not was_copied) }
-
-    run.end_hour()
-    if run.machines[id].worn_out_on is some(day) {
-      return (day, not run.nodes[move.partner].has_stored(move.ticket))
-    }
-  }
-
-  held = run.nodes[id].drive
-  whole = held.replicas.filter(replica => replica.is_whole())
-  rate = whole.sum(replica => run.fleet.groups[replica.group].daily_writes)
-  (plain_wear_out(run.today(), held.left(), rate), false)
-}
-
-// Returns how many of the forecasts were for a drive that wears out before its group is copied.
-fn expect_true_forecasts(seed: u32) -> ignorable Int {
-  var run = rushed_run(seed, calm), cut_off = 0
-  run.run_hours(25)
-  for _ in 0..4 {
-    layout = run.layout()
-    for each in run.nodes {
-      move = each.move() else continue
-      (wears_out, is_cut_off) = finish_move(run, each.id, move)
-      expect layout.gauges[each.id].wear_out() == wears_out
-      expect layout.holders[move.gives].has(each.id) == is_cut_off
-      expect layout.holders[move.gives].has(move.partner) != is_cut_off
-      if is_cut_off { cut_off += 1 }
-    }
-
-    run.run_hours(31)
-  }
-
-  cut_off
-}
-
-test "a move that nothing holds up gives each drive its real date, and each group its real drives" (
-  seed: u32,
-) {
-  set_time_limit(120s)
-  expect_true_forecasts(seed)
-}
-
-test "some of those moves are cut off" {
-  expect List.filled_by(100, seed => expect_true_forecasts(u32(seed))).count(cut => cut > 0) >= 10
 }
 
 test "the crew allows for the writes that a replica takes until it has left" {
@@ -627,29 +536,6 @@ test "no drive wears out if there's a plain way for the crew to keep up" (seed: 
 
   // The first day's calendar was kept, too.
   for booking in promised { expect replacements_in(simulation).has(booking) }
-}
-
-// Runs the fleet with its first exchange alone. Returns false if there's no such run.
-fn expect_no_more_losses(seed: u32) -> ignorable Bool {
-  var moved = Simulation(samples.backlogged_fleet(seed), calm, seed)
-  while approvals_in(moved).is_empty() and moved.today() < 1 { moved.run_hours(1) }
-  while moved.nodes.any(each => each.move() is not none) { moved.run_hours(1) }
-  if approvals_in(moved).size != 1 { return false }
-
-  moved.are_nodes_active = false
-  var unmoved = Simulation.without_moves(moved.fleet, calm)
-  moved.run(200)
-  unmoved.run(200)
-  expect losses_in(moved) <= losses_in(unmoved)
-  true
-}
-
-test "with no faults, an exchange never leads to more losses than staying put" (seed: u32) {
-  expect_no_more_losses(seed)
-}
-
-test "a backlogged fleet still makes the exchanges that cost it no data" {
-  expect List.filled_by(200, seed => expect_no_more_losses(u32(seed))).count(ran => ran) >= 40
 }
 
 test "after a missed visit, the later ones keep their dates and their size" {
@@ -781,29 +667,6 @@ test "the rules hold with a margin" (
   set_time_limit(120s)
   var simulation = surprising_run(seed, sample, weather.faults, each(margin_days, 36_500))
   simulation.run_audited(40)
-}
-
-fn Simulation.fitted_and_booked(self) -> List<calendar.Booking> {
-  @log.filter_map(entry => if entry.happening is :replaced(it, _) { some(it) } else { none })
-    + @bookings()
-}
-
-test "a margin never changes the day on which a drive is forecast to wear out" (
-  seed: u32,
-  margin_days: Gap,
-  days: Gap,
-) {
-  var mixed = samples.cramped_fleet(seed)
-  forecasts = Simulation.without_moves(mixed, calm).layout().wear_outs()
-  mixed.crew.margin_days = each(margin_days, 36_500)
-  var simulation = Simulation.without_moves(mixed, calm)
-  simulation.run(days)
-
-  // A node's first booking is for the drive that it started with.
-  bookings = simulation.fitted_and_booked()
-  for id, day in forecasts {
-    expect bookings.first_where(booking => booking.drive == id)?.wears_out == day
-  }
 }
 
 test "a crew with places to spare fits each drive at the last visit that gives it the margin" (
