@@ -95,22 +95,22 @@ fn Auditor.had_bad_luck(self, world: Simulation, approval: exchange.Approval) ->
 
 // The calendar and the risky groups are made from this forecast, so it has to match the drives.
 pub fn Auditor.check_forecast(self, world: Simulation) {
-  layout = world.layout()
+  outlook = world.outlook()
   var holders = copy @homes
-  for id, gauge in layout.gauges {
+  for id, forecast in outlook.wear_outs {
     (wears_out, unfinished) = @follow(world, id)
-    expect gauge.wear_out() == wears_out
+    expect forecast == wears_out
     if unfinished is some(it) {
       holders[it.group].retain(drive => drive != it.to)
       holders[it.group].push(id)
     }
   }
 
-  expect layout.holders == holders.map(drives => drives.sorted())
+  expect outlook.holders() == holders.map(drives => drives.sorted())
 
   // New drives are forecast with every move finished.
   every_days = world.fleet.crew.every_days
-  expect layout.lifespans(world.fleet).map(days => min(days else every_days, every_days))
+  expect outlook.settled.lifespans(world.fleet).map(days => min(days else every_days, every_days))
     == plain_lives(world, @homes)
 }
 

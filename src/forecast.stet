@@ -17,12 +17,6 @@ pub fn Gauge.wear_out(self) -> Day? {
   @day + (@left - 1) / @daily_writes
 }
 
-// Sets the day on which the drive wears out, where its daily writes alone don't give it.
-pub fn Gauge.use_up_on(edit self, day: Day) {
-  @day = day
-  @left = 0
-}
-
 // The endurance that's left at the start of `day`, which may be long after the gauge was read.
 pub fn Gauge.left_on(self, day: Day) -> Megabytes { @left - (day - @day) * @daily_writes }
 
@@ -91,7 +85,8 @@ pub fn first_readings(fleet: Fleet) -> List<Reading> {
   })
 }
 
-// A picture of the whole fleet: a gauge for each drive, and the drives that hold each group.
+// A picture of the whole fleet: a gauge for each drive, and the drives that hold each group. The
+// two agree, in that a gauge has the writes and the data of just the groups that its drive holds.
 pub data Layout { gauges: List<Gauge>, holders: List<List<DriveId>> }
 
 pub fn Layout.new(fleet: Fleet, readings: [Reading]) -> Layout {

@@ -10,15 +10,15 @@ test "the forecast takes an approved move as finished, even before the partner h
   simulation.begin_hour()
   while simulation.nodes[0].move() is none { expect simulation.deliver_one() }
   expect simulation.nodes[2].move() is none
-  unheard = simulation.layout()
+  unheard = simulation.outlook()
   while simulation.deliver_one() {}
   expect simulation.nodes[2].move() is not none
-  expect simulation.layout() == unheard and shortfall_of(simulation) == 0
+  expect simulation.outlook() == unheard and shortfall_of(simulation) == 0
 }
 
 fn Simulation.risky_groups(self) -> List<GroupId> {
-  layout = @layout()
-  separation.risky_groups(layout.holders, layout.wear_outs(), @fleet.separation_days)
+  outlook = @outlook()
+  separation.risky_groups(outlook.holders(), outlook.wear_outs, @fleet.separation_days)
 }
 
 test "with no faults, a move ends as its approval and every forecast on the way said" (seed: u32) {
@@ -29,14 +29,14 @@ test "with no faults, a move ends as its approval and every forecast on the way 
   var forecasts = List<List<Day?>>()
   while simulation.nodes.any(each => each.move() is not none) {
     if approvals_in(simulation).size > 1 { return }
-    forecasts.push(simulation.layout().wear_outs())
+    forecasts.push(simulation.outlook().wear_outs)
     simulation.run_hours(1)
   }
 
   [approval] = approvals_in(simulation) else return
   expect shortfall_of(simulation) == approval.shortfall_after
   expect simulation.risky_groups().all(id => was_risky.has(id))
-  for dates in forecasts { expect dates == simulation.layout().wear_outs() }
+  for dates in forecasts { expect dates == simulation.outlook().wear_outs }
 }
 
 // Really runs the rest of a node's move, while its partner gets a new drive every hour. Returns the
@@ -68,13 +68,13 @@ fn expect_true_forecasts(seed: u32) -> ignorable Int {
   var run = rushed_run(seed, calm), cut_off = 0
   run.run_hours(25)
   for _ in 0..4 {
-    layout = run.layout()
+    outlook = run.outlook()
     for each in run.nodes {
       move = each.move() else continue
       (wears_out, is_cut_off) = finish_move(run, each.id, move)
-      expect layout.gauges[each.id].wear_out() == wears_out
-      expect layout.holders[move.gives].has(each.id) == is_cut_off
-      expect layout.holders[move.gives].has(move.partner) != is_cut_off
+      expect outlook.wear_outs[each.id] == wears_out
+      expect outlook.holders()[move.gives].has(each.id) == is_cut_off
+      expect outlook.holders()[move.gives].has(move.partner) != is_cut_off
       if is_cut_off { cut_off += 1 }
     }
 
@@ -106,7 +106,7 @@ test "a margin never changes the day on which a drive is forecast to wear out" (
   days: Gap,
 ) {
   var mixed = samples.cramped_fleet(seed)
-  forecasts = Simulation.without_moves(mixed, calm).layout().wear_outs()
+  forecasts = Simulation.without_moves(mixed, calm).outlook().wear_outs
   mixed.crew.margin_days = each(margin_days, 36_500)
   var simulation = Simulation.without_moves(mixed, calm)
   simulation.run(days)

@@ -383,7 +383,7 @@ test "with no messages and many crashes, every node's forecast follows the loads
   for _ in 0..40 {
     run.run(1)
     for each in run.nodes {
-      expect Layout(run.fleet, each.readings).wear_outs() == run.layout().wear_outs()
+      expect Layout(run.fleet, each.readings).wear_outs() == run.outlook().wear_outs
     }
   }
 }

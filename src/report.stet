@@ -32,21 +32,21 @@ fn Outcome.new(run: Simulation) -> Outcome {
 
   // The coming losses are those of the calendar that's printed.
   claim result.will_be_lost
-    == survival.coming_losses(run.layout().holders, result.booked, run.today())
-  claim result.short_lived == run.layout().short_lived(run.fleet)
+    == survival.coming_losses(run.outlook().holders(), result.booked, run.today())
+  claim result.short_lived == run.outlook().settled.short_lived(run.fleet)
 
-  layout = run.layout()
-  wear_outs = layout.wear_outs()
+  outlook = run.outlook()
+  holders = outlook.holders()
   booked = run.bookings()
   var outcome = Outcome {
     fitted: [],
     booked,
-    risky: separation.risky_groups(layout.holders, wear_outs, run.fleet.separation_days),
+    risky: separation.risky_groups(holders, outlook.wear_outs, run.fleet.separation_days),
     lost: [],
-    will_be_lost: survival.coming_losses(layout.holders, booked, run.today()),
-    short_lived: layout.short_lived(run.fleet),
+    will_be_lost: survival.coming_losses(holders, booked, run.today()),
+    short_lived: outlook.settled.short_lived(run.fleet),
     exposed_days: run.exposed_days,
-    load_percent: crew_load.percent(run.fleet, layout),
+    load_percent: crew_load.percent(run.fleet, outlook.settled),
   }
 
   for entry in run.log {
@@ -194,18 +194,18 @@ fn risks(run: Simulation, outcome: Outcome) -> Text {
   title = "Risky groups: copies that wear out less than {run.fleet.separation_days.with_noun("day")} apart\n"
   if outcome.risky.is_empty() { return title + "None.\n" }
 
-  layout = run.layout()
-  wear_outs = layout.wear_outs()
+  outlook = run.outlook()
+  wear_outs = outlook.wear_outs
+  holders = outlook.holders()
   var rows: List<List<Text>> = [["Group", "Closest", "Copies"]]
 
   // The worst come first, and nothing is worse than a single copy.
-  risky =
-    outcome.risky.sorted_by(id => separation.closest_gap(layout.holders[id], wear_outs) else -1)
+  risky = outcome.risky.sorted_by(id => separation.closest_gap(holders[id], wear_outs) else -1)
   for group in risky {
-    holders = layout.holders[group].sorted_by(id => wear_outs[id] else Int.max_value())
-    gap = separation.closest_gap(holders, wear_outs).map(days => days.with_noun("day"))
+    drives = holders[group].sorted_by(id => wear_outs[id] else Int.max_value())
+    gap = separation.closest_gap(drives, wear_outs).map(days => days.with_noun("day"))
       else "one copy"
-    copies = holders.map(id => dated_drive(run.fleet, id, wear_outs[id]))
+    copies = drives.map(id => dated_drive(run.fleet, id, wear_outs[id]))
     rows.push([run.fleet.groups[group].name, gap, copies.join(", ")])
   }
 

@@ -133,7 +133,7 @@ fn check_printed_calendar(run: Simulation) -> List<Text> {
 
   upcoming = rows[done.size..]
   expect upcoming.map(row => row[1]).sorted() == run.fleet.drives.map(drive => drive.name)
-  wear_outs = run.layout().wear_outs()
+  wear_outs = run.outlook().wear_outs
   for id, drive in run.fleet.drives {
     row = upcoming.first_where(each => each[1] == drive.name) else panic("each drive has a row")
     if wear_outs[id] is some(day) {
@@ -178,10 +178,10 @@ test "each morning's printed calendar has every drive once, and the crew follows
 
 // The names of the groups that have one copy, or two that wear out too close together.
 fn plainly_risky(run: Simulation) -> List<Text> {
-  layout = run.layout()
+  outlook = run.outlook()
   var names = List<Text>()
-  for id, drives in layout.holders {
-    days = drives.filter_map(drive => layout.gauges[drive].wear_out()).sorted()
+  for id, drives in outlook.holders() {
+    days = drives.filter_map(drive => outlook.wear_outs[drive]).sorted()
     var is_risky = drives.size == 1
     for i in 1..days.size {
       if days[i] - days[i - 1] < run.fleet.separation_days { is_risky = true }
@@ -247,7 +247,7 @@ fn day_of_loss(run: Simulation, calendar_rows: [List<Text>], drives: [DriveId]) 
 fn check_coming_losses(run: Simulation) {
   calendar_rows = printed_rows(run, "Replacement calendar")
   var expected = List<List<Text>>()
-  for id, drives in run.layout().holders {
+  for id, drives in run.outlook().holders() {
     day = day_of_loss(run, calendar_rows, drives) else continue
     expected.push([date(run.fleet, day), run.fleet.groups[id].name])
   }

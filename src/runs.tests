@@ -21,7 +21,9 @@ pub fn after_days(
 }
 
 pub fn shortfall_of(run: Simulation) -> Int {
-  separation.shortfall(run.layout(), run.fleet.separation_days)
+  outlook = run.outlook()
+  wanted = run.fleet.separation_days
+  outlook.holders().sum(drives => separation.group_shortfall(drives, outlook.wear_outs, wanted))
 }
 
 pub fn approvals_in(run: Simulation) -> List<Approval> {

@@ -6,7 +6,7 @@ import ./calendar
 import ./drive { Replica, Wear }
 import ./exchange { moved }
 import ./fleet { Day, Days, DriveId, Fleet, GroupId, Hour, Megabytes }
-import ./forecast { Layout }
+import ./forecast { Gauge, Layout, Reading }
 import ./messages { Envelope, Ticket }
 import ./network { Conditions, Hours, Network }
 import ./node { Move, Node, Outbox }

@@ -12,7 +12,7 @@ pub fn worn_out_on(world: Simulation, id: DriveId) -> Day? { world.machines[id].
 
 test "one exchange staggers an even fleet, and then the nodes leave it alone" {
   simulation = after_days(30, even_fleet())
-  expect simulation.layout().wear_outs() == [166, 249, 498, 249]
+  expect simulation.outlook().wear_outs == [166, 249, 498, 249]
   expect simulation.log.count(entry => entry.happening is :acted(:proposed(_))) == 2
   expect simulation.log.count(entry => entry.happening is :acted(:approved(_))) == 1
 }
@@ -88,10 +88,10 @@ test "nodes that are down send nothing, but are charged for the clients' writes"
 test "a drive wears out on the day that was forecast, and takes no more writes" {
   var lonely = fleet_of(1, [group(10, 30_000, [0])])
   lonely.crew.first_visit_day = 100
-  expect Simulation(lonely, calm, 1).layout().wear_outs() == [3]
+  expect Simulation(lonely, calm, 1).outlook().wear_outs == [3]
   simulation = after_days(9, lonely)
   expect simulation.log[0] == Entry { hour: 3 * 24 + 23, drive: 0, happening: :wore_out }
-  expect simulation.layout().wear_outs() == [3]
+  expect simulation.outlook().wear_outs == [3]
   expect simulation.nodes[0].drive.wear.total() == 4 * 30_000
 }
 
@@ -353,7 +353,7 @@ test "an audited run is the same run as the command's" {
   var audited = Simulation(fast_wearing_fleet(1), stormy, 1)
   audited.run_audited(40)
   plain = after_days(40, fast_wearing_fleet(1), stormy, 1)
-  expect audited.log == plain.log and audited.layout() == plain.layout()
+  expect audited.log == plain.log and audited.outlook() == plain.outlook()
 }
 
 test "the audited runs do make exchanges" {
@@ -551,7 +551,7 @@ test "a drive fails after its day's writes, takes no more, and keeps that date" 
   lonely.crew.first_visit_day = 100
   simulation = after_days(9, lonely, surprises: [(3, :drive_fails(0)), (5, :drive_fails(0))])
   expect simulation.nodes[0].drive.wear == Wear { workload: 4 * lonely.groups[0].daily_writes }
-  expect simulation.layout().wear_outs() == [3]
+  expect simulation.outlook().wear_outs == [3]
   expect failures_in(simulation) == [Entry { hour: 3 * 24 + 23, drive: 0, happening: :lost(0) }]
 }
 
@@ -680,7 +680,7 @@ test "a crew with places to spare fits each drive at the last visit that gives i
   var simulation = Simulation(mixed, stormy, seed)
   for day in 0..40 {
     var expected = List<DriveId>()
-    for id, wear_out in simulation.layout().wear_outs() {
+    for id, wear_out in simulation.outlook().wear_outs {
       cant_wait = wear_out is some(last) and last - (day + every_days) < margin_days
       if cant_wait and day % every_days == 0 { expected.push(id) }
     }
