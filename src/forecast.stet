@@ -40,8 +40,11 @@ pub fn Gauge.lifespan(self, specs: DriveSpec) -> Int? {
 }
 
 // What a node knows of a drive before the writes of `day`. It has no write rate, since that always
-// comes from the fleet.
+// comes from the fleet. A drive that's used up takes no more writes, so its reading ends there: it
+// has nothing left, and `day` is the day on which it wore out, at any rates.
 pub data Reading { day: Day, left: Megabytes, groups: List<GroupId> }
+
+spec fn Reading.is_used_up_on(self, day: Int) -> Bool { @day == day and @left == 0 }
 
 pub spec fn daily_writes_of(fleet: Fleet, groups: [GroupId]) -> Int {
   groups.sum(id => fleet.groups.get(id)?.daily_writes else 0)
@@ -56,25 +59,25 @@ pub fn Reading.gauge(self, fleet: Fleet, drive: DriveId) -> Gauge {
   Gauge { day: @day, left: @left, daily_writes, room }
 }
 
-// The reading that's forecast for `today`. A drive that's used up before then keeps its date.
+// Charges the reading for the days until `today`, or until the drive is used up if that's sooner.
 pub fn Reading.advance(edit self, fleet: Fleet, drive: DriveId, today: Day) {
   claim @groups == old @groups
 
   // It's charged for just the days between, so the date can only change if the rates do.
-  claim @left == 0
-    or (@day == today and @left == old @left - (today - old @day) * daily_writes_of(fleet, @groups))
+  claim if (old self).gauge(fleet, drive).wear_out() is some(last) and last < today {
+    @is_used_up_on(last)
+  } else {
+    @day == today and @left == old @left - (today - old @day) * daily_writes_of(fleet, @groups)
+  }
+
   claim if old @day <= today {
     @gauge(fleet, drive).wear_out() == (old self).gauge(fleet, drive).wear_out()
   }
 
   gauge = @gauge(fleet, drive)
-  if gauge.wear_out() is some(day) and day < today {
-    @day = day
-    @left = 0
-  } else {
-    @day = today
-    @left = gauge.left_on(today)
-  }
+  last = gauge.wear_out() else today
+  @day = min(last, today)
+  @left = if last < today { 0 } else { gauge.left_on(today) }
 }
 
 // Each drive's reading at the start of a run.
