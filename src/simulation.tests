@@ -1,37 +1,13 @@
-import ./auditor { Auditor, plain_wear_out, plainly_exposed, unspent }
-import ./fleet { Crew, DriveSpec }
+// The helpers that the tests of every part share, then crashes, and then the audited runs.
+import ./auditor { Auditor, plainly_exposed, unspent }
+import ./fleet { Crew }
 import ./observer { Observer }
-import ./runs { after_days, failures_in, has_moved, replacements_in, shortfall_of }
-import ./samples { Gap, calm, even_fleet, fast_wearing_fleet, fleet_of, group, lossy, stormy }
+import ./runs { after_days, has_moved, replacements_in, shortfall_of }
+import ./samples { Gap, calm, even_fleet, fast_wearing_fleet, lossy, stormy }
 
 // The audit needs these two facts, which the report can't see.
 pub fn hour_of(world: Simulation) -> Hour { world.now }
 pub fn worn_out_on(world: Simulation, id: DriveId) -> Day? { world.machines[id].worn_out_on }
-
-test "one exchange staggers an even fleet, and then the nodes leave it alone" {
-  simulation = after_days(30, even_fleet())
-  expect simulation.outlook().wear_outs == [166, 249, 498, 249]
-  expect simulation.log.count(entry => entry.happening is :acted(:proposed(_))) == 2
-  expect simulation.log.count(entry => entry.happening is :acted(:approved(_))) == 1
-}
-
-test "an even fleet is staggered through crashes and a bad network" (seed: u32) {
-  simulation = after_days(90, even_fleet(), stormy, seed)
-  expect simulation.log.any(entry => entry.happening is :crashed)
-  expect shortfall_of(simulation) == 0
-}
-
-test "nothing moves if no message gets through" {
-  simulation = after_days(30, even_fleet(), lossy(100))
-  expect shortfall_of(simulation) == 400
-  expect simulation.nodes.all(each => each.drive.wear == drive.Wear { workload: 30 * 400 })
-}
-
-test "a seed repeats its run" {
-  log = after_days(20, even_fleet(), stormy, 1).log
-  expect after_days(20, even_fleet(), stormy, 1).log == log
-  expect after_days(20, even_fleet(), stormy, 2).log != log
-}
 
 fn Simulation.run_hours(edit self, hours: Int) {
   for _ in 0..hours {
@@ -47,6 +23,24 @@ fn Simulation.force_crash(edit self, id: DriveId) {
   @faults = Faults { ..usual, crashes_per_year: hours_per_year, max_downtime: 1_000_000 }
   @crash_or_restart(id)
   @faults = usual
+}
+
+table Weather | faults: Faults {
+  calm        | calm
+  stormy      | stormy
+  echoing     | Faults { ..calm, network: Conditions { lost: 0, repeated: 100, late: 50, max_delay: 500 } }
+  crashing    | Faults { ..calm, crashes_per_year: 800, max_downtime: 3 }
+}
+
+fn rushed_run(seed: u32, faults: Faults) -> Simulation {
+  mixed = samples.aging_slow_fleet(seed)
+  Simulation(mixed, faults, seed, samples.sudden_rush(seed, mixed))
+}
+
+test "a seed repeats its run" {
+  log = after_days(20, even_fleet(), stormy, 1).log
+  expect after_days(20, even_fleet(), stormy, 1).log == log
+  expect after_days(20, even_fleet(), stormy, 2).log != log
 }
 
 test "a crash loses the node's proposal, and its partner is freed after the restart" {
@@ -83,37 +77,19 @@ test "nodes that are down send nothing, but are charged for the clients' writes"
   expect simulation.nodes.all(each => each.drive.wear == Wear { workload: 3 * 400 })
 }
 
-// The clients' writes land in the day's last hour, on every replica of every drive that works. A
-// drive that fails then has nothing left, and has had nothing more written to it.
-fn Simulation.end_hour_audited(edit self) {
-  failing: List<Surprise> = if @now % 24 == 23 { @surprises.get(@now / 24) else [] } else { [] }
-  before = @nodes.map(each => each.drive.left() + each.drive.wear.total())
-  expected = @nodes.map(each => {
-    is_written = @now % 24 == 23 and each.drive.left() > 0
-    due = each.drive.replicas.sum(replica => @fleet.groups[replica.group].daily_writes)
-    each.drive.left() - if is_written { due } else { 0 }
-  })
+// The forecast takes a move as finished, so no other test would see one that's stuck.
+test "once the faults stop, every exchange that was under way ends" (seed: u32, weather: Weather) {
+  set_time_limit(120s)
+  faulty_hours = 1 + Int(seed % 72)
+  var simulation = Simulation(samples.random_fleet(seed), weather.faults, seed)
+  simulation.run_hours(faulty_hours)
+  simulation.faults = calm
+  simulation.network = Network<Envelope>.new(calm.network, random.new(seed))
 
-  @end_hour()
-  for id, each in @nodes {
-    expect each.drive.wear.total() == before[id] - expected[id]
-    expect each.drive.left()
-      == if failing.has(:drive_fails(id)) { min(expected[id], 0) } else { expected[id] }
-  }
-}
-
-// The rest of the audit takes its rates from the fleet, so this holds them to the surprises.
-fn Simulation.begin_hour_audited(edit self) {
-  morning: List<Surprise> = if @now % 24 == 0 { @surprises.get(@now / 24) else [] } else { [] }
-  var expected = copy @fleet
-  for surprise in morning {
-    if surprise is :load_changes(id, rate) { expected.groups[id].daily_writes = rate }
-  }
-
-  fitted_before = replacements_in(self).size
-  @begin_hour()
-  expect @fleet == expected
-  if morning.has(:visit_missed) { expect replacements_in(self).size == fitted_before }
+  // A node is down for a day at most, a proposal lasts for two, and a copy takes three hours.
+  simulation.run(4)
+  tickets = simulation.nodes.filter_map(each => each.engaged_in())
+  expect tickets.all(ticket => ticket.opened >= faulty_hours)
 }
 
 // Runs as `run` does, with an audit after every message. Returns the number of approvals.
@@ -150,11 +126,44 @@ fn Simulation.run_audited(edit self, days: Days) -> ignorable Int {
   auditor.approvals
 }
 
-table Weather | faults: Faults {
-  calm        | calm
-  stormy      | stormy
-  echoing     | Faults { ..calm, network: Conditions { lost: 0, repeated: 100, late: 50, max_delay: 500 } }
-  crashing    | Faults { ..calm, crashes_per_year: 800, max_downtime: 3 }
+// The rest of the audit takes its rates from the fleet, so this holds them to the surprises.
+fn Simulation.begin_hour_audited(edit self) {
+  morning: List<Surprise> = if @now % 24 == 0 { @surprises.get(@now / 24) else [] } else { [] }
+  var expected = copy @fleet
+  for surprise in morning {
+    if surprise is :load_changes(id, rate) { expected.groups[id].daily_writes = rate }
+  }
+
+  fitted_before = replacements_in(self).size
+  @begin_hour()
+  expect @fleet == expected
+  if morning.has(:visit_missed) { expect replacements_in(self).size == fitted_before }
+}
+
+// The clients' writes land in the day's last hour, on every replica of every drive that works. A
+// drive that fails then has nothing left, and has had nothing more written to it.
+fn Simulation.end_hour_audited(edit self) {
+  failing: List<Surprise> = if @now % 24 == 23 { @surprises.get(@now / 24) else [] } else { [] }
+  before = @nodes.map(each => each.drive.left() + each.drive.wear.total())
+  expected = @nodes.map(each => {
+    is_written = @now % 24 == 23 and each.drive.left() > 0
+    due = each.drive.replicas.sum(replica => @fleet.groups[replica.group].daily_writes)
+    each.drive.left() - if is_written { due } else { 0 }
+  })
+
+  @end_hour()
+  for id, each in @nodes {
+    expect each.drive.wear.total() == before[id] - expected[id]
+    expect each.drive.left()
+      == if failing.has(:drive_fails(id)) { min(expected[id], 0) } else { expected[id] }
+  }
+}
+
+test "an audited run is the same run as the command's" {
+  var audited = Simulation(fast_wearing_fleet(1), stormy, 1)
+  audited.run_audited(40)
+  plain = after_days(40, fast_wearing_fleet(1), stormy, 1)
+  expect audited.log == plain.log and audited.outlook() == plain.outlook()
 }
 
 test "the rules hold after every message, in any fleet and any weather" (
@@ -183,6 +192,24 @@ test "the rules hold when drives are nearly full" (seed: u32, weather: Weather) 
   simulation.run_audited(40)
 }
 
+test "the audited runs do make exchanges" {
+  weather = each(Weather.all)
+  is_cramped = each(false, true)
+  var approvals = 0
+  for seed in 0..10 {
+    mixed = if is_cramped {
+      samples.cramped_fleet(u32(seed))
+    } else {
+      fast_wearing_fleet(u32(seed))
+    }
+
+    var simulation = Simulation(mixed, weather.faults, seed)
+    approvals += simulation.run_audited(40)
+  }
+
+  expect approvals >= 10
+}
+
 type Sample = long_lasting | fast_wearing | cramped | slow
 
 fn surprising_run(seed: u32, sample: Sample, faults: Faults, margin_days: Days = 0) -> Simulation {
@@ -201,6 +228,23 @@ test "the rules hold through surprises" (seed: u32, sample: Sample, weather: Wea
   set_time_limit(120s)
   var simulation = surprising_run(seed, sample, weather.faults)
   simulation.run_audited(40)
+}
+
+test "the rules hold with a margin" (
+  seed: u32,
+  sample: Sample,
+  weather: Weather,
+  margin_days: Gap,
+) {
+  set_time_limit(120s)
+  var simulation = surprising_run(seed, sample, weather.faults, each(margin_days, 36_500))
+  simulation.run_audited(40)
+}
+
+test "the rules hold when a load change overtakes a move" (seed: u32, weather: Weather) {
+  set_time_limit(120s)
+  var simulation = rushed_run(seed, weather.faults)
+  simulation.run_audited(12)
 }
 
 test "a loss stays logged if a chunk that was on its way then completes a copy" {
@@ -222,120 +266,6 @@ test "the audited runs do make exchanges after surprises" {
   }
 
   expect approvals >= 5
-}
-
-test "an audited run is the same run as the command's" {
-  var audited = Simulation(fast_wearing_fleet(1), stormy, 1)
-  audited.run_audited(40)
-  plain = after_days(40, fast_wearing_fleet(1), stormy, 1)
-  expect audited.log == plain.log and audited.outlook() == plain.outlook()
-}
-
-test "the audited runs do make exchanges" {
-  weather = each(Weather.all)
-  is_cramped = each(false, true)
-  var approvals = 0
-  for seed in 0..10 {
-    mixed = if is_cramped {
-      samples.cramped_fleet(u32(seed))
-    } else {
-      fast_wearing_fleet(u32(seed))
-    }
-
-    var simulation = Simulation(mixed, weather.faults, seed)
-    approvals += simulation.run_audited(40)
-  }
-
-  expect approvals >= 10
-}
-
-// The forecast takes a move as finished, so no other test would see one that's stuck.
-test "once the faults stop, every exchange that was under way ends" (seed: u32, weather: Weather) {
-  set_time_limit(120s)
-  faulty_hours = 1 + Int(seed % 72)
-  var simulation = Simulation(samples.random_fleet(seed), weather.faults, seed)
-  simulation.run_hours(faulty_hours)
-  simulation.faults = calm
-  simulation.network = Network<Envelope>.new(calm.network, random.new(seed))
-
-  // A node is down for a day at most, a proposal lasts for two, and a copy takes three hours.
-  simulation.run(4)
-  tickets = simulation.nodes.filter_map(each => each.engaged_in())
-  expect tickets.all(ticket => ticket.opened >= faulty_hours)
-}
-
-test "an exchange on the day of a visit doesn't count on the crew, who have already gone" {
-  // Any exchange brings a drive forward from day 249 to day 166, and the next visit is on day 200.
-  var remote = even_fleet()
-  remote.crew = Crew { first_visit_day: 0, every_days: 200, drives_per_visit: 4 }
-  expect failures_in(after_days(201, remote)) == []
-}
-
-// Each drive lasts until the first visit, and a new one for longer than any gap. The crew can fit
-// them all at once, so none would wear out if nothing moved.
-test "with no faults, moves never wear out a drive that the crew would have reached in time" (
-  seed: u32,
-  every_days: Gap,
-  is_slow: Bool,
-) {
-  set_time_limit(120s)
-  var mixed = samples.aging_fleet(seed)
-  mixed.crew = Crew { first_visit_day: Int(seed % 3), every_days, drives_per_visit: 6 }
-  mixed.hourly_copy = if is_slow { 1 } else { 120 }
-  expect failures_in(after_days(60, mixed)) == []
-}
-
-test "with no faults, moves never wear out a replacement that would have lasted" (seed: u32) {
-  set_time_limit(120s)
-  expect failures_in(after_days(70, samples.barely_lasting_fleet(seed))) == []
-}
-
-test "an exchange isn't approved for a gain that its real cost takes away" {
-  // Drive 0 could give a small replica for a large one. It would be rid of the small one in hours,
-  // but drive 2 would take the large one's writes for three weeks.
-  var uneven =
-    fleet_of(4, [group(1000, 310, [2, 1]), group(10, 300, [3, 0]), group(10, 355, [0, 2])])
-  for id, left in [206_000, 108_000, 207_000, 106_000] {
-    uneven.drives[id] = DriveSpec { ..uneven.drives[id], endurance: left, capacity: 2000 }
-  }
-
-  uneven.separation_days = 28
-  uneven.hourly_copy = 2
-  var simulation = Simulation(uneven, calm, 1)
-  before = shortfall_of(simulation)
-  simulation.run(21)
-  expect shortfall_of(simulation) <= before
-}
-
-fn rushed_run(seed: u32, faults: Faults) -> Simulation {
-  mixed = samples.aging_slow_fleet(seed)
-  Simulation(mixed, faults, seed, samples.sudden_rush(seed, mixed))
-}
-
-test "the rules hold when a load change overtakes a move" (seed: u32, weather: Weather) {
-  set_time_limit(120s)
-  var simulation = rushed_run(seed, weather.faults)
-  simulation.run_audited(12)
-}
-
-test "a stale report of a queue for the crew doesn't excuse wearing out a drive" {
-  // Node 0 hasn't heard that drive 3 was replaced this morning. It would seem to shorten the queue
-  // by taking drive 1's busy replica, and wear out on day 9.
-  var queued =
-    fleet_of(4, [group(500, 800, [1, 2]), group(200, 400, [3, 2]), group(1000, 200, [0, 2])])
-  for id, left in [8000, 38_000, 67_000, 12_000] {
-    queued.drives[id] = DriveSpec {
-      ..queued.drives[id],
-      endurance: 1_500_000,
-      written: 1_500_000 - left,
-      capacity: 2000,
-    }
-  }
-
-  queued.crew.every_days = 14
-  queued.separation_days = 14
-  queued.hourly_copy = 200
-  expect failures_in(after_days(15, queued)) == []
 }
 
 fn expect_move_despite_failures(seed: u32) {
@@ -392,15 +322,4 @@ test "a drive that was silent takes part again once it's back" {
 
 test "a network that loses most messages doesn't make every drive seem dead" (seed: u32) {
   expect shortfall_of(after_days(90, even_fleet(), lossy(70), seed)) == 0
-}
-
-test "the rules hold with a margin" (
-  seed: u32,
-  sample: Sample,
-  weather: Weather,
-  margin_days: Gap,
-) {
-  set_time_limit(120s)
-  var simulation = surprising_run(seed, sample, weather.faults, each(margin_days, 36_500))
-  simulation.run_audited(40)
 }
