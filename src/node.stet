@@ -26,7 +26,7 @@ pub data Move {
   gets: GroupId,
 }
 
-// What came with the latest report from a node, and when it came.
+// What came with the latest report from another node, and when it came.
 data Contact { serial: Int = 0, bound_to: DriveId? = none, heard_at: Hour = 0 }
 
 // What a node did, for whoever is watching. No rule depends on these.
@@ -46,8 +46,9 @@ pub type Node {
   pub readonly id: DriveId,
   pub readonly drive: Drive,
   role: Role,
-  readings: List<Reading>,  // the latest from each node, however old
-  contacts: List<Contact>,
+  readings: List<Reading>,      // the latest from each node, however old
+  contacts: List<Contact>,      // by node, though its own entry is never used
+  reports_made: Int = 0,        // the serial of its own latest report
   stored: Set<Ticket>,          // the exchanges whose copy this node has completed
   arrivals: Map<GroupId, Day>,  // when each replica last moved here
   loads_changed_on: Day = 0,
@@ -249,10 +250,10 @@ fn Node.send(self, to: DriveId, take message: Message, edit out: Outbox) {
 }
 
 fn Node.next_report(edit self, now: Hour) -> Frozen<Report> {
-  @contacts[@id].serial += 1
+  @reports_made += 1
   @readings[@id] = @reading(day_of(now))
   Frozen.of(Report {
-    serial: @contacts[@id].serial,
+    serial: @reports_made,
     reading: @readings[@id],
     engaged_in: @engaged_in(),
     bound_to: @bound_to(),
