@@ -19,42 +19,6 @@ fn Node.settled_groups(self, today: Day) -> List<GroupId> {
   })
 }
 
-// Missed reports alone may just be a bad network, which asking every hour gets through. So they
-// only count once an offer has come to nothing, and then until the drive's next report.
-fn Node.is_silent(self, other: DriveId) -> Bool {
-  other != @id and @gave_up_at - @contacts[other].heard_at >= patience_hours
-}
-
-// Whether a drive won't say that it's free until a silent one is back.
-fn Node.is_held_up(self, other: DriveId) -> Bool {
-  @is_silent(other) or (@contacts[other].bound_to is some(third) and @is_silent(third))
-}
-
-// The drives that this node could exchange with, without waiting for a silent one. An offer that
-// would wait isn't harmless, since it ties up both sides, and so their neighbors too.
-fn Node.possible_partners(self, fleet: Fleet) -> List<DriveId> {
-  var others: List<DriveId> = List.filled_by(@readings.size, id => id)
-  others.retain(id => id != @id)
-  if not others.any(other => @is_silent(other)) { return others }
-
-  // A copy that isn't known of may be on a silent drive too.
-  var is_stuck = List.filled(fleet.groups.size, false)
-  var unknown = fleet.groups.map(group => group.copies())
-  for holder, reading in @readings {
-    is_held_up = @is_held_up(holder)
-    for group in reading.groups {
-      unknown[group] -= 1
-      if is_held_up { is_stuck[group] = true }
-    }
-  }
-
-  is_clear = @readings.map(reading => {
-    reading.groups.all(group => not is_stuck[group] and unknown[group] <= 0)
-  })
-
-  if is_clear[@id] { others.filter(other => is_clear[other]) } else { [] }
-}
-
 fn Node.propose(edit self, fleet: Fleet, now: Hour, edit out: Outbox) {
   movable = @settled_groups(day_of(now))
   partners = @possible_partners(fleet)

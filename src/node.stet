@@ -9,7 +9,7 @@ import ./forecast { Layout, Reading }
 import ./messages { Envelope, Message, Report, Ticket }
 import ./planner { Search }
 
-part negotiating, moving
+part negotiating, moving, silence
 
 // A node is in one exchange at a time.
 type Role = free | proposing(Proposal) | promised(Ticket) | moving(Move)

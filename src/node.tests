@@ -108,20 +108,6 @@ test "a silent witness makes the proposer give up, and free its partner" {
   expect bench.is_quiet()
 }
 
-test "a copy that has gone to a silent drive, unreported, doesn't hold up other exchanges" {
-  // Node 0 hasn't heard that drive 3 has group 1, and never will.
-  var bench = Bench(samples.idle_pairs([0, 1, 2, 3, 4, 5]))
-  bench.fleet.groups[0].daily_writes = 500
-  bench.nodes[0].readings[3].groups = []
-  for now in 0..4 * 24 {
-    for id in [0, 2, 4, 5] { bench.tick(id, now) }
-    bench.deliver_except(envelope => envelope.to == 3)
-  }
-
-  expect bench.out.events.has(:withdrew(:lost_track))
-  expect bench.holders(0) == [1, 4]
-}
-
 test "a partner keeps its promise through a crash, until it hears that the proposer forgot" {
   var bench = proposed()
   bench.deliver_except(envelope => envelope.to == 0)
