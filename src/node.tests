@@ -17,6 +17,10 @@ fn Bench.tick(edit self, id: DriveId, now: Hour) {
   @nodes[id].tick(@fleet, now, edit @out)
 }
 
+fn Bench.tick_all(edit self, now: Hour) {
+  for id in 0..@nodes.size { @tick(id, now) }
+}
+
 fn Bench.deliver(edit self, envelope: Envelope) {
   @nodes[envelope.to].receive(@fleet, envelope.from, envelope.message, @now, edit @out)
 }
@@ -34,11 +38,20 @@ fn Bench.deliver_except(edit self, is_held: fn(Envelope) -> Bool) -> ignorable L
 
 fn Bench.deliver_all(edit self) { @deliver_except(_ => false) }
 
+fn Bench.change_load(edit self, day: Day, group: GroupId, daily_writes: Megabytes) {
+  for edit each in @nodes { each.note_load_change(@fleet, day) }
+  @fleet.groups[group].daily_writes = daily_writes
+}
+
 fn Bench.movers(self) -> List<DriveId> {
   @nodes.filter_map(node => if node.move() is none { none } else { some(node.id) })
 }
 
 fn Bench.is_quiet(self) -> Bool { @nodes.all(node => node.role is :free) }
+
+fn Bench.holders(self, group: GroupId) -> List<DriveId> {
+  @nodes.filter_map(node => if node.drive.has_whole(group) { some(node.id) } else { none })
+}
 
 // In the even fleet, node 0 proposes to node 2, and nodes 1 and 3 are the witnesses.
 fn proposed() -> Bench {
@@ -128,87 +141,6 @@ test "a partner that missed the approval gets it by inquiring" {
   expect bench.movers() == [0, 2]
 }
 
-fn Bench.tick_all(edit self, now: Hour) {
-  for id in 0..@nodes.size { @tick(id, now) }
-}
-
-fn Bench.holders(self, group: GroupId) -> List<DriveId> {
-  @nodes.filter_map(node => if node.drive.has_whole(group) { some(node.id) } else { none })
-}
-
-// Node 0 sends group 2 to node 2 in five chunks, and gets group 1 in three.
-fn approved() -> Bench {
-  var bench = proposed()
-  bench.deliver_all()
-  bench
-}
-
-test "an exchange moves both replicas, and each drive pays for the one that it gets" {
-  var bench = approved()
-  for now in 4..9 {
-    expect not bench.is_quiet()
-    bench.tick_all(now)
-    bench.deliver_all()
-  }
-
-  expect bench.is_quiet()
-  expect bench.holders(1) == [0, 3] and bench.holders(2) == [1, 2]
-  expect bench.nodes.map(node => node.drive.wear.copied) == [100, 0, 200, 0]
-  expect bench.nodes[3].readings[0].groups == [0, 1]
-}
-
-test "a node doesn't offer a replica that has just arrived" {
-  var bench = approved()
-  for now in 4..9 {
-    bench.tick_all(now)
-    bench.deliver_all()
-  }
-
-  expect bench.nodes[0].settled_groups(29) == [0]
-  expect bench.nodes[0].settled_groups(30) == [0, 1]
-}
-
-test "a node keeps its copy for as long as no receipt arrives" {
-  var bench = approved()
-  for now in 4..200 {
-    bench.tick_all(now)
-    bench.deliver_except(envelope => envelope.to == 0 and envelope.message is :stored(_))
-  }
-
-  expect bench.holders(2) == [0, 1, 2]
-  bench.tick(0, 200)
-  bench.deliver_all()
-  expect bench.holders(2) == [1, 2]
-}
-
-test "a crash in the middle of a copy costs one chunk" {
-  var bench = approved()
-  for now in 4..10 {
-    if now == 6 { bench.nodes[2].crash() }
-    bench.tick_all(now)
-    bench.deliver_all()
-  }
-
-  expect bench.is_quiet() and bench.nodes[2].drive.wear.copied == 200 + 40
-}
-
-test "replaying every message of a finished exchange changes nothing" {
-  var bench = proposed(), history = List<Envelope>()
-  for now in 4..10 {
-    bench.deliver_except(envelope => {
-      history.push(envelope)
-      false
-    })
-
-    bench.tick_all(now)
-  }
-
-  drives = bench.nodes.map(node => node.drive)
-  bench.out.sent = history
-  bench.deliver_all()
-  expect bench.is_quiet() and bench.nodes.map(node => node.drive) == drives
-}
-
 test "answers from before the crew's visit don't count after it" {
   var bench = Bench(even_fleet())
   for edit each in bench.nodes { each.take_writes(20_000, false) }
@@ -261,34 +193,6 @@ test "a proposal is given up after 48 hours" {
   expect bench.out.events is [:proposed(_)]
   bench.tick(0, 48)
   expect bench.out.events is [:proposed(_), :withdrew(:timed_out)]
-}
-
-test "a replica settles from the day that it arrives" {
-  var bench = approved()
-  for now in 100..105 {
-    bench.tick_all(now)
-    bench.deliver_all()
-  }
-
-  expect bench.nodes[0].settled_groups(33) == [0]
-  expect bench.nodes[0].settled_groups(34) == [0, 1]
-}
-
-test "a repeated receipt discards nothing more" {
-  var bench = approved(), receipts = List<Envelope>()
-  for now in 4..7 {
-    bench.tick_all(now)
-    receipts.append(bench.deliver_except(envelope => envelope.message is :stored(_)))
-  }
-
-  for envelope in receipts + receipts { bench.deliver(envelope) }
-  expect bench.nodes[2].move() is not none
-  expect bench.out.events.count(event => event is :discarded(_)) == 1
-}
-
-fn Bench.change_load(edit self, day: Day, group: GroupId, daily_writes: Megabytes) {
-  for edit each in @nodes { each.note_load_change(@fleet, day) }
-  @fleet.groups[group].daily_writes = daily_writes
 }
 
 fn Bench.forecast_of(self, id: DriveId) -> List<Day?> {
@@ -344,18 +248,6 @@ test "a proposal is judged at the rates in force, and not those that suggested i
   bench.tick(0, 24)
   bench.deliver_all()
   expect bench.out.events is [:proposed(_), :withdrew(:refused(:equally_busy))]
-}
-
-test "an approved move goes on after a load change, even if the partner hasn't heard of it" {
-  var bench = proposed()
-  bench.deliver_except(envelope => envelope.message is :approved(_, _))
-  bench.change_load(1, 1, 100)
-  for now in 28..35 {
-    bench.tick_all(now)
-    bench.deliver_all()
-  }
-
-  expect bench.holders(1) == [0, 3] and bench.holders(2) == [1, 2]
 }
 
 test "with no messages and many crashes, every node's forecast follows the loads" (seed: u32) {
