@@ -33,26 +33,12 @@ fn expect_report(name: Str, options: Str = "", suffix: Str = "") {
   })
 }
 
+// The examples
+
 test "an evenly worn fleet is staggered" with scenarios { expect_report("even") }
 
 test "an evenly worn fleet is staggered with no faults too" with scenarios {
   expect_report("even", "--days 90 {no_faults}", suffix: ".calm")
-}
-
-test "lost groups, late drives, single copies and idle drives are reported" with scenarios {
-  expect_report("overdue", "--days 30")
-}
-
-test "the log comes before the same report" with scenarios {
-  with_tool(() => {
-    expect run_fleet("even", "--log").stdout == expected("even.log") + "\n" + expected("even")
-    expect run_fleet("overdue", "--days 30 --log").stdout.starts_with("""
-      2027-02-10 23:00  old-1  wears out
-      2027-02-13 23:00  old-2  wears out
-      2027-02-13 23:00  old-2  had the last working copy of ledger
-      2027-02-21 00:00  old-1  is replaced
-      """)
-  })
 }
 
 test "with no days to run, the report is the forecast as things stand" with scenarios {
@@ -66,21 +52,25 @@ test "with no days to run, the report is the forecast as things stand" with scen
   })
 }
 
-test "a missing or invalid fleet, or an option out of range, ends with code 2" with scenarios {
-  with_tool(() => {
-    expect run_command("x")
-      == CommandResult { exit_code: 2, stderr: "stagger: \"x\": no such file or folder\n" }
-    scenarios.write_file("empty.json", "\{}")
-    expect run_command("empty.json")
-      == CommandResult { exit_code: 2, stderr: "stagger: \"start\": is needed\n" }
-    expect run_fleet("even", "--lost 101").exit_code == 2
-  })
+test "lost groups, late drives, single copies and idle drives are reported" with scenarios {
+  expect_report("overdue", "--days 30")
 }
 
-test "a group with two copies on one drive is refused by name" with scenarios {
+test "the example with surprises prints what README.md shows" with scenarios {
+  expect_report("surprises")
+}
+
+// Options and the log
+
+test "the log comes before the same report" with scenarios {
   with_tool(() => {
-    expect run_fleet("doubled-copy")
-      == CommandResult { exit_code: 2, stderr: "stagger: group orders has two copies on a\n" }
+    expect run_fleet("even", "--log").stdout == expected("even.log") + "\n" + expected("even")
+    expect run_fleet("overdue", "--days 30 --log").stdout.starts_with("""
+      2027-02-10 23:00  old-1  wears out
+      2027-02-13 23:00  old-2  wears out
+      2027-02-13 23:00  old-2  had the last working copy of ledger
+      2027-02-21 00:00  old-1  is replaced
+      """)
   })
 }
 
@@ -134,42 +124,53 @@ test "a node that always crashes is down for no longer than --max-downtime" with
   })
 }
 
-test "a group whose copies all wear out before the crew comes is listed" with scenarios {
-  expect_report("doomed-mirror", "--days 0")
-}
+// Files that are refused
 
-test "coming losses are in order, and leave out what's lost or just in time" with scenarios {
-  expect_report("several-losses", "--days 12 {no_faults}")
-}
-
-test "a group that's lost twice is in the log and the list both times" with scenarios {
-  expect_report("lost-twice", "--days 35 --log {no_faults}")
-}
-
-test "a crew that can't keep up is shown as overloaded before any drive is late" with scenarios {
-  expect_report("overworked-crew", "--days 0")
-}
-
-test "an exchange that would lose safe data isn't offered" with scenarios {
-  expect_report("harmful-exchange", "--days 1 {no_faults}")
-}
-
-test "data that's safe without moves isn't lost to a move" with scenarios {
+test "a missing or invalid fleet, or an option out of range, ends with code 2" with scenarios {
   with_tool(() => {
-    printed = run_fleet("harmful-exchange", "--days 120 {no_faults}").stdout
-    expect printed.contains("Groups lost                            0           0\n")
+    expect run_command("x")
+      == CommandResult { exit_code: 2, stderr: "stagger: \"x\": no such file or folder\n" }
+    scenarios.write_file("empty.json", "\{}")
+    expect run_command("empty.json")
+      == CommandResult { exit_code: 2, stderr: "stagger: \"start\": is needed\n" }
+    expect run_fleet("even", "--lost 101").exit_code == 2
   })
 }
 
-test "an offer is withdrawn if current reports show that it would lose data" with scenarios {
+test "a group with two copies on one drive is refused by name" with scenarios {
   with_tool(() => {
-    // Node b makes its offer before it hears of the exchange between a and c, which averts a loss.
-    printed = run_fleet("outdated-offer", "--days 3 --log {no_faults}").stdout
-    expect printed.contains("2027-02-01 01:00  b  withdraws: more groups would be lost\n")
-    expect printed.contains("Groups that will be lost               1           0\n")
-    expect not printed.contains("Groups that will be lost:")
+    expect run_fleet("doubled-copy")
+      == CommandResult { exit_code: 2, stderr: "stagger: group orders has two copies on a\n" }
   })
 }
+
+test "a negative margin is refused by name" with scenarios {
+  with_tool(() => {
+    refused = run_fleet("margin-negative")
+    expect refused.exit_code == 2 and refused.stdout == ""
+    expect refused.stderr.contains("margin_days")
+  })
+}
+
+test "a missed visit that wasn't due is refused, even if the run ends before it" with scenarios {
+  with_tool(() => {
+    expect run_fleet("no-visit-due", "--days 0") == CommandResult {
+      exit_code: 2,
+      stderr: "stagger: a surprise on day 45 misses a visit, but none is due\n",
+    }
+  })
+}
+
+test "the failure of an unknown drive is refused by name" with scenarios {
+  with_tool(() => {
+    expect run_fleet("unknown-drive", "--days 0") == CommandResult {
+      exit_code: 2,
+      stderr: "stagger: a surprise on day 10 is for ssd-9, which isn't a drive\n",
+    }
+  })
+}
+
+// The calendar
 
 test "places are kept for later drives more than nine years ahead" with scenarios {
   expect_report("distant-drive", "--days 0")
@@ -183,65 +184,11 @@ test "filling a new drive shortens its life in the calendar" with scenarios {
   expect_report("large-fill", "--days 0")
 }
 
-test "a missed visit leaves its drives for the next one" with scenarios {
-  expect_report("missed-visit", "--days 52 {no_faults}")
+test "a crew that can't keep up is shown as overloaded before any drive is late" with scenarios {
+  expect_report("overworked-crew", "--days 0")
 }
 
-test "a missed visit that wasn't due is refused, even if the run ends before it" with scenarios {
-  with_tool(() => {
-    expect run_fleet("no-visit-due", "--days 0") == CommandResult {
-      exit_code: 2,
-      stderr: "stagger: a surprise on day 45 misses a visit, but none is due\n",
-    }
-  })
-}
-
-test "a drive that fails counts as worn out, in the calendar and the losses" with scenarios {
-  expect_report("sudden-failure", "--days 70 {no_faults}")
-}
-
-test "the failure of an unknown drive is refused by name" with scenarios {
-  with_tool(() => {
-    expect run_fleet("unknown-drive", "--days 0") == CommandResult {
-      exit_code: 2,
-      stderr: "stagger: a surprise on day 10 is for ssd-9, which isn't a drive\n",
-    }
-  })
-}
-
-test "the log has a line for each surprise" with scenarios {
-  with_tool(() => {
-    expect run_fleet("sudden-failure", "--days 70 --log {no_faults}").stdout.starts_with("""
-      2027-03-03 00:00     the crew doesn't come
-      2027-03-12 23:00  a  wears out
-      2027-03-18 23:00     b fails
-      2027-03-18 23:00  b  had the last working copy of ledger
-      2027-04-02 00:00  a  is replaced
-
-      2 drives
-      """)
-  })
-}
-
-test "a surprise on the day after the run hasn't happened yet" with scenarios {
-  expect_report("rising-load", "--days 5 {no_faults}", suffix: ".before")
-}
-
-test "a load that rises wears drives out before the crew comes" with scenarios {
-  expect_report("rising-load", "--days 35 {no_faults}")
-}
-
-test "surprises are listed in order, with those that changed nothing" with scenarios {
-  expect_report("many-surprises", "--days 40 {no_faults}")
-}
-
-test "a load change holds on a copy that's moving" with scenarios {
-  expect_report("load-during-move", "--days 10 {no_faults}")
-}
-
-test "the example with surprises prints what README.md shows" with scenarios {
-  expect_report("surprises")
-}
+// The margin
 
 test "each drive is booked with its margin, and the calendar's title gives it" with scenarios {
   expect_report("margin", "--days 0")
@@ -275,21 +222,21 @@ test "a margin of 0 prints what no margin does" with scenarios {
   expect_report("margin-zero", "--days 0")
 }
 
-test "a negative margin is refused by name" with scenarios {
-  with_tool(() => {
-    refused = run_fleet("margin-negative")
-    expect refused.exit_code == 2 and refused.stdout == ""
-    expect refused.stderr.contains("margin_days")
-  })
+// Lost groups
+
+test "a group whose copies all wear out before the crew comes is listed" with scenarios {
+  expect_report("doomed-mirror", "--days 0")
 }
 
-test "a busy group isn't moved to nodes whose new drives can't last until a visit" with scenarios {
-  expect_report("safe-without-moves", "--days 180 {no_faults}")
+test "coming losses are in order, and leave out what's lost or just in time" with scenarios {
+  expect_report("several-losses", "--days 12 {no_faults}")
 }
 
-test "an exchange may leave a new drive exactly the time between visits" with scenarios {
-  expect_report("life-of-one-visit", "--days 1 {no_faults}")
+test "a group that's lost twice is in the log and the list both times" with scenarios {
+  expect_report("lost-twice", "--days 35 --log {no_faults}")
 }
+
+// Short-lived nodes
 
 test "nodes whose new drives can't last until the next visit are listed" with scenarios {
   expect_report("short-lived-nodes", "--days 0")
@@ -303,18 +250,82 @@ test "an idle node can be short-lived, and a date after 9999 is a day's number" 
   expect_report("barely-written", "--days 0")
 }
 
-test "a drive that will wear out during its move has that date, and keeps its group"
-    with scenarios {
-  expect_report("overtaken-move", "--days 2 {no_faults}")
+// Which exchanges are made
+
+test "an exchange that would lose safe data isn't offered" with scenarios {
+  expect_report("harmful-exchange", "--days 1 {no_faults}")
 }
 
-test "a group that's half copied is listed on the morning of its loss" with scenarios {
-  expect_report("overtaken-move", "--days 10 {no_faults}", suffix: ".last-morning")
+test "data that's safe without moves isn't lost to a move" with scenarios {
+  with_tool(() => {
+    printed = run_fleet("harmful-exchange", "--days 120 {no_faults}").stdout
+    expect printed.contains("Groups lost                            0           0\n")
+  })
 }
 
-test "a drive isn't late if the crew comes before it wears out during its move" with scenarios {
-  expect_report("overtaken-move-weekly", "--days 2 {no_faults}")
+test "an offer is withdrawn if current reports show that it would lose data" with scenarios {
+  with_tool(() => {
+    // Node b makes its offer before it hears of the exchange between a and c, which averts a loss.
+    printed = run_fleet("outdated-offer", "--days 3 --log {no_faults}").stdout
+    expect printed.contains("2027-02-01 01:00  b  withdraws: more groups would be lost\n")
+    expect printed.contains("Groups that will be lost               1           0\n")
+    expect not printed.contains("Groups that will be lost:")
+  })
 }
+
+test "a busy group isn't moved to nodes whose new drives can't last until a visit" with scenarios {
+  expect_report("safe-without-moves", "--days 180 {no_faults}")
+}
+
+test "an exchange may leave a new drive exactly the time between visits" with scenarios {
+  expect_report("life-of-one-visit", "--days 1 {no_faults}")
+}
+
+test "many exchanges that would be refused don't hide one that saves a group" with scenarios {
+  expect_report("many-idle-groups", "--days 30 {no_faults}")
+}
+
+// Surprises
+
+test "a surprise on the day after the run hasn't happened yet" with scenarios {
+  expect_report("rising-load", "--days 5 {no_faults}", suffix: ".before")
+}
+
+test "a load that rises wears drives out before the crew comes" with scenarios {
+  expect_report("rising-load", "--days 35 {no_faults}")
+}
+
+test "a load change holds on a copy that's moving" with scenarios {
+  expect_report("load-during-move", "--days 10 {no_faults}")
+}
+
+test "a drive that fails counts as worn out, in the calendar and the losses" with scenarios {
+  expect_report("sudden-failure", "--days 70 {no_faults}")
+}
+
+test "a missed visit leaves its drives for the next one" with scenarios {
+  expect_report("missed-visit", "--days 52 {no_faults}")
+}
+
+test "surprises are listed in order, with those that changed nothing" with scenarios {
+  expect_report("many-surprises", "--days 40 {no_faults}")
+}
+
+test "the log has a line for each surprise" with scenarios {
+  with_tool(() => {
+    expect run_fleet("sudden-failure", "--days 70 --log {no_faults}").stdout.starts_with("""
+      2027-03-03 00:00     the crew doesn't come
+      2027-03-12 23:00  a  wears out
+      2027-03-18 23:00     b fails
+      2027-03-18 23:00  b  had the last working copy of ledger
+      2027-04-02 00:00  a  is replaced
+
+      2 drives
+      """)
+  })
+}
+
+// Silent drives
 
 test "a drive that fails while nothing is at risk starts no exchange" with scenarios {
   expect_report("unrelated-failure", "--days 1 {no_faults}")
@@ -339,6 +350,17 @@ test "a failed drive doesn't stop an exchange that doesn't need it" with scenari
   })
 }
 
-test "many exchanges that would be refused don't hide one that saves a group" with scenarios {
-  expect_report("many-idle-groups", "--days 30 {no_faults}")
+// The report during a move
+
+test "a drive that will wear out during its move has that date, and keeps its group"
+    with scenarios {
+  expect_report("overtaken-move", "--days 2 {no_faults}")
+}
+
+test "a group that's half copied is listed on the morning of its loss" with scenarios {
+  expect_report("overtaken-move", "--days 10 {no_faults}", suffix: ".last-morning")
+}
+
+test "a drive isn't late if the crew comes before it wears out during its move" with scenarios {
+  expect_report("overtaken-move-weekly", "--days 2 {no_faults}")
 }

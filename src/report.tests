@@ -6,6 +6,26 @@ import ./simulation { Entry }
 import ./surprise { Surprises }
 import ./timeline
 
+// The words of each row in the section of the report that has this title, without its headings.
+fn printed_rows(run: Simulation, title: Str) -> List<List<Text>> {
+  printed = text(run, run)
+  section = printed.split_text("\n\n").first_where(part => part.starts_with(title)) else return []
+  section.lines().map(line => line.words().map(word => "{word}")).split_off(2)
+}
+
+// What the table at the top of the report gives for the run with moves.
+fn printed_measure(run: Simulation, label: Str) -> Text {
+  line = text(run, run).lines().first_where(each => each.starts_with("{label}  ")) else return ""
+  "{line.words().last() else ""}"
+}
+
+fn day_printed(fleet: Fleet, printed: Str) -> Day {
+  parsed = time.Date.parse(printed) else panic("that's a date")
+  parsed.day_number() - fleet.start.day_number()
+}
+
+fn drive_of(entry: Entry) -> DriveId { entry.drive else panic("it isn't a surprise") }
+
 test gigabytes {
   0         => "0"
   1         => "0.001"
@@ -29,33 +49,6 @@ test "the extra wear is what the drives were charged, even in the middle of a mo
 
     """
 }
-
-test "the worst groups are listed first, with their copies in order of wearing out" {
-  var mixed = samples.fleet_of(4, [
-    samples.group(1, 0, [0, 1, 2]),
-    samples.group(1, 1000, [1, 2]),
-    samples.group(1, 0, [3]),
-  ])
-  mixed.drives[2].written = 3000
-  run = Simulation(mixed, calm, 1)
-  expect risks(run, Outcome(run)) == """
-    Risky groups: copies that wear out less than 10 days apart
-    Group   Closest  Copies
-    group  one copy  d3 never
-    group    3 days  d2 2027-04-07, d1 2027-04-10, d0 never
-    group    3 days  d2 2027-04-07, d1 2027-04-10
-
-    """
-}
-
-// The words of each row in the section of the report that has this title, without its headings.
-fn printed_rows(run: Simulation, title: Str) -> List<List<Text>> {
-  printed = text(run, run)
-  section = printed.split_text("\n\n").first_where(part => part.starts_with(title)) else return []
-  section.lines().map(line => line.words().map(word => "{word}")).split_off(2)
-}
-
-fn drive_of(entry: Entry) -> DriveId { entry.drive else panic("it isn't a surprise") }
 
 // Runs a day at a time, and adds up what each day's moving wrote to each node's drive.
 fn watch_moving_wear(edit run: Simulation, days: Int) -> List<Wear> {
@@ -119,11 +112,6 @@ test "the extra wear includes moves to drives that were replaced since" {
   expect moved_twice
 }
 
-fn day_printed(fleet: Fleet, printed: Str) -> Day {
-  parsed = time.Date.parse(printed) else panic("that's a date")
-  parsed.day_number() - fleet.start.day_number()
-}
-
 // Checks the printed calendar, and returns the names of the drives that it gives to today's visit.
 fn check_printed_calendar(run: Simulation) -> List<Text> {
   crew = run.fleet.crew
@@ -176,6 +164,32 @@ test "each morning's printed calendar has every drive once, and the crew follows
   }
 }
 
+test "a drive that's one day late is counted as late, and one that's just in time isn't" {
+  var tight = samples.fleet_of(1, [samples.group(10, 4000, [0])])  // It wears out on day 24.
+  tight.crew.first_visit_day = 24
+  expect Measure.late.of(Outcome(Simulation(tight, rough, 1))) == 0
+  tight.crew.first_visit_day = 25
+  expect Measure.late.of(Outcome(Simulation(tight, rough, 1))) == 1
+}
+
+test "the worst groups are listed first, with their copies in order of wearing out" {
+  var mixed = samples.fleet_of(4, [
+    samples.group(1, 0, [0, 1, 2]),
+    samples.group(1, 1000, [1, 2]),
+    samples.group(1, 0, [3]),
+  ])
+  mixed.drives[2].written = 3000
+  run = Simulation(mixed, calm, 1)
+  expect risks(run, Outcome(run)) == """
+    Risky groups: copies that wear out less than 10 days apart
+    Group   Closest  Copies
+    group  one copy  d3 never
+    group    3 days  d2 2027-04-07, d1 2027-04-10, d0 never
+    group    3 days  d2 2027-04-07, d1 2027-04-10
+
+    """
+}
+
 // The names of the groups that have one copy, or two that wear out too close together.
 fn plainly_risky(run: Simulation) -> List<Text> {
   outlook = run.outlook()
@@ -219,12 +233,6 @@ test "every risky group and every loss is printed, and no other" (
     expect printed_rows(run, "Risky groups:").map(row => row[0]).sorted() == plainly_risky(run)
     expect printed_rows(run, "Lost groups") == logged_losses(run)
   }
-}
-
-// What the table at the top of the report gives for the run with moves.
-fn printed_measure(run: Simulation, label: Str) -> Text {
-  line = text(run, run).lines().first_where(each => each.starts_with("{label}  ")) else return ""
-  "{line.words().last() else ""}"
 }
 
 // Follows the printed calendar a day at a time, until the crew reaches one of these drives. Returns
@@ -314,14 +322,6 @@ test "a group that's lost twice is listed twice, and counted once" {
   expect Measure.lost.of(Outcome(run)) == 1
 }
 
-test "a drive that's one day late is counted as late, and one that's just in time isn't" {
-  var tight = samples.fleet_of(1, [samples.group(10, 4000, [0])])  // It wears out on day 24.
-  tight.crew.first_visit_day = 24
-  expect Measure.late.of(Outcome(Simulation(tight, rough, 1))) == 0
-  tight.crew.first_visit_day = 25
-  expect Measure.late.of(Outcome(Simulation(tight, rough, 1))) == 1
-}
-
 // Up to eight nodes, some idle, whose new drives are in time for no more than six visits ahead.
 fn steady_fleet(seed: u32, crew: Crew) -> Fleet {
   var rng = random.new(seed)
@@ -351,6 +351,67 @@ test "the crew's load is the drives that it would fit if it could, as a share of
 
   limited = Simulation(steady_fleet(seed, Crew { ..ample, drives_per_visit }), rough, seed)
   expect printed_measure(limited, "Crew's load") == "{percent}%"
+}
+
+// How many days a new drive lasts in this node, if it wears out within `days` of being fitted.
+fn life_of_new_drive(run: Simulation, id: DriveId, days: Int) -> Int? {
+  held = run.nodes[id].drive.replicas.map(replica => replica.group)
+  var trial = drive.Drive(run.fleet, run.fleet.drives[id], held).replacement()
+  for day in 0..days {
+    for group in held { trial.write(run.fleet.groups[group].daily_writes, false) }
+    if trial.is_worn_out() { return day }
+  }
+
+  none
+}
+
+test "every node whose new drive would wear out before the next visit is listed, and no other" (
+  seed: u32,
+  every_days: Gap,
+  margin_days: Soon,
+) {
+  set_time_limit(120s)
+  var mixed = samples.neglected_fleet(seed, every_days)
+  mixed.crew.margin_days = margin_days
+  var run = Simulation(mixed, rough, seed, samples.random_surprises(seed, mixed, 40))
+  for _ in 0..10 {
+    if run.nodes.all(each => each.move() is none) {
+      var expected = List<List<Text>>()
+      for days in 0..every_days {
+        for id, specs in mixed.drives {
+          if life_of_new_drive(run, id, every_days) != days { continue }
+          expected.push([specs.name, "{days}", if days == 1 { "day" } else { "days" }])
+        }
+      }
+
+      expect printed_rows(run, "Short-lived nodes:") == expected
+    }
+
+    run.run(4)
+  }
+}
+
+test "the report stays true with a margin, and the crew follows its calendar" (
+  seed: u32,
+  every_days: Gap,
+  margin_days: Gap,
+  has_moves: Bool,
+) {
+  set_time_limit(120s)
+  var mixed = samples.neglected_fleet(seed, every_days)
+  mixed.crew.margin_days = margin_days
+  var run = if has_moves {
+    Simulation(mixed, rough, seed)
+  } else {
+    Simulation.without_moves(mixed, rough)
+  }
+
+  for day in 0..30 {
+    promised = check_printed_calendar(run)
+    check_coming_losses(run)
+    run.run(1)
+    expect replaced_since(run, day).map(((_, name)) => name) == promised
+  }
 }
 
 test "the report stays true through surprises" (seed: u32, every_days: Gap) {
@@ -399,65 +460,4 @@ test "the order of a day's surprises only changes how they're listed" (seed: u32
   for _, edit today in reversed { today.reverse() }
   expect log_and_report(mixed, given, 30, seed).lines().sorted()
     == log_and_report(mixed, reversed, 30, seed).lines().sorted()
-}
-
-test "the report stays true with a margin, and the crew follows its calendar" (
-  seed: u32,
-  every_days: Gap,
-  margin_days: Gap,
-  has_moves: Bool,
-) {
-  set_time_limit(120s)
-  var mixed = samples.neglected_fleet(seed, every_days)
-  mixed.crew.margin_days = margin_days
-  var run = if has_moves {
-    Simulation(mixed, rough, seed)
-  } else {
-    Simulation.without_moves(mixed, rough)
-  }
-
-  for day in 0..30 {
-    promised = check_printed_calendar(run)
-    check_coming_losses(run)
-    run.run(1)
-    expect replaced_since(run, day).map(((_, name)) => name) == promised
-  }
-}
-
-// How many days a new drive lasts in this node, if it wears out within `days` of being fitted.
-fn life_of_new_drive(run: Simulation, id: DriveId, days: Int) -> Int? {
-  held = run.nodes[id].drive.replicas.map(replica => replica.group)
-  var trial = drive.Drive(run.fleet, run.fleet.drives[id], held).replacement()
-  for day in 0..days {
-    for group in held { trial.write(run.fleet.groups[group].daily_writes, false) }
-    if trial.is_worn_out() { return day }
-  }
-
-  none
-}
-
-test "every node whose new drive would wear out before the next visit is listed, and no other" (
-  seed: u32,
-  every_days: Gap,
-  margin_days: Soon,
-) {
-  set_time_limit(120s)
-  var mixed = samples.neglected_fleet(seed, every_days)
-  mixed.crew.margin_days = margin_days
-  var run = Simulation(mixed, rough, seed, samples.random_surprises(seed, mixed, 40))
-  for _ in 0..10 {
-    if run.nodes.all(each => each.move() is none) {
-      var expected = List<List<Text>>()
-      for days in 0..every_days {
-        for id, specs in mixed.drives {
-          if life_of_new_drive(run, id, every_days) != days { continue }
-          expected.push([specs.name, "{days}", if days == 1 { "day" } else { "days" }])
-        }
-      }
-
-      expect printed_rows(run, "Short-lived nodes:") == expected
-    }
-
-    run.run(4)
-  }
 }
