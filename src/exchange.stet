@@ -1,7 +1,7 @@
 // Decides whether two drives may exchange replicas. A node can't start a move without the Approval
 // that only this module makes.
 import ./calendar
-import ./fleet { Day, DriveId, Fleet, Group, GroupId, HourOfDay, Interval, Megabytes }
+import ./fleet { Crew, Day, DriveId, Fleet, Group, GroupId, HourOfDay, Interval, Megabytes }
 import ./forecast { Gauge, Layout }
 import ./separation { risky_groups, shortfall }
 import ./survival { coming_losses }
@@ -193,7 +193,7 @@ pub fn layout_after(
 }
 
 // Why `giver` can't hand its replica to `receiver`, whatever that would gain.
-fn obstacle(fleet: Fleet, layout: Layout, giver: Side, receiver: DriveId) -> Refusal? {
+fn handover_refusal(fleet: Fleet, layout: Layout, giver: Side, receiver: DriveId) -> Refusal? {
   holders = layout.holders[giver.gives]
   if not holders.has(giver.drive) or holders.has(receiver) { return :misplaced }
   if layout.gauges[receiver].room < fleet.groups[giver.gives].size { return :no_room }
@@ -206,8 +206,8 @@ pub fn Exchange.obstacle(self, fleet: Fleet, layout: Layout) -> Refusal? {
     return :equally_busy
   }
 
-  obstacle(fleet, layout, @proposer, @partner.drive)
-    else obstacle(fleet, layout, @partner, @proposer.drive)
+  handover_refusal(fleet, layout, @proposer, @partner.drive)
+    else handover_refusal(fleet, layout, @partner, @proposer.drive)
 }
 
 fn endangers_a_group(before: Layout, after: Layout, wanted: Interval) -> Bool {
@@ -255,9 +255,11 @@ fn wears_out_in_move(fleet: Fleet, exchange: Exchange, after: Gauge, today: Day)
   after.wear_out() is some(day) and day < today + days_to_copy(fleet, exchange)
 }
 
-// The crew comes at the start of a day, so any visit today is over.
+// The crew comes at the start of a day, so any visit today is over by the time of an exchange.
+fn calendar_start(today: Day) -> Day { today + 1 }
+
 fn misses_next_visit(fleet: Fleet, before: Gauge, after: Gauge, today: Day) -> Bool {
-  next_visit = calendar.next_visit(fleet.crew, today + 1)
+  next_visit = calendar.next_visit(fleet.crew, calendar_start(today))
   before.left_on(next_visit) > 0 and after.left_on(next_visit) <= 0
 }
 
@@ -280,19 +282,34 @@ fn cuts_life_short(fleet: Fleet, drive: DriveId, before: Gauge, after: Gauge) ->
   days < was
 }
 
-// Whether `approve` would refuse for what the exchange does to one of its own two drives. That's
-// far quicker to tell than what it does to the fleet.
-pub fn Exchange.harms_either_drive(self, fleet: Fleet, layout: Layout, today: Day) -> Bool {
+// Why the exchange is refused for what it does to one of its own two drives. That's far quicker to
+// tell than what it does to the fleet, and no gain that's reported elsewhere can excuse it.
+pub fn Exchange.harm_to_own_drives(self, fleet: Fleet, layout: Layout, today: Day) -> Refusal? {
   (proposer, partner) = gauges_after(fleet, layout, self, today)
-  [(@proposer.drive, proposer), (@partner.drive, partner)].any(((drive, after)) => {
-    before = layout.gauges[drive]
-    wears_out_in_move(fleet, self, after, today)
-      or misses_next_visit(fleet, before, after, today)
-      or cuts_life_short(fleet, drive, before, after)
-  })
+  sides = [(@proposer.drive, proposer), (@partner.drive, partner)]
+  for (_, after) in sides {
+    if wears_out_in_move(fleet, self, after, today) { return :too_worn }
+  }
+
+  for (drive, after) in sides {
+    if misses_next_visit(fleet, layout.gauges[drive], after, today) { return :overloads_crew }
+  }
+
+  for (drive, after) in sides {
+    if cuts_life_short(fleet, drive, layout.gauges[drive], after) { return :short_lived }
+  }
+
+  none
 }
 
-// How many groups will be lost. The crew comes at the start of a day, so any visit today is over.
+// Fails if worn-out drives would wait longer for the crew, in all.
+fn check_waiting(crew: Crew, before: Layout, after: Layout, today: Day) {
+  late_before = calendar.days_late(crew, calendar_start(today), before.wear_outs())
+  late_after = calendar.days_late(crew, calendar_start(today), after.wear_outs())
+  if late_after > late_before { fail Refusal.overloads_crew }
+}
+
+// How many groups will be lost.
 pub fn loss_count(fleet: Fleet, layout: Layout, today: Day) -> Int {
   claim if calendar.plan(
     fleet.crew,
@@ -305,8 +322,9 @@ pub fn loss_count(fleet: Fleet, layout: Layout, today: Day) -> Int {
 
   wear_outs = layout.wear_outs()
   lifespans = layout.lifespans(fleet)
-  late = calendar.late_bookings(fleet.crew, today + 1, wear_outs, lifespans)
-  proof if calendar.plan(fleet.crew, today + 1, wear_outs, lifespans) returns bookings {
+  start = calendar_start(today)
+  late = calendar.late_bookings(fleet.crew, start, wear_outs, lifespans)
+  proof if calendar.plan(fleet.crew, start, wear_outs, lifespans) returns bookings {
     survival.late_drives_decide(layout.holders, late, bookings, today)
   }
 
@@ -447,11 +465,11 @@ pub fn approve(
 
   if exchange.obstacle(fleet, layout) is some(refusal) { fail refusal }
 
-  after = layout_after(fleet, layout, exchange, today)
-  for side in [exchange.proposer, exchange.partner] {
-    if wears_out_in_move(fleet, exchange, after.gauges[side.drive], today) { fail Refusal.too_worn }
-  }
+  // A move that can't be finished has no gain to judge. Any other harm is reported after the gain.
+  harm = exchange.harm_to_own_drives(fleet, layout, today)
+  if harm == :too_worn { fail Refusal.too_worn }
 
+  after = layout_after(fleet, layout, exchange, today)
   wanted = fleet.separation_days
   shortfall_before = shortfall(layout, wanted)
   check_gain(layout, after, wanted, shortfall_before)
@@ -467,24 +485,8 @@ pub fn approve(
   after_no_cost = layout_after(fleet, layout, exchange, today, :nothing)
   check_gain(layout, after_no_cost, wanted, shortfall_before)
 
-  // The crew comes at the start of a day, so any visit today is over.
-  late_before = calendar.days_late(fleet.crew, today + 1, layout.wear_outs())
-  late_after = calendar.days_late(fleet.crew, today + 1, after.wear_outs())
-  if late_after > late_before { fail Refusal.overloads_crew }
-
-  // That total rests on stale reports too, so it can't excuse a delay that's certain.
-  for side in [exchange.proposer, exchange.partner] {
-    if misses_next_visit(fleet, layout.gauges[side.drive], after.gauges[side.drive], today) {
-      fail Refusal.overloads_crew
-    }
-  }
-
-  // The other rules only look after the drives in service.
-  for drive in [exchange.proposer.drive, exchange.partner.drive] {
-    if cuts_life_short(fleet, drive, layout.gauges[drive], after.gauges[drive]) {
-      fail Refusal.short_lived
-    }
-  }
+  check_waiting(fleet.crew, layout, after, today)
+  if harm is some(refusal) { fail refusal }
 
   // Less waiting in all can still leave a group with no drive that the crew reaches in time.
   check_losses(fleet, layout, after, as_expected, today)

@@ -197,3 +197,18 @@ test "a node that's short-lived already may keep the life that it has, but not l
   brief.groups[0].daily_writes = 112
   expect approve_at_start(brief, between(0, 0, 2, 1)) fails :short_lived
 }
+
+test "of several reasons to refuse, the one that's given doesn't depend on the side" {
+  // Node 2 would be short-lived, and its drive would wear out on day 166.
+  trade = each(busy_for_quiet, between(2, 3, 0, 0))
+  var remote = even_fleet()
+  remote.crew = fleet.Crew { first_visit_day: 167, every_days: 167, drives_per_visit: 4 }
+  expect approve_at_start(remote, trade) fails :overloads_crew
+
+  var apart = copy remote
+  for id in [1, 3] { apart.drives[id].written = 10_000 }
+  expect approve_at_start(apart, trade) fails :no_gain
+
+  apart.drives[0].written = 99_500
+  expect approve_at_start(apart, trade) fails :too_worn
+}

@@ -108,7 +108,7 @@ data Judge {
 // The candidate with its gain, or none if it's quick to tell that it would be refused.
 fn Judge.rate(self, candidate: Exchange) -> (Int, Exchange)? {
   if candidate.obstacle(@fleet, @layout) is not none { return none }
-  if candidate.harms_either_drive(@fleet, @layout, @today) { return none }
+  if candidate.harm_to_own_drives(@fleet, @layout, @today) is not none { return none }
   gain = try @gain_of(candidate)
   if gain > 0 { (gain, candidate) } else { none }
 }
