@@ -113,6 +113,23 @@ spec fn is_charged(
     and after.room == before.room + leaving.size - arriving.size
 }
 
+// Both replicas' writes go on for the whole days that the larger one takes.
+spec fn is_charged_as_planned(
+  fleet: Fleet,
+  before: Layout,
+  after: Layout,
+  exchange: Exchange,
+  today: Day,
+) -> Bool {
+  Exchange { proposer, partner } = exchange
+  every (own, other) in [(proposer, partner), (partner, proposer)] {
+    leaving = fleet.groups[own.gives]
+    arriving = fleet.groups[other.gives]
+    days = max(leaving.size, arriving.size).ceil_div(24 * fleet.hourly_copy)
+    is_charged(before.gauges[own.drive], after.gauges[own.drive], today, leaving, arriving, days)
+  }
+}
+
 // Where the exchange puts the copy of `group` that's now on `drive`.
 spec fn destination(exchange: Exchange, group: Int, drive: DriveId) -> DriveId {
   Exchange { proposer, partner } = exchange
@@ -148,17 +165,8 @@ pub fn layout_after(
     is_swapped(layout, result, exchange)
   }
 
-  // At the planned cost, both replicas' writes go on for the whole days that the larger one takes.
   claim if cost is :planned and exchange.proposer.drive != exchange.partner.drive {
-    every (own, other) in [
-      (exchange.proposer, exchange.partner),
-      (exchange.partner, exchange.proposer),
-    ] {
-      leaving = fleet.groups[own.gives]
-      arriving = fleet.groups[other.gives]
-      days = max(leaving.size, arriving.size).ceil_div(24 * fleet.hourly_copy)
-      is_charged(layout.gauges[own.drive], result.gauges[own.drive], today, leaving, arriving, days)
-    }
+    is_charged_as_planned(fleet, layout, result, exchange, today)
   }
 
   // At the expected cost, a replica's writes stop with its last chunk, and one is copied each hour.
@@ -215,10 +223,6 @@ fn endangers_a_group(before: Layout, after: Layout, wanted: Interval) -> Bool {
   risky_groups(after.holders, after.wear_outs(), wanted).any(group => not was_risky.has(group))
 }
 
-spec fn has_endurance_on(gauge: Gauge, day: Int) -> Bool {
-  gauge.left > (day - gauge.day) * gauge.daily_writes
-}
-
 spec fn has_every_gauge(layout: Layout) -> Bool {
   every drives in layout.holders {
     every drive in drives { drive < layout.gauges.size }
@@ -257,6 +261,14 @@ fn wears_out_in_move(fleet: Fleet, exchange: Exchange, after: Gauge, today: Day)
 
 // The crew comes at the start of a day, so any visit today is over by the time of an exchange.
 fn calendar_start(today: Day) -> Day { today + 1 }
+
+spec fn has_endurance_on(gauge: Gauge, day: Int) -> Bool {
+  gauge.left > (day - gauge.day) * gauge.daily_writes
+}
+
+spec fn still_lasts(before: Gauge, after: Gauge, day: Int) -> Bool {
+  not has_endurance_on(before, day) or has_endurance_on(after, day)
+}
 
 fn misses_next_visit(fleet: Fleet, before: Gauge, after: Gauge, today: Day) -> Bool {
   next_visit = calendar.next_visit(fleet.crew, calendar_start(today))
@@ -341,6 +353,23 @@ fn check_losses(fleet: Fleet, before: Layout, planned: Layout, expected: Layout,
   if most > 0 and most > loss_count(fleet, before, today) { fail Refusal.loses_groups }
 }
 
+// The giver has the replica. The receiver has no copy of it, has room for one, and isn't used up by
+// the copying alone.
+spec fn can_hand_over(
+  fleet: Fleet,
+  layout: Layout,
+  giver: Side,
+  receiver: DriveId,
+  today: Day,
+) -> Bool {
+  size = fleet.groups[giver.gives].size
+  gauge = layout.gauges[receiver]
+  layout.holders[giver.gives].has(giver.drive)
+    and not layout.holders[giver.gives].has(receiver)
+    and size <= gauge.room
+    and size < gauge.left - (today - gauge.day) * gauge.daily_writes
+}
+
 pub fn approve(
   fleet: Fleet,
   layout: Layout,
@@ -350,117 +379,64 @@ pub fn approve(
 ) -> Approval {
   spec a = exchange.proposer
   spec b = exchange.partner
-  spec given = fleet.groups[a.gives]
-  spec taken = fleet.groups[b.gives]
+  spec wanted = fleet.separation_days
+  spec planned = layout_after(fleet, layout, exchange, today)
+  spec expected = layout_after(fleet, layout, exchange, today, :expected(hour))
 
-  claim if succeeds { result.exchange == exchange }
-
-  // The separation improves, in a forecast that has charged each drive for the copy that it gets.
+  // The approval is of this exchange, and gives its gain at the expected cost.
   claim if succeeds {
-    future = layout_after(fleet, layout, exchange, today)
-    days = max(given.size, taken.size).ceil_div(24 * fleet.hourly_copy)
-    shortfall(future, fleet.separation_days) < shortfall(layout, fleet.separation_days)
-      and is_charged(layout.gauges[a.drive], future.gauges[a.drive], today, given, taken, days)
-      and is_charged(layout.gauges[b.drive], future.gauges[b.drive], today, taken, given, days)
-  }
-
-  // It improves at the expected cost too, and that's the gain that the approval gives.
-  claim if succeeds {
-    future = layout_after(fleet, layout, exchange, today, :expected(hour))
-    result.shortfall_after == shortfall(future, fleet.separation_days)
-      and result.shortfall_before == shortfall(layout, fleet.separation_days)
-  }
-
-  // That forecast is of this exchange alone, and each drive has the replica that it's to give.
-  claim if succeeds {
-    is_swapped(layout, layout_after(fleet, layout, exchange, today), exchange)
+    result.exchange == exchange
+      and result.shortfall_before == shortfall(layout, wanted)
+      and result.shortfall_after == shortfall(expected, wanted)
   }
 
   claim if succeeds {
-    layout.holders[a.gives].has(a.drive) and layout.holders[b.gives].has(b.drive)
+    can_hand_over(fleet, layout, a, b.drive, today)
+      and can_hand_over(fleet, layout, b, a.drive, today)
   }
 
-  // The gain doesn't come from the move's own wear.
+  // The forecast is of this exchange alone, and has charged both drives for it.
   claim if succeeds {
-    shortfall(layout_after(fleet, layout, exchange, today, :nothing), fleet.separation_days)
-      < shortfall(layout, fleet.separation_days)
+    is_swapped(layout, planned, exchange)
+      and is_charged_as_planned(fleet, layout, planned, exchange, today)
   }
 
-  // No safe group becomes risky.
+  // At each of the four costs, the separation improves and no safe group becomes risky.
   claim if succeeds {
-    future = layout_after(fleet, layout, exchange, today)
-    every group in risky_groups(future.holders, future.wear_outs(), fleet.separation_days) {
-      risky_groups(layout.holders, layout.wear_outs(), fleet.separation_days).has(group)
-    }
-  }
-
-  // Nor does one become risky if the move costs what's expected, or just the copy.
-  claim if succeeds {
-    future = layout_after(fleet, layout, exchange, today, :expected(hour))
-    every group in risky_groups(future.holders, future.wear_outs(), fleet.separation_days) {
-      risky_groups(layout.holders, layout.wear_outs(), fleet.separation_days).has(group)
-    }
-  }
-
-  claim if succeeds {
-    future = layout_after(fleet, layout, exchange, today, :copy_only)
-    every group in risky_groups(future.holders, future.wear_outs(), fleet.separation_days) {
-      risky_groups(layout.holders, layout.wear_outs(), fleet.separation_days).has(group)
+    every cost in [Cost.planned, :expected(hour), :copy_only, :nothing] {
+      future = layout_after(fleet, layout, exchange, today, cost)
+      shortfall(future, wanted) < shortfall(layout, wanted)
+        and every group in risky_groups(future.holders, future.wear_outs(), wanted) {
+          risky_groups(layout.holders, layout.wear_outs(), wanted).has(group)
+        }
     }
   }
 
   // Worn-out drives wait no longer for the crew, at the visits that are still to come.
   claim if succeeds {
-    future = layout_after(fleet, layout, exchange, today)
-    calendar.days_late(fleet.crew, today + 1, future.wear_outs())
+    calendar.days_late(fleet.crew, today + 1, planned.wear_outs())
       <= calendar.days_late(fleet.crew, today + 1, layout.wear_outs())
   }
 
-  // Whatever the other drives are reported to gain, a drive that would have lasted until the crew
-  // next comes still does.
+  // Neither drive is used up before the next visit if it would have lasted, and no node's new
+  // drives are cut short of the time between visits.
   claim if succeeds {
-    future = layout_after(fleet, layout, exchange, today)
     visit = calendar.next_visit(fleet.crew, today + 1)
     every side in [a, b] {
-      if has_endurance_on(layout.gauges[side.drive], visit) {
-        has_endurance_on(future.gauges[side.drive], visit)
-      }
+      still_lasts(layout.gauges[side.drive], planned.gauges[side.drive], visit)
     }
   }
 
-  // No node is left with new drives that can't last from one visit to the next, unless they lasted
-  // no longer before.
   claim if succeeds {
-    future = layout_after(fleet, layout, exchange, today)
     every drive, gauge in layout.gauges {
-      keeps_its_life(fleet, drive, gauge, future.gauges[drive])
+      keeps_its_life(fleet, drive, gauge, planned.gauges[drive])
     }
   }
 
   // No more groups will be lost, at the planned cost or at the expected one.
   claim if succeeds {
-    loss_count(fleet, layout_after(fleet, layout, exchange, today), today)
-      <= loss_count(fleet, layout, today)
-  }
-
-  claim if succeeds {
-    loss_count(fleet, layout_after(fleet, layout, exchange, today, :expected(hour)), today)
-      <= loss_count(fleet, layout, today)
-  }
-
-  // Neither drive gets a second copy of a group, or more than it has room for.
-  claim if succeeds {
-    not layout.holders[a.gives].has(b.drive) and not layout.holders[b.gives].has(a.drive)
-  }
-
-  claim if succeeds {
-    given.size <= layout.gauges[b.drive].room and taken.size <= layout.gauges[a.drive].room
-  }
-
-  // The copying alone doesn't use up either drive.
-  claim if succeeds {
-    taken.size < layout.gauges[a.drive].left_on(today)
-      and given.size < layout.gauges[b.drive].left_on(today)
+    loss_count(fleet, planned, today) <= loss_count(fleet, layout, today)
+      and loss_count(fleet, expected, today) <= loss_count(fleet, layout, today)
   }
 
   if exchange.obstacle(fleet, layout) is some(refusal) { fail refusal }
@@ -469,27 +445,26 @@ pub fn approve(
   harm = exchange.harm_to_own_drives(fleet, layout, today)
   if harm == :too_worn { fail Refusal.too_worn }
 
-  after = layout_after(fleet, layout, exchange, today)
-  wanted = fleet.separation_days
-  shortfall_before = shortfall(layout, wanted)
-  check_gain(layout, after, wanted, shortfall_before)
+  as_planned = layout_after(fleet, layout, exchange, today)
+  shortfall_before = shortfall(layout, fleet.separation_days)
+  check_gain(layout, as_planned, fleet.separation_days, shortfall_before)
 
   // Less wear isn't always better for separation, so the plan's spare days can hide a loss.
   as_expected = layout_after(fleet, layout, exchange, today, :expected(hour))
-  shortfall_after = check_gain(layout, as_expected, wanted, shortfall_before)
+  shortfall_after = check_gain(layout, as_expected, fleet.separation_days, shortfall_before)
 
   // The gain has to come from the change in load. If the move's own wear were enough, nodes would
   // swap the same replicas back and forth, and burn their drives to push the dates apart.
-  after_copy_only = layout_after(fleet, layout, exchange, today, :copy_only)
-  check_gain(layout, after_copy_only, wanted, shortfall_before)
-  after_no_cost = layout_after(fleet, layout, exchange, today, :nothing)
-  check_gain(layout, after_no_cost, wanted, shortfall_before)
+  copy_only = layout_after(fleet, layout, exchange, today, :copy_only)
+  check_gain(layout, copy_only, fleet.separation_days, shortfall_before)
+  no_cost = layout_after(fleet, layout, exchange, today, :nothing)
+  check_gain(layout, no_cost, fleet.separation_days, shortfall_before)
 
-  check_waiting(fleet.crew, layout, after, today)
+  check_waiting(fleet.crew, layout, as_planned, today)
   if harm is some(refusal) { fail refusal }
 
   // Less waiting in all can still leave a group with no drive that the crew reaches in time.
-  check_losses(fleet, layout, after, as_expected, today)
+  check_losses(fleet, layout, as_planned, as_expected, today)
 
   Approval { exchange, shortfall_before, shortfall_after }
 }
