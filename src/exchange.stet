@@ -95,6 +95,14 @@ pub fn moved(holders: [DriveId], from: DriveId, to: DriveId) -> List<DriveId> {
   holders.map(drive => if drive == from { to } else { drive })
 }
 
+// The drives that would hold `group` after the exchange.
+pub fn Exchange.holders_after(self, layout: Layout, group: GroupId) -> List<DriveId> {
+  holders = layout.holders[group]
+  if group == @proposer.gives { return moved(holders, @proposer.drive, @partner.drive) }
+  if group == @partner.gives { return moved(holders, @partner.drive, @proposer.drive) }
+  holders
+}
+
 // The drive has paid for the copy that arrives, and for the writes to the one that's leaving on
 // each of `days`. From today it has the new replica's load and size.
 spec fn is_charged(
@@ -194,9 +202,8 @@ pub fn layout_after(
   (proposer_gauge, partner_gauge) = gauges_after(fleet, layout, exchange, today, cost)
   after.gauges[proposer.drive] = proposer_gauge
   after.gauges[partner.drive] = partner_gauge
-  after.holders[proposer.gives] =
-    moved(layout.holders[proposer.gives], proposer.drive, partner.drive)
-  after.holders[partner.gives] = moved(layout.holders[partner.gives], partner.drive, proposer.drive)
+  after.holders[proposer.gives] = exchange.holders_after(layout, proposer.gives)
+  after.holders[partner.gives] = exchange.holders_after(layout, partner.gives)
   after
 }
 

@@ -1,16 +1,22 @@
 // Looks for an exchange that's worth proposing. It only suggests: exchange.approve decides.
 import random { Rng }
-import ./exchange { Exchange, Side }
+import ./exchange { Exchange, Refusal, Side }
 import ./fleet { Day, DriveId, Fleet, GroupId, HourOfDay, Interval }
 import ./forecast { Layout, Reading }
 import ./separation { group_shortfall, shortfall_around }
 
 // These bound the work of one turn. In a large fleet, later turns try other exchanges.
 const candidates_per_turn = 400
+const fewest_approvals = 32
 
-// An approval takes time in step with the fleet's size, so a small fleet can judge every candidate.
+// A fleet with no more drives and groups together than this judges every candidate.
+const small_fleet_size = 80
+
+// An approval takes time in step with the fleet's size, so a larger fleet gets as many as would
+// take a small fleet's time.
 fn approvals_per_turn(fleet: Fleet) -> Int {
-  max(32, 32_000 / (fleet.drives.size + fleet.groups.size))
+  size = fleet.drives.size + fleet.groups.size
+  max(candidates_per_turn * small_fleet_size / size, fewest_approvals)
 }
 
 // What a node's search carries over from one turn to the next. `swept` is how far it has got in
@@ -49,7 +55,7 @@ pub fn suggest(
 
   // The most promising may be refused every day, and a sample may keep missing the one that
   // wouldn't be. So the search also goes through them all in order, judging each that it passes.
-  var next = List<(Int, Exchange)>()
+  var next = List<Rated>()
   for _ in 0..min(pairings.count(), candidates_per_turn) {
     if next.size == approvals_per_turn(fleet) { break }
     at = search.swept % pairings.count()
@@ -105,36 +111,44 @@ data Judge {
   hour: HourOfDay,
 }
 
+// `gain` is how far the exchange would lower the shortfall.
+data Rated { exchange: Exchange, gain: Int }
+
 // The candidate with its gain, or none if it's quick to tell that it would be refused.
-fn Judge.rate(self, candidate: Exchange) -> (Int, Exchange)? {
+fn Judge.rate(self, candidate: Exchange) -> Rated? {
   if candidate.obstacle(@fleet, @layout) is not none { return none }
   if candidate.harm_to_own_drives(@fleet, @layout, @today) is not none { return none }
   gain = try @gain_of(candidate)
-  if gain > 0 { (gain, candidate) } else { none }
+  if gain > 0 { Rated { exchange: candidate, gain } } else { none }
 }
 
 // The candidate with the most gain that would be approved, of as many as one turn can judge.
-fn Judge.best_of(self, rated: [(Int, Exchange)]) -> Exchange? {
-  ranked = rated.sorted_by(((gain, candidate)) => (-gain, upheaval(@fleet, candidate)))
-  var losses_now: Int? = none
-  for (_, candidate) in ranked.first_items(approvals_per_turn(@fleet)) {
-    // Once one would lose a group, the rest often would. One calendar can tell, and not three.
-    if losses_now is some(was) {
-      after = exchange.layout_after(@fleet, @layout, candidate, @today)
-      if exchange.loss_count(@fleet, after, @today) > was { continue }
-    }
-
-    _ = exchange.approve(@fleet, @layout, candidate, @today, @hour) catch refusal {
-      if refusal is :loses_groups {
-        losses_now = losses_now else exchange.loss_count(@fleet, @layout, @today)
-      }
-
-      continue
-    }
-
-    return candidate
+fn Judge.best_of(self, rated: [Rated]) -> Exchange? {
+  ranked = rated.sorted_by(each => (-each.gain, upheaval(@fleet, each.exchange)))
+  shortlist = ranked.first_items(approvals_per_turn(@fleet))
+  for at, each in shortlist {
+    refusal = @refusal(each.exchange) else return each.exchange
+    if refusal is :loses_groups { return @first_without_losses(shortlist[at + 1..]) }
   }
 
+  none
+}
+
+// The first that would be approved. Once one exchange would lose a group, the rest often would, so
+// this asks that first. It takes one calendar to tell, where an approval takes three.
+fn Judge.first_without_losses(self, shortlist: [Rated]) -> Exchange? {
+  losses_now = exchange.loss_count(@fleet, @layout, @today)
+  for each in shortlist {
+    after = exchange.layout_after(@fleet, @layout, each.exchange, @today)
+    if exchange.loss_count(@fleet, after, @today) > losses_now { continue }
+    if @refusal(each.exchange) is none { return each.exchange }
+  }
+
+  none
+}
+
+fn Judge.refusal(self, candidate: Exchange) -> Refusal? {
+  _ = exchange.approve(@fleet, @layout, candidate, @today, @hour) catch refusal { return refusal }
   none
 }
 
@@ -181,22 +195,8 @@ fn shortfalls(
   b = candidate.partner.drive
   (
     shortfall_around(a, b, layout.holders[group], wear_outs, wanted),
-    shortfall_around(a, b, holders_after(layout, candidate, group), later, wanted),
+    shortfall_around(a, b, candidate.holders_after(layout, group), later, wanted),
   )
-}
-
-fn holders_after(layout: Layout, candidate: Exchange, group: GroupId) -> List<DriveId> {
-  Exchange { proposer, partner } = candidate
-  holders = layout.holders[group]
-  if group == proposer.gives {
-    return exchange.moved(holders, proposer.drive, partner.drive)
-  }
-
-  if group == partner.gives {
-    return exchange.moved(holders, partner.drive, proposer.drive)
-  }
-
-  holders
 }
 
 // Between equal gains, prefer less copying, and then the smaller change in write rates.

@@ -37,6 +37,11 @@ test "a fleet with too many exchanges to list is sampled" {
   expect suggestion(fleet_of(4, groups), 0) is not none
 }
 
+test "a small fleet judges every candidate, and a larger one fewer" {
+  counts = [80, 81, 500, 1000, 2000].map(size => approvals_per_turn(fleet_of(size, [])))
+  expect counts == [400, 395, 64, 32, 32]
+}
+
 test "the quick estimate of a gain agrees with the whole fleet's shortfall" (seed: u32) {
   mixed = random_fleet(seed)
   readings = first_readings(mixed)
