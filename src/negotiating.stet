@@ -20,18 +20,13 @@ fn Node.settled_groups(self, today: Day) -> List<GroupId> {
 }
 
 fn Node.propose(edit self, fleet: Fleet, now: Hour, edit out: Outbox) {
-  movable = @settled_groups(day_of(now))
-  partners = @possible_partners(fleet)
-  suggested = planner.suggest(
-    fleet,
-    @readings,
-    @id,
-    movable,
-    partners,
-    day_of(now),
-    now % 24,
-    edit @search,
-  ) else return
+  choices = Choices {
+    drive: @id,
+    movable: @settled_groups(day_of(now)),
+    partners: @possible_partners(fleet),
+  }
+
+  suggested = @search.suggest(fleet, @readings, choices, now) else return
   ticket = Ticket { opened: now, proposer: @id }
   @role = :proposing(Proposal { ticket, exchange: suggested, answered: Set() })
   out.events.push(:proposed(suggested))

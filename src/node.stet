@@ -7,7 +7,7 @@ import ./exchange { Approval, Exchange }
 import ./fleet { Day, DriveId, Fleet, GroupId, Hour, Megabytes }
 import ./forecast { Layout, Reading }
 import ./messages { Envelope, Message, Report, Ticket }
-import ./planner { Search }
+import ./planner { Choices, Search }
 
 part negotiating, moving, silence
 

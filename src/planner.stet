@@ -1,7 +1,7 @@
 // Looks for an exchange that's worth proposing. It only suggests: exchange.approve decides.
 import random { Rng }
 import ./exchange { Exchange, Refusal, Side }
-import ./fleet { Day, DriveId, Fleet, GroupId, HourOfDay, Interval }
+import ./fleet { Day, DriveId, Fleet, GroupId, Hour, HourOfDay, Interval }
 import ./forecast { Layout, Reading }
 import ./separation { group_shortfall, shortfall_around }
 
@@ -23,64 +23,62 @@ fn approvals_per_turn(fleet: Fleet) -> Int {
 // going through its exchanges in order.
 pub data Search { rng: Rng, swept: Size = 0 }
 
-// An exchange of one of the drive's `movable` replicas with one of `partners`, that would be
-// approved if these readings were current. It's the best of those that were tried.
-pub fn suggest(
+// What a node may exchange: one of its drive's `movable` replicas, with one of `partners`.
+pub data Choices { drive: DriveId, movable: List<GroupId>, partners: List<DriveId> }
+
+// An exchange that would be approved if these readings were current. It's the best of those that
+// were tried.
+pub fn Search.suggest(
+  edit self,
   fleet: Fleet,
   readings: [Reading],
-  drive: DriveId,
-  movable: [GroupId],
-  partners: [DriveId],
-  today: Day,
-  hour: HourOfDay,
-  edit search: Search,
+  choices: Choices,
+  now: Hour,
 ) -> Exchange? {
   layout = Layout(fleet, readings)
-  wear_outs = layout.wear_outs()
-  is_at_risk = readings[drive].groups.any(group => {
-    group_shortfall(layout.holders[group], wear_outs, fleet.separation_days) > 0
-  })
+  if not is_at_risk(fleet, layout, readings[choices.drive].groups) { return none }
 
-  if not is_at_risk { return none }
-
-  is_safe = safe_groups(fleet, layout, wear_outs)
-  pairings = Pairings(readings, drive, movable, partners)
-  judge = Judge { fleet, readings, layout, wear_outs, is_safe, today, hour }
-  useful = pairings.sample(edit search.rng).filter_map(candidate => judge.rate(candidate))
-  if judge.best_of(useful) is some(found) { return found }
-
-  has_tried_all =
-    pairings.count() <= candidates_per_turn and useful.size <= approvals_per_turn(fleet)
-  if has_tried_all { return none }
+  judge = Judge(fleet, readings, layout, now)
+  pairings = Pairings(readings, choices)
+  sampled = pairings.sample(edit @rng).filter_map(candidate => judge.rate(candidate))
+  if judge.best_of(sampled) is some(found) { return found }
 
   // The most promising may be refused every day, and a sample may keep missing the one that
-  // wouldn't be. So the search also goes through them all in order, judging each that it passes.
+  // wouldn't be. So unless that was all of them, the search also goes through them in order.
+  has_tried_all =
+    pairings.count() <= candidates_per_turn and sampled.size <= approvals_per_turn(fleet)
+  if has_tried_all { none } else { judge.best_of(@sweep(judge, pairings)) }
+}
+
+fn is_at_risk(fleet: Fleet, layout: Layout, groups: [GroupId]) -> Bool {
+  wear_outs = layout.wear_outs()
+  groups.any(group => group_shortfall(layout.holders[group], wear_outs, fleet.separation_days) > 0)
+}
+
+// Rates the pairings in order, from where the last sweep stopped. It stops once it has as many as a
+// turn can judge, so none is passed without being judged.
+fn Search.sweep(edit self, judge: Judge, pairings: Pairings) -> List<Rated> {
   var next = List<Rated>()
   for _ in 0..min(pairings.count(), candidates_per_turn) {
-    if next.size == approvals_per_turn(fleet) { break }
-    at = search.swept % pairings.count()
-    search.swept = at + 1
+    if next.size == approvals_per_turn(judge.fleet) { break }
+    at = @swept % pairings.count()
+    @swept = at + 1
     if judge.rate(pairings.get(at)) is some(rated) { next.push(rated) }
   }
 
-  judge.best_of(next)
+  next
 }
 
 // Every pairing of one of a drive's `own` replicas with one of the `others`.
 data Pairings { drive: DriveId, own: [GroupId], others: List<Side> }
 
-fn Pairings.new(
-  readings: [Reading],
-  drive: DriveId,
-  own: [GroupId],
-  partners: [DriveId],
-) -> Pairings {
+fn Pairings.new(readings: [Reading], choices: Choices) -> Pairings {
   var others = List<Side>()
-  for other in partners {
+  for other in choices.partners {
     for group in readings[other].groups { others.push(Side { drive: other, gives: group }) }
   }
 
-  Pairings { drive, own, others }
+  Pairings { drive: choices.drive, own: choices.movable, others }
 }
 
 fn Pairings.count(self) -> Int { @own.size * @others.size }
@@ -105,10 +103,17 @@ data Judge {
   fleet: read Fleet,
   readings: [Reading],
   layout: read Layout,
-  wear_outs: [Day?],
-  is_safe: [Bool],
+  wear_outs: List<Day?>,
+  is_safe: List<Bool>,
   today: Day,
   hour: HourOfDay,
+}
+
+fn Judge.new(fleet: Fleet, readings: [Reading], layout: Layout, now: Hour) -> Judge {
+  wear_outs = layout.wear_outs()
+  is_safe =
+    layout.holders.map(holders => group_shortfall(holders, wear_outs, fleet.separation_days) == 0)
+  Judge { fleet, readings, layout, wear_outs, is_safe, today: now / 24, hour: now % 24 }
 }
 
 // `gain` is how far the exchange would lower the shortfall.
@@ -150,10 +155,6 @@ fn Judge.first_without_losses(self, shortlist: [Rated]) -> Exchange? {
 fn Judge.refusal(self, candidate: Exchange) -> Refusal? {
   _ = exchange.approve(@fleet, @layout, candidate, @today, @hour) catch refusal { return refusal }
   none
-}
-
-fn safe_groups(fleet: Fleet, layout: Layout, wear_outs: [Day?]) -> List<Bool> {
-  layout.holders.map(holders => group_shortfall(holders, wear_outs, fleet.separation_days) == 0)
 }
 
 // How far the shortfall would drop, or none if a safe group would become risky. Only the groups on

@@ -1,22 +1,17 @@
 import ./forecast { first_readings }
 import ./samples { even_fleet, fleet_of, group, random_fleet }
 
-fn all_but(drive: DriveId, fleet: Fleet) -> List<DriveId> {
-  List.filled_by(fleet.drives.size - 1, id => if id < drive { id } else { id + 1 })
+fn every_choice(fleet: Fleet, drive: DriveId) -> Choices {
+  Choices {
+    drive,
+    movable: fleet.first_groups(drive),
+    partners: List.filled_by(fleet.drives.size - 1, id => if id < drive { id } else { id + 1 }),
+  }
 }
 
 fn suggestion(fleet: Fleet, drive: DriveId) -> Exchange? {
   var search = Search { rng: random.new(1) }
-  suggest(
-    fleet,
-    first_readings(fleet),
-    drive,
-    fleet.first_groups(drive),
-    all_but(drive, fleet),
-    0,
-    0,
-    edit search,
-  )
+  search.suggest(fleet, first_readings(fleet), every_choice(fleet, drive), 0)
 }
 
 // Four exchanges would clear the shortfall at the same cost, and the first one found is chosen.
@@ -42,15 +37,28 @@ test "a small fleet judges every candidate, and a larger one fewer" {
   expect counts == [400, 395, 64, 32, 32]
 }
 
+test "each sweep goes on from the last, and skips no exchange" {
+  groups = List.filled_by(80, id => group(10, id / 2 * 5, [id % 2 * 2, id % 2 * 2 + 1]))
+  crowded = fleet_of(4, groups)
+  readings = first_readings(crowded)
+  layout = Layout(crowded, readings)
+  judge = Judge(crowded, readings, layout, 0)
+  pairings = Pairings(readings, every_choice(crowded, 0))
+  useful = List.filled_by(pairings.count(), at => pairings.get(at)).filter_map(it => judge.rate(it))
+  expect useful.size > candidates_per_turn
+
+  var search = Search { rng: random.new(1) }, swept = List<Rated>()
+  while swept.size < 2 * useful.size { swept.append(search.sweep(judge, pairings)) }
+  expect swept.first_items(2 * useful.size) == useful + useful
+}
+
 test "the quick estimate of a gain agrees with the whole fleet's shortfall" (seed: u32) {
   mixed = random_fleet(seed)
   readings = first_readings(mixed)
   layout = Layout(mixed, readings)
-  wear_outs = layout.wear_outs()
-  is_safe = safe_groups(mixed, layout, wear_outs)
-  judge = Judge { fleet: mixed, readings, layout, wear_outs, is_safe, today: 5, hour: 0 }
+  judge = Judge(mixed, readings, layout, 5 * 24)
   var rng = random.new(seed)
-  for candidate in Pairings(readings, 0, readings[0].groups, all_but(0, mixed)).sample(edit rng) {
+  for candidate in Pairings(readings, every_choice(mixed, 0)).sample(edit rng) {
     if candidate.obstacle(mixed, layout) is not none { continue }
     after = exchange.layout_after(mixed, layout, candidate, 5)
     gain = judge.gain_of(candidate)
