@@ -1,5 +1,5 @@
 // Books each drive into one of the crew's visits.
-import ./fleet { Crew, Day, DriveId, DrivesPerVisit, Hour }
+import ./fleet { Crew, Day, DriveId, DrivesPerVisit, Hour, day_of, hours_per_day, start_of }
 
 pub data Booking { drive: DriveId, wears_out: Day, visit: Day }
 
@@ -371,9 +371,9 @@ fn last_visit_by(crew: Crew, day: Day) -> Day {
 }
 
 pub fn is_visit_hour(crew: Crew, now: Hour) -> Bool {
-  claim result == (now % 24 == 0 and is_visit_day(crew, now / 24))
+  claim result == (now % hours_per_day == 0 and is_visit_day(crew, now / hours_per_day))
 
-  now == next_visit(crew, now / 24) * 24
+  now == start_of(next_visit(crew, day_of(now)))
 }
 
 // The visit that reaches the drive at this place in the queue, if every visit before it is full.

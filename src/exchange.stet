@@ -1,7 +1,9 @@
 // Decides whether two drives may exchange replicas. A node can't start a move without the Approval
 // that only this module makes.
 import ./calendar
-import ./fleet { Crew, Day, DriveId, Fleet, Group, GroupId, HourOfDay, Interval, Megabytes }
+import ./fleet {
+  Crew, Day, DriveId, Fleet, Group, GroupId, HourOfDay, Interval, Megabytes, day_of, hours_per_day,
+}
 import ./forecast { Gauge, Layout }
 import ./separation { risky_groups, shortfall }
 import ./survival { coming_losses }
@@ -34,7 +36,7 @@ pub table Refusal | reason: Str {
 fn days_to_copy(fleet: Fleet, exchange: Exchange) -> Int {
   largest =
     max(fleet.groups[exchange.proposer.gives].size, fleet.groups[exchange.partner.gives].size)
-  largest.ceil_div(fleet.hourly_copy * 24)
+  largest.ceil_div(fleet.hourly_copy * hours_per_day)
 }
 
 // What a forecast charges a drive for its half of a move: the copy that arrives, and the writes to
@@ -50,7 +52,7 @@ fn Cost.amount(self, fleet: Fleet, leaving: Group, arriving: Group, days: Int) -
     :planned => arriving.size + days * leaving.daily_writes
     :expected(hour) => {
       last_chunk = hour + leaving.size.ceil_div(fleet.hourly_copy)
-      arriving.size + last_chunk / 24 * leaving.daily_writes
+      arriving.size + day_of(last_chunk) * leaving.daily_writes
     }
     :copy_only => arriving.size
     :nothing => 0
@@ -133,7 +135,7 @@ spec fn is_charged_as_planned(
   every (own, other) in [(proposer, partner), (partner, proposer)] {
     leaving = fleet.groups[own.gives]
     arriving = fleet.groups[other.gives]
-    days = max(leaving.size, arriving.size).ceil_div(24 * fleet.hourly_copy)
+    days = max(leaving.size, arriving.size).ceil_div(hours_per_day * fleet.hourly_copy)
     is_charged(before.gauges[own.drive], after.gauges[own.drive], today, leaving, arriving, days)
   }
 }
@@ -185,7 +187,7 @@ pub fn layout_after(
     ] {
       leaving = fleet.groups[own.gives]
       arriving = fleet.groups[other.gives]
-      days = (hour + leaving.size.ceil_div(fleet.hourly_copy)) / 24
+      days = (hour + leaving.size.ceil_div(fleet.hourly_copy)) / hours_per_day
       is_charged(layout.gauges[own.drive], result.gauges[own.drive], today, leaving, arriving, days)
     }
   }

@@ -8,7 +8,19 @@ pub type Megabytes = Int
 // Days and hours are counted from the start of the run.
 pub type Day = Int
 pub type Hour = Int
-pub type HourOfDay = Int where 0 <= it < 24
+pub type HourOfDay = Int where 0 <= it < hours_per_day
+
+pub const hours_per_day = 24
+
+pub fn day_of(hour: Hour) -> Day {
+  claim if hour >= 0 { result * 24 <= hour < (result + 1) * 24 }
+
+  hour / hours_per_day
+}
+
+pub fn hour_of_day(hour: Hour) -> HourOfDay { hour % hours_per_day }
+
+pub fn start_of(day: Day) -> Hour { day * hours_per_day }
 
 // Positions in `Fleet.drives` and `Fleet.groups`. A node has one drive, and goes by its id.
 pub type DriveId = Size

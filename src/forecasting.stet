@@ -78,7 +78,7 @@ fn Simulation.wear_out(self, id: DriveId, settled: Gauge, transit: Transit?) -> 
 fn Simulation.transit(self, id: DriveId, move: Move, daily_writes: Megabytes) -> Transit {
   Transit {
     today: @today(),
-    hour: @now % 24,
+    hour: hour_of_day(@now),
     left: @nodes[id].drive.left(),
     daily_writes,
     leaving_writes: @fleet.groups[move.gives].daily_writes,

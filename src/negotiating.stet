@@ -113,7 +113,7 @@ fn Node.decide(edit self, fleet: Fleet, proposal: Proposal, now: Hour, edit out:
     layout,
     proposal.exchange,
     day_of(now),
-    now % 24,
+    hour_of_day(now),
   ) catch refusal {
     return @withdraw(proposal, :refused(refusal), now, edit out)
   }

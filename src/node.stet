@@ -4,7 +4,7 @@ import random { Rng }
 import ./calendar
 import ./drive { Drive }
 import ./exchange { Approval, Exchange }
-import ./fleet { Day, DriveId, Fleet, GroupId, Hour, Megabytes }
+import ./fleet { Day, DriveId, Fleet, GroupId, Hour, Megabytes, day_of, hour_of_day, hours_per_day }
 import ./forecast { Layout, Reading }
 import ./messages { Envelope, Message, Report, Ticket }
 import ./planner { Choices, Search }
@@ -79,8 +79,6 @@ pub fn Node.new(fleet: Fleet, id: DriveId, readings: [Reading], take rng: Rng) -
   }
 }
 
-pub fn day_of(now: Hour) -> Day { now / 24 }
-
 pub fn Node.engaged_in(self) -> Ticket? {
   match @role {
     :free => none
@@ -123,7 +121,7 @@ pub fn Node.tick(edit self, fleet: Fleet, now: Hour, edit out: Outbox) {
   }
 
   // Each node has its own hour of the day, so that proposals seldom collide.
-  if now % 24 == @id % 24 {
+  if hour_of_day(now) == @id % hours_per_day {
     @broadcast_report(now, edit out)
     if @role is :free { @propose(fleet, now, edit out) }
   }

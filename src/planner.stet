@@ -1,7 +1,7 @@
 // Looks for an exchange that's worth proposing. It only suggests: exchange.approve decides.
 import random { Rng }
 import ./exchange { Exchange, Refusal, Side }
-import ./fleet { Day, DriveId, Fleet, GroupId, Hour, HourOfDay, Interval }
+import ./fleet { Day, DriveId, Fleet, GroupId, Hour, HourOfDay, Interval, day_of, hour_of_day }
 import ./forecast { Layout, Reading }
 import ./separation { group_shortfall, shortfall_around }
 
@@ -113,7 +113,7 @@ fn Judge.new(fleet: Fleet, readings: [Reading], layout: Layout, now: Hour) -> Ju
   wear_outs = layout.wear_outs()
   is_safe =
     layout.holders.map(holders => group_shortfall(holders, wear_outs, fleet.separation_days) == 0)
-  Judge { fleet, readings, layout, wear_outs, is_safe, today: now / 24, hour: now % 24 }
+  Judge { fleet, readings, layout, wear_outs, is_safe, today: day_of(now), hour: hour_of_day(now) }
 }
 
 // `gain` is how far the exchange would lower the shortfall.

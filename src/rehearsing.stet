@@ -29,7 +29,7 @@ spec fn has_loads_of(before: Fleet, after: Fleet, surprises: [Surprise]) -> Bool
 // A node that has stopped is told too, which is the same as learning it when it next runs.
 fn Simulation.change_loads(edit self, surprises: [Surprise]) {
   claim has_loads_of(old @fleet, @fleet, surprises)
-  claim every each in @nodes { each.has_no_answers_before(@now / 24) }
+  claim every each in @nodes { each.has_no_answers_before(@now / hours_per_day) }
   claim fitted(@log) == fitted(old @log)
   claim hides_no_wear(old self, self)
   claim hides_no_loss(old self, self)
@@ -52,7 +52,7 @@ fn Simulation.failures_today(self) -> List<DriveId> {
 
 fn Simulation.fail_drive(edit self, id: DriveId) {
   // It counts as worn out today, unless it has stopped already, but nothing is written to it.
-  claim @machines[id].worn_out_on == ((old @machines)[id].worn_out_on else @now / 24)
+  claim @machines[id].worn_out_on == ((old @machines)[id].worn_out_on else @now / hours_per_day)
   claim @nodes[id].drive.written() == (old @nodes)[id].drive.written()
 
   // No other node is told, or stopped.

@@ -18,7 +18,9 @@ fn Simulation.receive_crew(edit self) {
   }
 
   claim every id, each in @nodes {
-    if (old @nodes)[id].has_no_answers_before(@now / 24) { each.has_no_answers_before(@now / 24) }
+    if (old @nodes)[id].has_no_answers_before(@now / hours_per_day) {
+      each.has_no_answers_before(@now / hours_per_day)
+    }
   }
 
   claim hides_no_wear(old self, self)

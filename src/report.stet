@@ -3,12 +3,11 @@ import decimal
 import unicode
 import ./calendar { Booking }
 import ./crew_load
-import ./fleet { Crew, Day, DriveId, Fleet, GroupId, Megabytes }
+import ./fleet { Crew, Day, DriveId, Fleet, GroupId, Megabytes, day_of }
 import ./separation
 import ./simulation { Simulation }
 import ./surprise { Surprise }
 import ./survival
-import ./node
 
 // `fitted` is the replacements during the run, and `booked` is the next one for each drive.
 data Outcome {
@@ -51,7 +50,7 @@ fn Outcome.new(run: Simulation) -> Outcome {
 
   for entry in run.log {
     if entry.happening is :replaced(booking, _) { outcome.fitted.push(booking) }
-    if entry.happening is :lost(group) { outcome.lost.push((node.day_of(entry.hour), group)) }
+    if entry.happening is :lost(group) { outcome.lost.push((day_of(entry.hour), group)) }
   }
 
   outcome

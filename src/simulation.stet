@@ -5,7 +5,9 @@ import random { Rng }
 import ./calendar
 import ./drive { Replica, Wear }
 import ./exchange { moved }
-import ./fleet { Day, Days, DriveId, Fleet, GroupId, Hour, Megabytes }
+import ./fleet {
+  Day, Days, DriveId, Fleet, GroupId, Hour, Megabytes, day_of, hour_of_day, hours_per_day,
+}
 import ./forecast { Gauge, Layout, Reading }
 import ./messages { Envelope, Ticket }
 import ./network { Conditions, Hours, Network }
@@ -15,7 +17,7 @@ import ./transit { Transit }
 
 part forecasting, rehearsing, replacing, wearing
 
-const hours_per_year = 365 * 24
+const hours_per_year = 365 * hours_per_day
 
 pub type CrashesPerYear = Int where 0 <= it <= hours_per_year
 
@@ -120,13 +122,13 @@ pub fn Simulation.without_moves(
   Simulation { ..Simulation(fleet, faults, 0, surprises), are_nodes_active: false }
 }
 
-pub fn Simulation.today(self) -> Day { node.day_of(@now) }
+pub fn Simulation.today(self) -> Day { day_of(@now) }
 
 pub fn Simulation.run(edit self, days: Days) {
   claim hides_no_wear(old self, self)
   claim hides_no_loss(old self, self)
 
-  for _ in 0..days * 24 {
+  for _ in 0..days * hours_per_day {
     @begin_hour()
     while @deliver_one() {}
     @end_hour()
@@ -134,8 +136,8 @@ pub fn Simulation.run(edit self, days: Days) {
 }
 
 fn Simulation.begin_hour(edit self) {
-  claim if @now % 24 == 0 {
-    has_loads_of(old @fleet, @fleet, @surprises.get(@now / 24) else [])
+  claim if @now % hours_per_day == 0 {
+    has_loads_of(old @fleet, @fleet, @surprises.get(@now / hours_per_day) else [])
   } else {
     @fleet == old @fleet
   }
@@ -143,7 +145,7 @@ fn Simulation.begin_hour(edit self) {
   claim hides_no_wear(old self, self)
   claim hides_no_loss(old self, self)
 
-  if @now % 24 == 0 { @begin_day() }
+  if hour_of_day(@now) == 0 { @begin_day() }
   if not @are_nodes_active { return }
 
   for id in 0..@nodes.size {
@@ -156,10 +158,10 @@ fn Simulation.begin_hour(edit self) {
 }
 
 fn Simulation.begin_day(edit self) {
-  spec due = (old @surprises).get(old @now / 24) else []
+  spec due = (old @surprises).get(old @now / hours_per_day) else []
   claim has_loads_of(old @fleet, @fleet, due)
   claim if any surprise in due { surprise is :load_changes(_, _) } {
-    every each in @nodes { each.has_no_answers_before(@now / 24) }
+    every each in @nodes { each.has_no_answers_before(@now / hours_per_day) }
   }
 
   claim if due.has(:visit_missed) { fitted(@log) == fitted(old @log) }
@@ -202,7 +204,7 @@ fn Simulation.end_hour(edit self) {
   claim hides_no_wear(old self, self)
   claim hides_no_loss(old self, self)
 
-  if @now % 24 == 23 {
+  if hour_of_day(@now) == hours_per_day - 1 {
     @write_days_data()
     for id in @failures_today() { @fail_drive(id) }
     @exposed_days += @exposed_groups()

@@ -1,14 +1,15 @@
 // What happened during a run, a line at a time.
 import unicode
 import ./exchange { Exchange }
-import ./fleet { Fleet }
+import ./fleet { Fleet, day_of, hour_of_day }
 import ./node { Event, Withdrawal }
 import ./report
 import ./simulation { Happening, Simulation }
 
 pub fn text(run: Simulation) -> Text {
   rows: List<List<Text>> = run.log.map(entry => {
-    time = "{report.date(run.fleet, node.day_of(entry.hour))} {(entry.hour % 24).zero_pad(2)}:00"
+    date = report.date(run.fleet, day_of(entry.hour))
+    time = "{date} {hour_of_day(entry.hour).zero_pad(2)}:00"
     name = entry.drive.map(id => run.fleet.drives[id].name) else ""
     [time, name, describe(run.fleet, entry.happening)]
   })

@@ -1,6 +1,6 @@
 // When a drive that's in the middle of a move will wear out, if nothing holds the move up. A chunk
 // is copied each way in this hour and each one after, and the clients' writes land at a day's end.
-import ./fleet { Day, HourOfDay, Megabytes }
+import ./fleet { Day, HourOfDay, Megabytes, day_of, hours_per_day }
 import ./forecast { Gauge }
 
 pub data Transit {
@@ -28,7 +28,7 @@ spec fn Transit.written(self, hours: Int, days: Int) -> Int {
 
 spec fn Transit.lasts_through(self, day: Int) -> Bool {
   days = day - @today + 1
-  @written(days * 24 - @hour, days) < @left
+  @written(days * hours_per_day - @hour, days) < @left
 }
 
 fn Transit.hours_sending(self) -> Int {
@@ -43,10 +43,10 @@ fn Transit.days_sending(self) -> Int {
   claim if @to_send == 0 {
     result == 0
   } else {
-    result * 24 < @hour + @hours_sending() <= (result + 1) * 24
+    result * hours_per_day < @hour + @hours_sending() <= (result + 1) * hours_per_day
   }
 
-  if @to_send == 0 { 0 } else { (@hour + @hours_sending() - 1) / 24 }
+  if @to_send == 0 { 0 } else { day_of(@hour + @hours_sending() - 1) }
 }
 
 // The day on which the drive is used up, or none if it never is.
@@ -59,7 +59,7 @@ pub fn Transit.wear_out(self) -> Day? {
   // Each of the move's two costs is paid at a steady rate until it's all paid. So charging one all
   // at once, or forever, can only give too early a date, and one of the four ways is exact.
   doubled = @days_sending() * @leaving_writes
-  daily_copy = 24 * @hourly_copy
+  daily_copy = hours_per_day * @hourly_copy
   hours_gone = @hour * @hourly_copy
   both_at_once = try @used_up_on(doubled + @to_receive, 0)
   sending_on = try @used_up_on(@to_receive, @leaving_writes)
