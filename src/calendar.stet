@@ -166,6 +166,16 @@ const days_ahead = 3650
 // When each drive was new and when it will wear out, going by its node's present writes.
 data Lives { starts: List<Day>, wear_outs: List<Day?> }
 
+// How long before wearing out a drive counts as having been new. However short its life, it stays
+// in its node from one visit to the next. The margin makes no drive older, so it plays no part.
+fn days_in_service(crew: Crew, lifespan: Int) -> Int { max(lifespan, crew.every_days) }
+
+// However soon its drives are due, a node only gets one at each visit. So a successor counts as
+// lasting until the visit after its own, and for the margin beyond that.
+fn successor_lifespan(crew: Crew, lifespan: Int) -> Int {
+  max(lifespan, crew.every_days + crew.margin_days)
+}
+
 // The drives in service, followed by the successors that will need a visit as soon as the last of
 // them does. Each successor is taken to be fitted just in time for the margin.
 fn lives(crew: Crew, today: Day, wear_outs: [Day?], lifespans: [Int?]) -> Lives {
@@ -195,10 +205,8 @@ fn lives(crew: Crew, today: Day, wear_outs: [Day?], lifespans: [Int?]) -> Lives 
       continue
     }
 
-    all.starts[drive] = day - max(lifespan, crew.every_days)
-
-    // However soon its drives are due, a node only gets one at each visit.
-    days = max(lifespan, crew.every_days + crew.margin_days)
+    all.starts[drive] = day - days_in_service(crew, lifespan)
+    days = successor_lifespan(crew, lifespan)
     var fitted = max(last_visit_by(crew, deadline(crew, day)), next_visit(crew, today))
     while deadline(crew, fitted + days) < horizon {
       all.starts.push(fitted)

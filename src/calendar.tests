@@ -108,6 +108,11 @@ test "the oldest drive is brought forward, unless the other would lose its margi
   expect visits(with_margin(5), [44, 46], [100, 1000]) == [(0, 30), (1, 40)]
 }
 
+test "the margin doesn't make a drive with a short life count as older" {
+  // Both are due on day 20. Drive 0 was new on day 31, and drive 1 on day 29.
+  expect visits(with_margin(20), [41, 49], [10, 20]) == [(1, 10), (0, 20)]
+}
+
 test "drives that are too near their end take the soonest places, in order of wearing out" {
   margin = each(50, 36_500)
   expect visits(with_margin(margin, drives_per_visit: 2), [42, 41, 40], [1000, 1000, 100])

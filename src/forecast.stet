@@ -26,14 +26,18 @@ pub spec fn Gauge.new_drive_lasts(self, specs: DriveSpec, days: Int) -> Bool {
   filled < specs.endurance and filled + days * @daily_writes < specs.endurance
 }
 
-// The days from the fitting of a new drive in this node to its wearing out.
-pub fn Gauge.lifespan(self, specs: DriveSpec) -> Int? {
-  claim if result is some(last) { last >= 0 }
-  claim every days: Int {
+// A new drive lasts for each number of days up to `lifespan` and no more, or forever if it's none.
+spec fn Gauge.has_lifespan(self, specs: DriveSpec, lifespan: Int?) -> Bool {
+  (lifespan else 0) >= 0 and every days: Int {
     if days >= 1 {
-      @new_drive_lasts(specs, days) == (days <= (result else days))
+      @new_drive_lasts(specs, days) == (days <= (lifespan else days))
     }
   }
+}
+
+// The days from the fitting of a new drive in this node to its wearing out.
+pub fn Gauge.lifespan(self, specs: DriveSpec) -> Int? {
+  claim @has_lifespan(specs, result)
 
   filled = specs.capacity - @room
   Gauge { ..self, day: 0, left: specs.endurance - filled }.wear_out()
@@ -139,16 +143,7 @@ pub fn Layout.wear_outs(self) -> List<Day?> {
 }
 
 pub fn Layout.lifespans(self, fleet: Fleet) -> List<Int?> {
-  // The data that a new drive is filled with counts toward its wear, as its days of writes do.
-  claim every id, gauge in @gauges {
-    specs = fleet.drives[id]
-    filled = specs.capacity - gauge.room
-    if gauge.daily_writes > 0 and filled < specs.endurance {
-      result[id] is some(days)
-        and filled + days * gauge.daily_writes < specs.endurance
-        and filled + (days + 1) * gauge.daily_writes >= specs.endurance
-    }
-  }
+  claim every id, gauge in @gauges { gauge.has_lifespan(fleet.drives[id], result[id]) }
 
   List.filled_by(@gauges.size, id => @gauges[id].lifespan(fleet.drives[id]))
 }
