@@ -73,9 +73,20 @@ fn Simulation.notice_wear(edit self, id: DriveId) {
 }
 
 fn Simulation.stop_node(edit self, id: DriveId) {
+  claim hides_no_loss(old self, self)
+
   @nodes[id].crash()
   @machines[id].worn_out_on = @today()
-  for replica in copy @nodes[id].drive.replicas {
+  replicas = copy @nodes[id].drive.replicas
+  for at, replica in replicas {
+    // Only the groups that are still to be looked at can have been lost without a word.
+    invariant every group: GroupId {
+      if (old self).is_kept_or_logged(group) {
+        @is_kept_or_logged(group)
+          or any rest in replicas[at..] { rest.group == group and rest.is_whole() }
+      }
+    }
+
     if replica.is_whole() { @notice_loss(id, replica.group) }
   }
 }
