@@ -47,7 +47,7 @@ pub type Node {
   pub readonly drive: Drive,
   role: Role,
   readings: List<Reading>,      // the latest from each node, however old
-  contacts: List<Contact>,      // by node, though its own entry is never used
+  contacts: List<Contact>,      // by node, and its own entry stays empty
   reports_made: Int = 0,        // the serial of its own latest report
   stored: Set<Ticket>,          // the exchanges whose copy this node has completed
   arrivals: Map<GroupId, Day>,  // when each replica last moved here
@@ -116,7 +116,7 @@ pub fn Node.tick(edit self, fleet: Fleet, now: Hour, edit out: Outbox) {
   claim every envelope in out.sent[(old out.sent.size)..] { envelope.message is not :stored(_) }
 
   // The crew may have replaced any drive that has answered, so all of them are asked again.
-  if calendar.is_visit_hour(fleet.crew, now) and edit @role is :proposing(proposal) {
+  if edit @role is :proposing(proposal) and calendar.is_visit_hour(fleet.crew, now) {
     proposal.answered.clear()
   }
 
