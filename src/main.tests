@@ -3,6 +3,7 @@ import server/scenarios { CommandResult, run_command }
 
 const fleets = embed "../test/fleets/"
 const examples = embed "../examples/"
+const readme: [u8] = embed "../README.md"
 const reports = embed "../test/expected/"
 
 const no_faults = "--lost 0 --repeated 0 --late 0 --crashes 0"
@@ -35,6 +36,16 @@ fn expect_report(name: Str, options: Str = "", suffix: Str = "") {
 
 // The examples
 
+fn is_shown_in_readme(text: Str) -> Bool {
+  block = text.lines().map(line => if line.is_empty() { "" } else { "    {line}" })
+  readme.utf8_lossy().contains(block.join("\n"))
+}
+
+test "README.md's first run has the fleet and the report that it shows" with scenarios {
+  expect_report("small")
+  expect is_shown_in_readme(fleet_source("small")) and is_shown_in_readme(expected("small"))
+}
+
 test "an evenly worn fleet is staggered" with scenarios { expect_report("even") }
 
 test "an evenly worn fleet is staggered with no faults too" with scenarios {
@@ -56,7 +67,7 @@ test "lost groups, late drives, single copies and idle drives are reported" with
   expect_report("overdue", "--days 30")
 }
 
-test "the example with surprises prints what README.md shows" with scenarios {
+test "the example with surprises has each kind in its report" with scenarios {
   expect_report("surprises")
 }
 
